@@ -1,0 +1,3 @@
+# Deadline Chain Outline
+
+A full-screen terminal program for a docket clerk. SPEC.md describes it.
