@@ -1,7 +1,7 @@
-import ./samples { on }
+import ./samples { on, with_memorial_day }
 
 test "weekends and holidays are closed, and each says why" {
-  calendar = Calendar { holidays: Map.of_pairs([(on("2027-05-31"), "Memorial Day")]) }
+  calendar = with_memorial_day()
   expect calendar.why_closed(on("2027-05-28")) is none
   expect calendar.why_closed(on("2027-05-29")) == "Saturday"
   expect calendar.why_closed(on("2027-05-30")) == "Sunday"
