@@ -79,6 +79,35 @@ fn first_open_day(start: Day, way: Way, calendar: Calendar) -> Day? {
   day
 }
 
+// Postponing a trigger never brings its deadline forward, whatever the rule and the holidays.
+pub proof fn postponing_never_hastens(
+  rule: Rule,
+  trigger: Day,
+  postponed: Day,
+  calendar: Calendar,
+) {
+  require trigger <= postponed
+
+  claim if rule.count_from(trigger, calendar) is some(was)
+      and rule.count_from(postponed, calendar) is some(now) {
+    was.due <= now.due
+  }
+
+  if rule.count_from(trigger, calendar) is some(was)
+      and rule.count_from(postponed, calendar) is some(now) {
+    if rule.unit is :working_days and rule.count > 0 and now.landing < was.landing {
+      // One count would lie inside the other, and so would find fewer open days.
+      if rule.way is :later {
+        split(trigger, postponed - trigger, was.landing - postponed, :later, calendar)
+        split(postponed, now.landing - postponed, was.landing - now.landing, :later, calendar)
+      } else {
+        split(postponed, postponed - trigger, trigger - now.landing, :earlier, calendar)
+        split(trigger, trigger - was.landing, was.landing - now.landing, :earlier, calendar)
+      }
+    }
+  }
+}
+
 // What follows says what a rule means, for the claims. It shares no counting with the code above.
 
 pub spec fn lands_on(rule: Rule, trigger: Day, landing: Day, calendar: Calendar) -> Bool {
@@ -114,8 +143,20 @@ spec fn distance(start: Int, end: Int, way: Way) -> Int {
 
 // How many of the `length` days that follow the trigger, going that way, are open.
 spec fn open_days(trigger: Int, length: Int, way: Way, calendar: Calendar) -> Int {
+  claim result >= 0
+
   if length <= 0 { return 0 }
   last = if way is :later { trigger + length } else { trigger - length }
   is_open = Day.of(last) is some(day) and calendar.is_open(day)
   open_days(trigger, length - 1, way, calendar) + if is_open { 1 } else { 0 }
+}
+
+proof fn split(start: Int, near: Int, far: Int, way: Way, calendar: Calendar) {
+  require near >= 0 and far >= 0
+
+  claim open_days(start, near + far, way, calendar)
+    == open_days(start, near, way, calendar)
+      + open_days(start + way.step * near, far, way, calendar)
+
+  if far > 0 { split(start, near, far - 1, way, calendar) }
 }
