@@ -39,6 +39,14 @@ pub fn Rule.count_from(self, trigger: Day, calendar: Calendar) -> Counted? {
       and rolls_to(@roll, counted.landing, counted.due, calendar)
   }
 
+  claim every landing: Day {
+    every due: Day {
+      if lands_on(self, trigger, landing, calendar) and rolls_to(@roll, landing, due, calendar) {
+        result is some(counted) and counted.landing == landing and counted.due == due
+      }
+    }
+  }
+
   landing = try match @unit {
     :calendar_days => Day.of(trigger + @way.step * @count)
     :working_days => count_working_days(trigger, @count, @way, calendar)
@@ -49,7 +57,11 @@ pub fn Rule.count_from(self, trigger: Day, calendar: Calendar) -> Counted? {
 
 fn count_working_days(trigger: Day, count: Count, way: Way, calendar: Calendar) -> Day? {
   claim if result is some(day) { is_nth_open_day(day, count, way, trigger, calendar) }
+  claim every day: Day {
+    if is_nth_open_day(day, count, way, trigger, calendar) { result == some(day) }
+  }
 
+  proof counts_rise(trigger, way, calendar)
   var day = trigger, counted = 0
   while counted < count {
     invariant 0 <= counted <= count and distance(trigger, day, way) >= 0
@@ -67,6 +79,9 @@ fn count_working_days(trigger: Day, count: Count, way: Way, calendar: Calendar) 
 
 fn first_open_day(start: Day, way: Way, calendar: Calendar) -> Day? {
   claim if result is some(day) { rolls_to(way, start, day, calendar) }
+  claim every day: Day {
+    if rolls_to(way, start, day, calendar) { result == some(day) }
+  }
 
   var day = start
   while not calendar.is_open(day) {
@@ -159,4 +174,18 @@ proof fn split(start: Int, near: Int, far: Int, way: Way, calendar: Calendar) {
       + open_days(start + way.step * near, far, way, calendar)
 
   if far > 0 { split(start, near, far - 1, way, calendar) }
+}
+
+// An open day is counted after every day that's nearer to the trigger.
+proof fn counts_rise(trigger: Day, way: Way, calendar: Calendar) {
+  claim every near: Day, far: Day {
+    if distance(trigger, near, way) >= 0
+        and distance(near, far, way) > 0
+        and calendar.is_open(far) {
+      open_days(trigger, distance(trigger, near, way), way, calendar)
+        < open_days(trigger, distance(trigger, far, way), way, calendar)
+    }
+  } by {
+    split(trigger, distance(trigger, near, way), distance(near, far, way), way, calendar)
+  }
 }
