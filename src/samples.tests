@@ -3,6 +3,8 @@ import time
 import ./calendar { Calendar }
 import ./counting { Rule, Unit, Way }
 import ./days { Day, Weekday }
+import ./docket { Docket }
+import ./plan { Entry, EntryId, NamedRule, Plan, RuleId }
 
 pub fn on(date: Str) -> Day {
   (time.Date.parse(date) else panic("not a date: {date}")).day_number()
@@ -39,4 +41,59 @@ pub fn SmallCalendar.calendar(self) -> Calendar {
     closed_weekdays: Set.of(@closed.filter(weekday => weekday != @open)),
     holidays: Map.of(@holidays, offset => (nearby(offset), "Holiday {offset}")),
   }
+}
+
+pub const service = EntryId(1)
+pub const answer = EntryId(2)
+pub const reply = EntryId(3)
+pub const hearing = EntryId(4)
+pub const brief = EntryId(5)
+pub const exhibits = EntryId(6)
+pub const objections = EntryId(7)
+pub const trial = EntryId(8)
+pub const response_rule = RuleId(1)
+pub const lead_rule = RuleId(2)
+
+pub fn counted(title: Str, parent: EntryId, rule: RuleId) -> Entry {
+  Entry { title, timing: :deadline(parent, :counted(rule)) }
+}
+
+pub fn event(title: Str, date: Day?) -> Entry { Entry { title, timing: :event(date) } }
+
+// Service           Mon 2027-05-03
+//   Answer          Thu 2027-05-13
+//     Reply         Mon 2027-05-24
+// Hearing           Thu 2027-06-03
+//   Brief           Wed 2027-05-26
+//   Exhibits        Thu 2027-05-20, by order
+//     Objections    Tue 2027-06-01
+// Trial             undated
+pub fn lawsuit_plan() -> Plan {
+  Plan {
+    calendar: with_memorial_day(),
+    rules: Map.of_pairs([
+      (response_rule, NamedRule { name: "Response", rule: ten_days_after }),
+      (lead_rule, NamedRule { name: "Lead time", rule: five_working_days_before }),
+    ]),
+    entries: Map.of_pairs([
+      (service, event("Service", on("2027-05-03"))),
+      (hearing, event("Hearing", on("2027-06-03"))),
+      (reply, counted("Reply", answer, response_rule)),
+      (answer, counted("Answer", service, response_rule)),
+      (brief, counted("Brief", hearing, lead_rule)),
+      (
+        exhibits,
+        Entry {
+          title: "Exhibits",
+          timing: :deadline(hearing, :ordered(on("2027-05-20"), lead_rule)),
+        },
+      ),
+      (objections, counted("Objections", exhibits, response_rule)),
+      (trial, event("Trial", none)),
+    ]),
+  }
+}
+
+pub fn lawsuit() -> Docket {
+  Docket.new(lawsuit_plan()) catch e { panic("{e.message()}") }
 }

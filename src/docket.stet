@@ -1,0 +1,122 @@
+// A plan with every date worked out. A Docket never changes, so its dates can't go stale: a change
+// makes a new one.
+import ./days { Day }
+import ./plan { Basis, Entry, EntryId, Plan }
+
+// An event's depth is 0.
+pub data Place { depth: Size, date: Day? }
+
+pub type Docket {
+  pub readonly plan: Plan,
+  pub readonly places: Map<EntryId, Place>,
+  // The entries in the order that they're shown.
+  pub readonly outline: List<EntryId>,
+}
+  // Every entry hangs from an event, and has the date that its parent, its rule or its order gives.
+  claim every id, entry in @plan.entries {
+    @places.get(id) is some(place) and belongs_at(entry, place, @places, @plan)
+  }
+
+  claim every id, _ in @places { @plan.entries.has(id) }
+
+spec fn belongs_at(entry: Entry, place: Place, places: Map<EntryId, Place>, plan: Plan) -> Bool {
+  match entry.timing {
+    :event(date) => place.depth == 0 and place.date == date
+    :deadline(parent, basis) => places.get(parent) is some(above)
+      and place.depth == above.depth + 1
+      and is_due_on(place.date, basis, above.date, plan)
+  }
+}
+
+spec fn is_due_on(date: Day?, basis: Basis, parent_date: Day?, plan: Plan) -> Bool {
+  match basis {
+    :ordered(day, _) => date == some(day)
+    :counted(rule) => {
+      named = plan.rules.get(rule) else return false
+      trigger = parent_date else return date is none
+      named.rule.count_from(trigger, plan.calendar) is some(counted) and date == some(counted.due)
+    }
+  }
+}
+
+// Why a plan has no docket. The Text is the title of the entry that's at fault.
+pub type Problem = never_open | adrift(Text) | missing_rule(Text) | off_calendar(Text)
+
+pub fn Problem.message(self) -> Text {
+  match self {
+    :never_open => "At least one day of the week has to be open."
+    :adrift(title) => "\"{title}\" wouldn't hang from any event."
+    :missing_rule(title) => "\"{title}\" needs a rule that wouldn't be there."
+    :off_calendar(title) => "\"{title}\" would fall outside the years 0 to 9999."
+  }
+}
+
+pub fn Docket.empty() -> Docket { Docket { plan: Plan {}, places: Map(), outline: [] } }
+
+pub fn Docket.new(take plan: Plan) -> Docket {
+  claim if succeeds { identical(result.plan, old plan) }
+
+  if days.Weekday.all.all(weekday => plan.calendar.closed_weekdays.has(weekday)) {
+    fail Problem.never_open
+  }
+
+  outline = plan.outline()
+  var places = Map<EntryId, Place>()
+  for id in outline {
+    invariant every placed, place in places {
+      plan.entries.get(placed) is some(entry) and belongs_at(entry, place, places, plan)
+    }
+
+    if places.has(id) { panic("an outline lists an entry once") }
+    entry = plan.entries.get(id) else panic("an outline lists only the plan's entries")
+    places[id] = place_of(entry, places, plan)
+  }
+
+  // An entry that the outline didn't reach is in a loop, or is below one or below a missing parent.
+  for id, entry in plan.entries {
+    if not places.has(id) { fail Problem.adrift(entry.title) }
+  }
+
+  Docket { plan, places, outline }
+}
+
+fn place_of(entry: Entry, places: Map<EntryId, Place>, plan: Plan) -> Place {
+  claim if succeeds { belongs_at(entry, result, places, plan) }
+
+  if entry.rule() is some(rule) and not plan.rules.has(rule) {
+    fail Problem.missing_rule(entry.title)
+  }
+
+  match entry.timing {
+    :event(date) => Place { depth: 0, date }
+    :deadline(parent, basis) => {
+      above = places.get(parent) else panic("an outline lists a parent before its deadlines")
+      depth = above.depth + 1
+      match basis {
+        :ordered(day, _) => Place { depth, date: day }
+        :counted(rule) => {
+          trigger = above.date else return Place { depth, date: none }
+          counted = plan.rules[rule].rule.count_from(trigger, plan.calendar)
+            else fail Problem.off_calendar(entry.title)
+          Place { depth, date: counted.due }
+        }
+      }
+    }
+  }
+}
+
+pub fn Docket.has(self, id: EntryId) -> Bool { @plan.entries.has(id) }
+
+pub fn Docket.entry(self, id: EntryId) -> read Entry { @plan.entries[id] }
+
+// Returns none if the entry is undated, or isn't in this docket.
+pub fn Docket.date(self, id: EntryId) -> Day? { (try @places.get(id)).date }
+
+// Returns an entry and everything below it, in outline order.
+pub fn Docket.branch(self, id: EntryId) -> [EntryId] {
+  start = @outline.find(id) else panic("every entry is in the outline")
+  depth = @places[id].depth
+  var end = start + 1
+  while end < @outline.size and @places[@outline[end]].depth > depth { end += 1 }
+  @outline[start..end]
+}
