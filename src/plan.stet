@@ -54,3 +54,19 @@ pub fn Plan.outline(self) -> List<EntryId> {
     parent = next
   }
 }
+
+pub fn Plan.unused_entry_id(self) -> EntryId {
+  claim not @entries.has(result)
+
+  var number = @entries.size + 1
+  while @entries.has(EntryId(number)) { number += 1 }
+  EntryId(number)
+}
+
+pub fn Plan.unused_rule_id(self) -> RuleId {
+  claim not @rules.has(result)
+
+  var number = @rules.size + 1
+  while @rules.has(RuleId(number)) { number += 1 }
+  RuleId(number)
+}

@@ -1,0 +1,70 @@
+import ./random_changes { Step }
+import ./samples {
+  answer, brief, event, exhibits, hearing, lawsuit, lead_rule, objections, on, reply, service,
+  trial,
+}
+
+test "moving a branch recounts all of it" {
+  moved = apply(lawsuit(), :move(answer, hearing))
+  expect moved.branch(hearing).has(reply) and moved.branch(service) == [service]
+  expect moved.date(answer) == on("2027-06-14") and moved.date(reply) == on("2027-06-24")
+}
+
+test "a branch that's moved under an undated event is undated, unless it's fixed by order" {
+  moved = apply(apply(lawsuit(), :move(answer, trial)), :move(exhibits, reply))
+  expect moved.date(answer) is none and moved.date(reply) is none
+  expect moved.date(exhibits) == on("2027-05-20") and moved.date(objections) == on("2027-06-01")
+}
+
+test "a branch can't be moved into itself" {
+  expect apply(lawsuit(), :move(answer, each(answer, reply))) fails :adrift(_)
+}
+
+test "postponing a hearing moves what's counted from it, and not what's ordered" {
+  postponed = apply(lawsuit(), :put_entry(hearing, event("Hearing", on("2027-06-17"))))
+  expect postponed.date(brief) == on("2027-06-10")
+  expect postponed.date(exhibits) == on("2027-05-20")
+  expect postponed.date(objections) == on("2027-06-01")
+}
+
+test "a new holiday moves a counted deadline, and not an ordered one" {
+  expect apply(lawsuit(), :put_holiday(on("2027-05-13"), "Storm")).date(answer) == on("2027-05-14")
+  expect apply(lawsuit(), :put_holiday(on("2027-05-20"), "Storm")).date(exhibits)
+    == on("2027-05-20")
+}
+
+test "a rule that's in use can't be removed" {
+  expect apply(lawsuit(), :remove_rule(lead_rule)) fails :missing_rule("Brief")
+}
+
+// The entry and those above it, found by their parents and not by the outline.
+fn ancestry(plan: Plan, id: EntryId) -> List<EntryId> {
+  parent = plan.entries[id].parent() else return [id]
+  [id] + ancestry(plan, parent)
+}
+
+test "the outline is the tree, and only a loop stops a move" (steps: List<Step>) {
+  var docket = lawsuit()
+  for step in steps {
+    change = step.change(docket) else continue
+    is_loop = change is :move(id, onto) and ancestry(docket.plan, onto).has(id)
+    after = apply(docket, change) catch _ {
+      expect is_loop or change is :remove_rule(_) | :toggle_weekday(_)
+      continue
+    }
+
+    expect not is_loop
+    for id in docket.outline {
+      is_removed = change is :remove_entry(top) and ancestry(docket.plan, id).has(top)
+      expect after.has(id) == not is_removed
+    }
+
+    expect after.outline.size == after.plan.entries.size
+    for top in after.outline {
+      below = after.plan.entries.keys().filter(id => ancestry(after.plan, id).has(top))
+      expect Set.of(after.branch(top)) == Set.of(below)
+    }
+
+    docket = after
+  }
+}
