@@ -1,0 +1,33 @@
+import ./changes { apply }
+import ./counting { Rule }
+import ./plan { NamedRule }
+import ./samples { answer, brief, event, exhibits, hearing, lawsuit, lead_rule, on, reply, service }
+
+test "an ordinary docket has no cautions" {
+  for id in lawsuit().outline { expect all(lawsuit(), id).is_empty() }
+}
+
+test "an order for a closed day is flagged" {
+  docket = apply(lawsuit(), :put_holiday(on("2027-05-20"), "Storm"))
+  expect all(docket, exhibits) == ["This is a closed day: Storm."]
+}
+
+test "an order that the hearing has overtaken is flagged" {
+  docket =
+    apply(lawsuit(), :put_entry(hearing, event("Hearing", on(each("2027-05-19", "2027-05-20")))))
+  expect all(docket, exhibits) == [`This isn't before "Hearing", as its rule intends.`]
+}
+
+test "a roll onto the trigger is obeyed and flagged, unless the rule counts no days" {
+  count = each(0, 1)
+  rule = Rule { count, unit: :calendar_days, way: :earlier, roll: :later }
+  on_monday = apply(lawsuit(), :put_entry(hearing, event("Hearing", on("2027-06-07"))))
+  docket = apply(on_monday, :put_rule(lead_rule, NamedRule { name: "Eve", rule }))
+  expect docket.date(brief) == on("2027-06-07") and oddities(docket, brief).size == count
+}
+
+test "a count that reaches a year with no holidays says so" {
+  docket = apply(lawsuit(), :put_entry(service, event("Service", on("2027-12-13"))))
+  expect all(docket, answer).is_empty()
+  expect all(docket, reply) == ["No holidays are entered for 2028."]
+}
