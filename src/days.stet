@@ -25,6 +25,10 @@ pub fn plain(day: Day) -> Text { "{time.Date.from_day_number(day)}" }
 // Writes a day as it's shown: Mon 2027-03-01.
 pub fn show(day: Day) -> Text { "{weekday(day).title.first_bytes(3)} {plain(day)}" }
 
+pub fn show_or_undated(date: Day?) -> Text {
+  if date is some(day) { show(day) } else { "UNDATED" }
+}
+
 // Reads 2027-03-01, or a date and a number of calendar days to shift it by, as in 2027-03-01 +14.
 pub fn parse(text: Str) -> Day? {
   typed = text.trim()
