@@ -1,0 +1,49 @@
+import ./changes { apply }
+import ./random_changes { Step }
+import ./samples {
+  answer, brief, event, exhibits, hearing, lawsuit, objections, on, reply, service, trial,
+}
+
+fn effects(before: Docket, after: Docket) -> List<(EntryId, Effect)> {
+  between(before, after).map(shift => (shift.id, shift.effect))
+}
+
+test "earlier dates come before later ones, with the soonest first" {
+  delayed = apply(lawsuit(), :put_entry(hearing, event("Hearing", on("2027-06-04"))))
+  after = apply(delayed, :put_entry(service, event("Service", on("2027-04-26"))))
+  expect effects(lawsuit(), after) == [
+    (service, :earlier),
+    (answer, :earlier),
+    (reply, :earlier),
+    (brief, :later),
+    (hearing, :later),
+    (exhibits, :held),
+  ]
+}
+
+test "gaining or losing a date is listed" {
+  moved = apply(lawsuit(), :move(answer, trial))
+  expect effects(lawsuit(), moved) == [(answer, :undated), (reply, :undated)]
+  expect effects(moved, lawsuit()) == [(answer, :dated), (reply, :dated)]
+}
+
+test "a branch that's removed or put back is listed" {
+  removed = apply(lawsuit(), :remove_entry(exhibits))
+  expect effects(lawsuit(), removed) == [(exhibits, :removed), (objections, :removed)]
+  expect effects(removed, lawsuit()) == [(exhibits, :added), (objections, :added)]
+}
+
+test "an ordered deadline that's moved is listed as held, and nothing below it moves" {
+  expect effects(lawsuit(), apply(lawsuit(), :move(exhibits, service))) == [(exhibits, :held)]
+}
+
+test "no entry is listed twice, or when nothing has changed" (steps: List<Step>) {
+  var docket = lawsuit()
+  for step in steps {
+    after = apply(docket, step.change(docket) else continue) catch _ { continue }
+    shifts = between(docket, after)
+    expect Set.of(shifts.map(shift => shift.id)).size == shifts.size
+    expect between(after, after).is_empty()
+    docket = after
+  }
+}
