@@ -1,0 +1,105 @@
+// The words of a change notice.
+import printf
+import ./cautions
+import ./changes { Change }
+import ./days { Day }
+import ./docket { Docket }
+import ./plan { EntryId }
+import ./shifts { Effect, Shift }
+
+const caution_mark = "    ! "
+
+// A notice is kept as it was worded, since the docket that it describes moves on.
+pub data Notice { issued: Day, cause: Text, lines: List<Text> }
+
+// Returns none if no date was affected.
+pub fn draft(cause: Str, before: Docket, after: Docket, today: Day) -> Notice? {
+  listed = shifts.between(before, after)
+  if listed.is_empty() { return none }
+
+  var lines = List<Text>()
+  for index, shift in listed {
+    if index == 0 or listed[index - 1].effect != shift.effect {
+      if index > 0 { lines.push("") }
+      lines.push(shift.effect.heading)
+    }
+
+    name = full_title(if shift.effect is :removed { before } else { after }, shift.id)
+    now: Text = if shift.effect is :removed { "" } else { days.show_or_undated(shift.now) }
+    lines.push("  {now.pad_end(14)}  {history(shift).pad_end(29)}  {name}")
+    for sentence in warnings(shift, after, today) { lines.push("{caution_mark}{sentence}") }
+  }
+
+  Notice { issued: today, cause, lines }
+}
+
+fn history(shift: Shift) -> Text {
+  match (shift.effect, shift.was, shift.now) {
+    (:added, _, _) => "is back on the docket"
+    (:held, _, _) => "stays put"
+    (_, some(was), some(now)) => {
+      sign = if now < was { "-" } else { "+" }
+      "was {days.show(was)}, {sign}{(now - was).abs().with_noun("day", "days")}"
+    }
+    else => "was {days.show_or_undated(shift.was)}"
+  }
+}
+
+fn warnings(shift: Shift, after: Docket, today: Day) -> List<Text> {
+  day = shift.now else return []
+  var found = cautions.all(after, shift.id)
+
+  // An event in the past is only history, but a deadline there may have been missed.
+  if after.entry(shift.id).parent() is not none and day <= today {
+    found.insert(0, if day < today { "This is already past." } else { "This is today." })
+  }
+
+  found
+}
+
+// Many matters have a "Reply", so a deadline is named along with its event.
+fn full_title(docket: Docket, id: EntryId) -> Text {
+  var top = id
+  while docket.entry(top).parent() is some(parent) { top = parent }
+  title = docket.entry(id).title
+  if top == id { title } else { "{title} ({docket.entry(top).title})" }
+}
+
+pub fn is_heading(line: Str) -> Bool { Effect.all.any(effect => effect.heading == line) }
+
+pub fn is_caution(line: Str) -> Bool { line.starts_with(caution_mark) }
+
+pub fn Notice.title(self, number: Int) -> Text { "Change notice {number}, {days.show(@issued)}" }
+
+// The file may have been edited by hand, so control characters are kept from the printer.
+pub fn Notice.printed(self, number: Int) -> Text {
+  page = [@title(number), @cause, ""] + @lines
+  page.map(line => "{printf.replace_control_chars(line)}\n").join("")
+}
+
+// Says what a change does to this docket.
+pub fn cause(before: Docket, change: Change) -> Text {
+  match change {
+    :put_entry(id, entry) => {
+      if not before.has(id) { return "Added \"{entry.title}\"." }
+      was = before.entry(id)
+      if entry.timing is :event(date) and entry.timing != was.timing {
+        return "Set \"{entry.title}\" to {days.show_or_undated(date)}."
+      }
+
+      if entry.ordered_day() == was.ordered_day() { return "Edited \"{entry.title}\"." }
+      day = entry.ordered_day() else return "Lifted the order on \"{entry.title}\"."
+      "Fixed \"{entry.title}\" by order at {days.show(day)}."
+    }
+    :move(id, onto) => "Moved \"{before.entry(id).title}\" under \"{before.entry(onto).title}\"."
+    :remove_entry(id) => "Removed \"{before.entry(id).title}\"."
+    :put_rule(_, named) => "Set the rule \"{named.name}\" to {named.rule.text()}."
+    :remove_rule(id) => "Removed the rule \"{before.plan.rules[id].name}\"."
+    :put_holiday(day, name) => "Made {days.show(day)} a holiday: {name}."
+    :remove_holiday(day) => "Removed the holiday on {days.show(day)}."
+    :toggle_weekday(weekday) => {
+      verb = if before.plan.calendar.closed_weekdays.has(weekday) { "Opened" } else { "Closed" }
+      "{verb} {weekday.title}s."
+    }
+  }
+}

@@ -1,0 +1,56 @@
+import ./changes { apply }
+import ./plan { Entry }
+import ./samples {
+  answer, brief, counted, event, exhibits, hearing, lawsuit, lead_rule, on, service, trial,
+}
+
+fn notice_of(change: Change, today: Str = "2027-05-01") -> Notice? {
+  after = apply(lawsuit(), change) catch e { panic("{e.message()}") }
+  draft(cause(lawsuit(), change), lawsuit(), after, on(today))
+}
+
+test "a hearing that's brought forward" {
+  notice = notice_of(:put_entry(hearing, event("Hearing", on("2027-05-20"))), "2027-05-14")
+  expect notice.map(found => found.printed(3)) == """
+    Change notice 3, Fri 2027-05-14
+    Set "Hearing" to Thu 2027-05-20.
+
+    NEWLY EARLIER
+      Thu 2027-05-13  was Wed 2027-05-26, -13 days   Brief (Hearing)
+        ! This is already past.
+      Thu 2027-05-20  was Thu 2027-06-03, -14 days   Hearing
+
+    HELD BY ORDER
+      Thu 2027-05-20  stays put                      Exhibits (Hearing)
+        ! This isn't before "Hearing", as its rule intends.
+
+    """
+}
+
+test "deadlines that are delayed, undated or removed" {
+  expect notice_of(:put_holiday(on("2027-05-24"), "Storm"))?.lines
+    == ["NOW LATER", "  Tue 2027-05-25  was Mon 2027-05-24, +1 day     Reply (Service)"]
+  expect notice_of(:move(brief, trial))?.lines
+    == ["NOW UNDATED", "  UNDATED         was Wed 2027-05-26             Brief (Trial)"]
+  expect notice_of(:remove_entry(brief))?.lines
+    == ["REMOVED", "                  was Wed 2027-05-26             Brief (Hearing)"]
+}
+
+test "there's no notice if no date is affected" {
+  expect notice_of(:put_holiday(on("2027-12-24"), "Christmas Eve")) is none
+  expect notice_of(:put_entry(service, event("Served", on("2027-05-03")))) is none
+}
+
+test "a cause names what was done" {
+  order = Entry { title: "Brief", timing: :deadline(hearing, :ordered(on("2027-05-21"), none)) }
+  expect cause(lawsuit(), :put_entry(brief, order)) == `Fixed "Brief" by order at Fri 2027-05-21.`
+  expect cause(lawsuit(), :put_entry(exhibits, counted("Exhibits", hearing, lead_rule)))
+    == `Lifted the order on "Exhibits".`
+  expect cause(lawsuit(), :move(answer, hearing)) == `Moved "Answer" under "Hearing".`
+  expect cause(lawsuit(), :toggle_weekday(:saturday)) == "Opened Saturdays."
+}
+
+test "a title can't send commands to a terminal" {
+  notice = notice_of(:put_entry(service, event("\x1b[2J", none))) else panic("dates were lost")
+  expect not notice.printed(1).contains("\x1b")
+}
