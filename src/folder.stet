@@ -1,0 +1,37 @@
+// The folder where a docket is kept.
+import file_changes { Snapshot }
+import io
+import ./records { Records }
+
+// `records` is always what the file was last known to hold.
+pub type Folder { path: Path, on_disk: Frozen<Snapshot>, pub readonly records: Frozen<Records> }
+
+// Makes the folder if it's new, and keeps other runs out of it until the lock is dropped. A second
+// window would go on showing dates that the first had changed.
+pub fn lock(path: Path) -> io.Lock {
+  io.make_folders(path)
+  io.lock("{path}/", wait: 0s)
+}
+
+pub fn Folder.open(path: Path) -> Folder {
+  on_disk = file_changes.snapshot("{path}/docket.json")
+  found = if on_disk.bytes is some(bytes) { records.decode(bytes) } else { Records {} }
+  Folder { path, on_disk: Frozen.of(on_disk), records: Frozen.of(found) }
+}
+
+// Fails with :changed, and saves nothing, if an editor or a syncing service has rewritten the file.
+pub fn Folder.save(edit self, take updated: Records) {
+  claim if fails { identical(self, old self) }
+
+  bytes = updated.encode().into_bytes()
+  @on_disk.replace_if_unchanged("{@path}/docket.json", bytes)
+  @on_disk = Frozen.of(Snapshot { bytes })
+  @records = Frozen.of(updated)
+}
+
+// Writes a notice as a text file for a printer or an e-mail, and returns where.
+pub fn Folder.print_notice(self, index: Size) -> Text {
+  file: Path = "{@path}/notice-{index + 1}.txt"
+  io.save(file, @records.notices[index].printed(index + 1))
+  "{file.display()}"
+}
