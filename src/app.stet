@@ -1,4 +1,61 @@
-// The state of the interface.
-import ./calendar { Calendar }
+// The state of the interface, and what the clerk can do to it.
+import io
+import ./changes { Change }
+import ./days { Day }
+import ./docket { Docket }
+import ./folder { Folder }
+import ./notice
+import ./plan { EntryId }
+import ./records { Records }
 
-pub data App { calendar: Calendar = Calendar {} }
+pub table Page | title: Str | key: Char {
+  outline      | "Outline"  | '1'
+  calendar     | "Calendar" | '3'
+}
+
+pub type Status = quiet | done(Text) | refused(Text)
+
+// Why a change wasn't made.
+pub data Refusal { reason: Text }
+
+pub data App {
+  folder: Folder,
+  today: Day,
+  page: Page = :outline,
+  // The selected row of each list.
+  entry_row: Size = 0,
+  weekday_row: Size = 0,
+  status: Status = :quiet,
+}
+
+pub fn App.docket(self) -> read Docket { @folder.records.docket }
+
+pub fn App.selected_entry(self) -> EntryId? { @docket().outline.get(@entry_row) }
+
+// Makes a change, or says on the status line why it can't.
+pub fn App.attempt(edit self, change: Change) {
+  @make(change) catch refusal { @status = :refused(refusal.reason) }
+}
+
+fn App.make(edit self, change: Change) {
+  after = changes.apply(@docket(), change) catch problem {
+    fail Refusal { reason: problem.message() }
+  }
+
+  cause = notice.cause(@docket(), change)
+  @save(Records { docket: after, notices: @folder.records.notices })
+  @status = :done(cause)
+}
+
+// The screen is drawn from the folder's records, so a change only appears once it's saved.
+fn App.save(edit self, take updated: Records) {
+  @folder.save(updated) catch e { fail Refusal { reason: why_not_saved(e) } }
+}
+
+fn why_not_saved(error: io.Error) -> Text {
+  if error.reason is :changed {
+    return "Not saved: docket.json has changed on the disk. Restart to read it."
+  }
+
+  "Not saved: {error.unquoted()}"
+}

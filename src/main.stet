@@ -1,24 +1,38 @@
-// deadlines
+// deadlines FOLDER
 //
-// Shows a screen on the terminal until the user quits.
+// Opens the docket in FOLDER, and shows it on the terminal until the clerk quits.
 import cli
 import io
 import screen_io { ScreenIo }
+import system
 import terminal
+import zone { Zone }
 import extra/term_ui as ui
 import ./app { App }
+import ./days { Day }
+import ./folder { Folder }
+import ./records
 import ./view
 
-// Keeps a tree of legal deadlines.
-data Options is cli.Cli {}
+// Keeps a tree of legal deadlines in FOLDER, which is made if it's new.
+data Options { folder: cli.File }
+
+Options is cli.Cli { folder as "FOLDER" }
 
 // How long the program has to finish after a signal such as SIGTERM.
 const time_to_stop = 5s
 
+type Failure { message: LogLine }
+
+fn today(local: Zone) -> Day { local.to_local(Clock.now()).date.day_number() }
+
 // Takes over the terminal, runs the view until it ends, and then puts the terminal back.
-fn run_on_screen(edit app: App) -> ui.Ending {
+fn run_on_screen(edit app: App, local: Zone) -> ui.Ending {
+  // Without the mouse, the terminal lets the clerk select and copy a notice.
+  options = ui.Options { uses_mouse: false }
   (ending, received) = terminal.full_screen(time_to_stop, screen => with ScreenIo = screen.io() {
-    ui.run(edit app, (edit draft, edit provider) => with ui.View = edit provider {
+    ui.run(edit app, options, (edit draft, edit provider) => with ui.View = edit provider {
+      draft.today = today(local)
       view.show(edit draft)
     })
   })
@@ -28,14 +42,35 @@ fn run_on_screen(edit app: App) -> ui.Ending {
   ending
 }
 
-fn main() -> u8 {
-  _ = cli.read<Options>("deadlines") catch e { return cli.report(e) }
-  var app = App {}
-  ending = run_on_screen(edit app) catch e {
-    return io.report(1, "deadlines: can't use the terminal: {e}")
+fn run(path: Path) -> ui.Ending {
+  local = zone.local(system.time_zone()) catch e {
+    fail Failure { message: "can't tell today's date: {e}" }
   }
 
-  // Save the user's work however it ended, but act on what they chose only after a quit.
+  _lock = folder.lock(path) catch e {
+    if e.reason is :busy {
+      fail Failure { message: "that docket is open in another window" }
+    }
+
+    fail Failure { message: "can't use the folder: {e}" }
+  }
+
+  opened = Folder.open(path) catch e {
+    message: LogLine = match e {
+      io.Error(error) => "can't read the docket: {error}"
+      records.Damaged(damage) => "docket.json is damaged: {system.unquoted_line(damage.reason)}"
+    }
+
+    fail Failure { message }
+  }
+
+  var app = App { folder: opened, today: today(local) }
+  run_on_screen(edit app, local) catch e { fail Failure { message: "can't use the terminal: {e}" } }
+}
+
+fn main() -> u8 {
+  options = cli.read<Options>("deadlines") catch e { return cli.report(e) }
+  ending = run(options.folder.path()) catch e { return io.report(1, "deadlines: {e.message}") }
   match ending {
     :quit => 0
     :interrupted => 130  // as a shell reports Ctrl-C

@@ -1,38 +1,83 @@
-// These tests run the real main on a fake terminal. Time is simulated, so waiting takes no time.
-import sockets { FakeSignals }
-import system { FakeEnv, FakeLog, FakeStdin, FakeStdout }
-import unix { FakeTerminal }
+// These tests run the real main on a simulated machine.
+import extra/tui
+import server/scenarios {
+  HostProcess, becomes_true, read_file, run_command, start_command, write_file,
+}
+import ./records { Records }
+import ./samples { lawsuit }
 
-with Env = FakeEnv.new(),
-  Log = FakeLog.new(),
-  Signals = FakeSignals.new(),
-  Stdin = FakeStdin { input: [], stays_open: true },
-  Stdout, Console = FakeStdout.new(),
-  Terminal = FakeTerminal.new()
-
-test "q quits, and the terminal is put back" {
-  // If the q were lost, the program would rightly keep running.
-  run_as_written()
-  Stdin.after(1s, "6")
-  Stdin.after(2s, "q")
-  expect main() == 0 and Terminal.mode is :normal
-  expect Stdout.out.contains("Working week")
+// The machine has the sample lawsuit in the folder `firm`.
+fn with_lawsuit(scene: fn()) {
+  saved = Records { docket: lawsuit() }.encode()
+  scenarios.run(main, autostart: false, files: [("firm/docket.json", saved)], scene)
 }
 
-test "Ctrl-C isn't a success" {
-  run_as_written()
-  Stdin.after(1s, "\x03")
-  expect main() == 130
+fn screen(program: HostProcess) -> Text {
+  var pane = tui.Pane.new(80, 24, 0)
+  _ = pane.push(program.terminal_output().bytes)
+  pane.frame(0).text()
 }
 
-test "the terminal is put back after SIGTERM" {
-  run_as_written()  // If the signal were lost, the program would rightly keep running.
-  Signals.after(1s, :term)
-  _ = main()
-  expect Terminal.mode is :normal and Signals.exit_signal == :term
+// Types the keys, and waits for the screen to show the text.
+fn press(program: HostProcess, keys: Str, expected: Str) {
+  program.type_text(keys)
+  expect becomes_true(5s, () => screen(program).contains(expected))
 }
 
-test "it says so if there's no terminal" {
-  Terminal.attached = false
-  expect main() == 1 and Log.lines.any(line => line.contains("can't use the terminal"))
+fn start(folder: Str) -> HostProcess {
+  program = start_command(folder, has_terminal: true)
+  press(program, "", "Today is")
+  program
+}
+
+test "a new folder starts empty, and q quits" with scenarios {
+  with_lawsuit(() => {
+    program = start("new")
+    press(program, "", "no events yet")
+    program.type_text("q")
+    expect program.wait_for_exit(1s) == 0
+  })
+}
+
+test "Ctrl-C isn't a success" with scenarios {
+  with_lawsuit(() => {
+    program = start("firm")
+    program.type_text("\x03")
+    expect program.wait_for_exit(1s) == 130
+  })
+}
+
+test "a change that's on the screen survives a kill" with scenarios {
+  with_lawsuit(() => {
+    program = start("firm")
+    press(program, "3 ", "Closed Mondays.")
+    program.signal(:kill)
+    _ = program.wait_for_exit(1s)
+    press(start("firm"), "", "Tue 2027-05-25")
+  })
+}
+
+test "a second window on the same docket is refused, and the first carries on" with scenarios {
+  with_lawsuit(() => {
+    first = start("firm")
+    second = start_command("firm", has_terminal: true)
+    press(first, "3 ", "Closed Mondays.")
+    expect second.wait_for_exit(1s) == 1 and screen(second).contains("open in another window")
+  })
+}
+
+test "a damaged docket is left alone" with scenarios {
+  with_lawsuit(() => {
+    write_file("firm/docket.json", "shopping list")
+    result = run_command("firm")
+    expect result.exit_code == 1 and result.stderr.contains("docket.json is damaged")
+    expect read_file("firm/docket.json") == "shopping list"
+  })
+}
+
+test "it says so if there's no terminal" with scenarios {
+  with_lawsuit(() => {
+    result = run_command("firm")
+    expect result.exit_code == 1 and result.stderr.contains("can't use the terminal")
+  })
 }

@@ -1,18 +1,54 @@
-// What the screen shows, and what each key does.
+// The frame around every page, and the keys that work on all of them.
 import extra/term_ui as ui
-import ./app { App }
-import ./days { Weekday }
+import ./app { App, Page }
+import ./days
+import ./screens/calendar_page
+import ./screens/outline_page
+import ./screens/styles
 
-// This runs again after every key, so the state changes only inside a handler.
+// This runs several times for each key, so the docket changes only inside a handler.
 pub fn show(edit app: App) {
-  ui.panel("Working week", height: :fill, () => {
-    for index, weekday in Weekday.all {
-      state = if app.calendar.closed_weekdays.has(weekday) { "closed" } else { "open" }
-      ui.label("{index + 1} {weekday.title}: {state}")
-      if ui.is_pressed(:char(Char("1234567"[index]))) { app.calendar.toggle(weekday) }
-    }
+  // The status line is about the last key.
+  ui.intercept_keys(_ => {
+    app.status = :quiet
+    false
   })
 
-  if ui.is_pressed(:char('q'), help: "quit") { ui.quit() }
+  header(app)
+  page(edit app)
+  status_line(app)
   ui.key_help()
+}
+
+fn header(app: App) {
+  ui.row(() => {
+    for tab in Page.all {
+      style = if tab == app.page { styles.current_page } else { styles.plain }
+      ui.label(" {tab.key} {tab.title} ", style: style)
+    }
+
+    ui.spacer()
+    ui.label("Today is {days.show(app.today)} ", style: styles.muted)
+  })
+}
+
+fn page(edit app: App) {
+  match app.page {
+    :outline => outline_page.show(edit app)
+    :calendar => calendar_page.show(edit app)
+  }
+
+  for tab in Page.all {
+    if ui.is_pressed(:char(tab.key)) { app.page = tab }
+  }
+
+  if ui.is_pressed(:char('q'), help: "quit") { ui.quit() }
+}
+
+fn status_line(app: App) {
+  match app.status {
+    :quiet => ui.label("")
+    :done(message) => ui.label(message)
+    :refused(reason) => ui.text(reason, style: styles.urgent)
+  }
 }

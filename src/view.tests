@@ -1,14 +1,40 @@
-// A Session runs the view with no terminal.
+import system { FakeDisk }
+import ./changes { apply }
+import ./clerk { Clerk, down, saved_docket }
+import ./docket { Docket }
+import ./samples { lawsuit, on, reply }
 
-// Returns the text on the screen after these keys are typed.
-fn screen_after(keys: Str) -> Text {
-  var app = App {}, session = ui.Session.new((40, 12))
-  session.send_keys(keys)
-  frame = session.render((edit provider) => with ui.View = edit provider { show(edit app) })
-  frame.text()
+with Fs, Disk, FileInfo, FileControl = FakeDisk.new()
+
+test "an empty docket says how to begin" {
+  var clerk = Clerk(Docket.empty())
+  expect clerk.press("").contains("This docket has no events yet.")
 }
 
-test "a digit opens or closes that day of the week" {
-  expect screen_after("").contains("Saturday: closed")
-  expect screen_after("6").contains("Saturday: open")
+test "the outline shows what's counted, ordered and undated" {
+  var clerk = Clerk(lawsuit())
+  screen = clerk.press(down)
+  expect screen.contains("└ Answer Thu 2027-05-13 10 calendar days after")
+  expect screen.contains("└ Exhibits Thu 2027-05-20 FIXED BY ORDER")
+  expect screen.contains("Trial UNDATED")
+  expect screen.contains(`Response: 10 calendar days after "Service". A closed day rolls later.`)
+}
+
+test "an odd date is marked, and its row says why" {
+  var clerk = Clerk(apply(lawsuit(), :put_holiday(on("2027-05-20"), "Storm")))
+  screen = clerk.press(down.repeat(5))
+  expect screen.contains("Thu 2027-05-20 !") and screen.contains("! This is a closed day: Storm.")
+}
+
+test "closing a day of the week recounts the docket, and saves it" {
+  var clerk = Clerk(lawsuit())
+  _ = clerk.press("3 ")
+  expect saved_docket().date(reply) == on("2027-05-25")
+}
+
+test "a change that can't be saved isn't made" {
+  var clerk = Clerk(lawsuit())
+  Fs.free_bytes = 0
+  screen = clerk.press("3 ")
+  expect screen.contains("Not saved") and screen.contains("Monday open")
 }

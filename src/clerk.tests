@@ -1,0 +1,33 @@
+// A clerk at a screen of 80 by 24, with no terminal.
+import io
+import extra/term_ui as ui
+import ./app { App }
+import ./docket { Docket }
+import ./folder { Folder }
+import ./records { Records }
+import ./samples { on }
+import ./view
+
+pub const up = "\x1b[A"
+pub const down = "\x1b[B"
+pub const right = "\x1b[C"
+pub const escape = "\x1b"
+pub const clear = "\x15"
+
+pub data Clerk { app: App, session: ui.Session }
+
+pub fn Clerk.new(docket: Docket) -> Clerk {
+  io.make_folders("firm")
+  var folder = Folder.open("firm")
+  folder.save(Records { docket })
+  Clerk { app: App { folder, today: on("2027-05-01") }, session: ui.Session.new((80, 24)) }
+}
+
+// Types the keys, and returns the screen with each run of spaces as one.
+pub fn Clerk.press(edit self, keys: Str) -> Text {
+  @session.send_keys(keys)
+  frame = @session.render((edit provider) => with ui.View = edit provider { view.show(edit @app) })
+  frame.text().lines().map(line => line.words().list().join(" ")).join("\n")
+}
+
+pub fn saved_docket() -> Docket { Folder.open("firm").records.docket }

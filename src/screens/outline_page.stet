@@ -1,0 +1,84 @@
+// The tree of events and deadlines.
+import extra/term_ui as ui
+import extra/tui { Style }
+import /src/app { App }
+import /src/cautions
+import /src/days
+import /src/docket { Docket }
+import /src/explanation
+import /src/plan { EntryId }
+import ./styles
+
+// Deeper entries show their level as a number, to leave room for their titles.
+const max_indent = 8
+
+const columns = [
+  ui.TableColumn { title: "Event or deadline" },
+  ui.TableColumn { title: "Date", width: :fixed(16) },
+  ui.TableColumn { title: "Counted", width: :fixed(24) },
+]
+
+const first_steps = """
+  This docket has no events yet.
+
+  Press 2 to enter the firm's counting rules, and 3 for its holidays.
+  Then press e here to add an event, and a to hang a deadline under it.
+  """
+
+pub fn show(edit app: App) {
+  ui.panel("", height: :fill, () => {
+    if app.docket().outline.is_empty() { return ui.text(first_steps) }
+    app.entry_row = tree(app.docket(), app.entry_row)
+    ui.separator()
+    if app.selected_entry() is some(id) { details(app.docket(), id) }
+  })
+}
+
+// Draws the outline, and returns the row that's selected now.
+pub fn tree(docket: Docket, selected: Size) -> Size {
+  ui.table_list("outline", columns, docket.outline.size, selected, (row, column) => {
+    id = docket.outline[row]
+    match column {
+      0 => title_cell(docket, id)
+      1 => date_cell(docket, id)
+      else => basis_cell(docket, id)
+    }
+  })
+}
+
+fn title_cell(docket: Docket, id: EntryId) {
+  (depth, title) = (docket.places[id].depth, docket.entry(id).title)
+  if depth == 0 { return ui.label(title, style: styles.strong) }
+  level: Text = if depth > max_indent { "{depth}" } else { "" }
+  ui.label("{"  ".repeat(min(depth, max_indent) - 1)}└{level} {title}")
+}
+
+fn date_cell(docket: Docket, id: EntryId) {
+  date = days.show_or_undated(docket.date(id))
+  if not cautions.oddities(docket, id).is_empty() {
+    return ui.label("{date} !", style: styles.caution)
+  }
+
+  ui.label(date, style: date_style(docket, id))
+}
+
+fn date_style(docket: Docket, id: EntryId) -> Style {
+  if docket.date(id) is none { return styles.caution }
+  if docket.entry(id).ordered_day() is none { styles.plain } else { styles.ordered }
+}
+
+fn basis_cell(docket: Docket, id: EntryId) {
+  match docket.entry(id).timing {
+    :event(_) => ui.label("")
+    :deadline(_, :ordered(_, _)) => ui.label("FIXED BY ORDER", style: styles.ordered)
+    :deadline(_, :counted(rule)) => ui.label(docket.plan.rules[rule].rule.period())
+  }
+}
+
+fn details(docket: Docket, id: EntryId) {
+  ui.column(height: :fixed(3), () => {
+    warnings = cautions.all(docket, id)
+    if not warnings.is_empty() { ui.text("! {warnings.join(" ")}", style: styles.caution) }
+    ui.text(explanation.summary(docket, id))
+  })
+}
