@@ -4,6 +4,7 @@ import ./changes { Change }
 import ./days { Day }
 import ./docket { Docket }
 import ./folder { Folder }
+import ./forms { Form, Refusal }
 import ./notice
 import ./plan { EntryId }
 import ./records { Records }
@@ -15,9 +16,6 @@ pub table Page | title: Str | key: Char {
 
 pub type Status = quiet | done(Text) | refused(Text)
 
-// Why a change wasn't made.
-pub data Refusal { reason: Text }
-
 pub data App {
   folder: Folder,
   today: Day,
@@ -25,12 +23,29 @@ pub data App {
   // The selected row of each list.
   entry_row: Size = 0,
   weekday_row: Size = 0,
+  form: Form? = none,
+  starts_at_date: Bool = false,
   status: Status = :quiet,
 }
 
 pub fn App.docket(self) -> read Docket { @folder.records.docket }
 
 pub fn App.selected_entry(self) -> EntryId? { @docket().outline.get(@entry_row) }
+
+pub fn App.open_form(edit self, take form: Form, starts_at_date: Bool = false) {
+  (@form, @starts_at_date) = (form, starts_at_date)
+}
+
+// A form that's refused stays open, so that nothing has to be typed again.
+pub fn App.submit_form(edit self) {
+  form = @form else return
+  @make(form.change(@docket().plan)) catch refusal {
+    @status = :refused(refusal.reason)
+    return
+  }
+
+  @form = none
+}
 
 // Makes a change, or says on the status line why it can't.
 pub fn App.attempt(edit self, change: Change) {
@@ -45,6 +60,11 @@ fn App.make(edit self, change: Change) {
   cause = notice.cause(@docket(), change)
   @save(Records { docket: after, notices: @folder.records.notices })
   @status = :done(cause)
+  if change is :put_entry(id, _) { @select(id) }
+}
+
+fn App.select(edit self, id: EntryId) {
+  @entry_row = @docket().outline.find(id) else panic("every entry is in the outline")
 }
 
 // The screen is drawn from the folder's records, so a change only appears once it's saved.

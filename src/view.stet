@@ -3,6 +3,7 @@ import extra/term_ui as ui
 import ./app { App, Page }
 import ./days
 import ./screens/calendar_page
+import ./screens/dialogs
 import ./screens/outline_page
 import ./screens/styles
 
@@ -17,7 +18,8 @@ pub fn show(edit app: App) {
   header(app)
   page(edit app)
   status_line(app)
-  ui.key_help()
+  if app.form is none { ui.key_help() } else { ui.label("") }
+  dialogs.show(edit app)
 }
 
 fn header(app: App) {
@@ -49,6 +51,7 @@ fn status_line(app: App) {
   match app.status {
     :quiet => ui.label("")
     :done(message) => ui.label(message)
+    :refused(_) if app.form is not none => ui.label("")  // The dialog shows it.
     :refused(reason) => ui.text(reason, style: styles.urgent)
   }
 }

@@ -6,6 +6,7 @@ import /src/cautions
 import /src/days
 import /src/docket { Docket }
 import /src/explanation
+import /src/forms
 import /src/plan { EntryId }
 import ./styles
 
@@ -32,6 +33,20 @@ pub fn show(edit app: App) {
     ui.separator()
     if app.selected_entry() is some(id) { details(app.docket(), id) }
   })
+
+  if ui.is_pressed(:char('e'), help: "event") { app.open_form(forms.new_event(app.docket().plan)) }
+  if app.selected_entry() is some(id) { entry_keys(edit app, id) }
+}
+
+fn entry_keys(edit app: App, id: EntryId) {
+  if ui.is_pressed(:char('a'), help: "add") {
+    app.open_form(forms.new_deadline(app.docket().plan, id))
+  }
+
+  if ui.is_pressed(:enter, help: "edit") { app.open_form(forms.edit_entry(app.docket().plan, id)) }
+  if ui.is_pressed(:char('d'), help: "date") {
+    app.open_form(forms.edit_entry(app.docket().plan, id), starts_at_date: true)
+  }
 }
 
 // Draws the outline, and returns the row that's selected now.

@@ -1,0 +1,81 @@
+// What's been typed into a dialog, and the change that it asks for.
+import unicode
+import ./changes { Change }
+import ./days { Day }
+import ./plan { Basis, Entry, EntryId, Plan, RuleId }
+
+// Why a change wasn't made.
+pub data Refusal { reason: Text }
+
+// The same form adds an entry or edits one, depending on whether its id is new.
+pub data EventForm { id: EntryId, title: Text = "", date: Text = "" }
+
+// `rule_row` is a position among the plan's rules. The row after the last is for no rule.
+pub data DeadlineForm {
+  id: EntryId,
+  parent: EntryId,
+  title: Text = "",
+  rule_row: Size = 0,
+  ordered: Text = "",
+}
+
+pub type Form = event(EventForm) | deadline(DeadlineForm)
+
+pub fn new_event(plan: Plan) -> Form { :event(EventForm { id: plan.unused_entry_id() }) }
+
+pub fn new_deadline(plan: Plan, parent: EntryId) -> Form {
+  :deadline(DeadlineForm { id: plan.unused_entry_id(), parent })
+}
+
+pub fn edit_entry(plan: Plan, id: EntryId) -> Form {
+  entry = plan.entries[id]
+  match entry.timing {
+    :event(date) => :event(EventForm { id, title: entry.title, date: typed(date) })
+    :deadline(parent, _) => :deadline(DeadlineForm {
+      id,
+      parent,
+      title: entry.title,
+      rule_row: plan.rules.keys().find_where(rule => entry.rule() == rule) else plan.rules.size,
+      ordered: typed(entry.ordered_day()),
+    })
+  }
+}
+
+fn typed(date: Day?) -> Text {
+  if date is some(day) { days.plain(day) } else { "" }
+}
+
+pub fn Form.change(self, plan: Plan) -> Change {
+  match self {
+    :event(form) => :put_entry(form.id, Entry {
+      title: name(form.title),
+      timing: :event(optional_date(form.date)),
+    })
+    :deadline(form) => {
+      title = name(form.title)
+      basis = basis_of(plan.rules.keys().get(form.rule_row), optional_date(form.ordered))
+      :put_entry(form.id, Entry { title, timing: :deadline(form.parent, basis) })
+    }
+  }
+}
+
+fn basis_of(rule: RuleId?, ordered: Day?) -> Basis {
+  if ordered is some(day) { return :ordered(day, rule) }
+  :counted(rule else fail Refusal { reason: "A deadline needs a rule, or a date fixed by order." })
+}
+
+fn name(text: Str) -> Text {
+  trimmed = unicode.trim(text)
+  if trimmed.is_empty() { fail Refusal { reason: "It needs a name." } }
+  trimmed
+}
+
+// Only a blank means no date. A slip of the keys mustn't undate an event or lift an order.
+fn optional_date(text: Str) -> Day? {
+  if text.is_blank() { return none }
+  required_date(text)
+}
+
+fn required_date(text: Str) -> Day {
+  days.parse(text) else fail Refusal { reason: "That isn't a date. Write it as in 2027-03-01." }
+}

@@ -1,0 +1,89 @@
+// The dialog for each form.
+import extra/term_ui as ui
+import /src/app { App }
+import /src/days
+import /src/forms { DeadlineForm, EventForm }
+import /src/plan { Plan }
+import ./styles
+
+const width: ui.Length = :at_most(72)
+const label_width = 16
+
+pub fn show(edit app: App) {
+  if app.form is none { return }
+  ui.dialog("form", heading(app), width: width, () => {
+    if app.starts_at_date { ui.autofocus("date") }
+    is_entered = fields(edit app)
+    ui.separator()
+    if app.status is :refused(reason) { ui.text(reason, style: styles.urgent) }
+    ui.label("Enter save   Tab next field   Ctrl-U clear it   Esc cancel", style: styles.muted)
+
+    if is_entered or ui.is_pressed(:enter) { app.submit_form() }
+    if ui.is_pressed(:escape) { app.form = none }
+  })
+}
+
+fn heading(app: App) -> Text {
+  match app.form else panic("a dialog has a form") {
+    :event(_) => "Event"
+    :deadline(form) => "Deadline under \"{app.docket().entry(form.parent).title}\""
+  }
+}
+
+// This and the functions below return true when Enter is pressed in a text field.
+fn fields(edit app: App) -> Bool {
+  plan = app.folder.records.docket.plan
+  edit open = app.form else return false
+  match edit open {
+    :event(form) => event_fields(edit form)
+    :deadline(form) => deadline_fields(edit form, plan)
+  }
+}
+
+fn event_fields(edit form: EventForm) -> Bool {
+  on_title = text_field("title", "Name", edit form.title, "Hearing on the motion")
+  on_date = date_field("Date", edit form.date, "Leave it blank if it isn't known yet.")
+  on_title or on_date
+}
+
+fn deadline_fields(edit form: DeadlineForm, plan: Plan) -> Bool {
+  on_title = text_field("title", "Name", edit form.title, "Reply brief")
+  labeled("Rule", () => form.rule_row = rule_choice(plan, form.rule_row))
+  on_date = date_field("Fixed by order", edit form.ordered, "Leave it blank to count by the rule.")
+  on_title or on_date
+}
+
+fn rule_choice(plan: Plan, selected: Size) -> Size {
+  rules = plan.rules.values()
+  ui.list("rule", rules.size + 1, selected, height: :fixed(min(rules.size + 1, 8)), row => {
+    mark = if row == selected { "(*)" } else { "( )" }
+    named = rules.get(row) else return ui.label("{mark} No rule, only an order")
+    ui.label("{mark} {named.name}: {named.rule.text()}")
+  })
+}
+
+fn labeled(title: Str, children: fn()) {
+  ui.row(() => {
+    ui.label(title, style: styles.strong, width: :fixed(label_width))
+    children()
+  })
+}
+
+fn text_field(name: Str, title: Str, edit value: Text, example: Str) -> Bool {
+  var is_entered = false
+  labeled(title, () => is_entered = ui.text_input(name, edit value, placeholder: example))
+  is_entered
+}
+
+// Reads the date back with its day of the week, which shows up most slips.
+fn date_field(title: Str, edit value: Text, if_blank: Str) -> Bool {
+  is_entered = text_field("date", title, edit value, "YYYY-MM-DD")
+  hint: Text = match days.parse(value) {
+    some(day) => "{days.show(day)}. Add +7 or -7 to shift it by a week."
+    none if value.is_blank() => if_blank
+    none => "Not a date yet."
+  }
+
+  labeled("", () => ui.label(hint, style: styles.muted))
+  is_entered
+}

@@ -1,0 +1,52 @@
+import system { FakeDisk }
+import /src/clerk { Clerk, clear, down, escape, saved_docket }
+import /src/samples { brief, exhibits, hearing, lawsuit, on }
+
+with Fs, Disk, FileInfo, FileControl = FakeDisk.new()
+
+test "an event is added, and a deadline under it" {
+  var clerk = Clerk(lawsuit())
+  expect clerk.press("eMediation\t2027-07-01").contains("Thu 2027-07-01")
+  expect clerk.press("\raStatement\t{down}\r")
+    .contains("└ Statement Thu 2027-06-24 5 working days before")
+}
+
+test "a hearing is postponed by adding days to its date" {
+  var clerk = Clerk(lawsuit())
+  _ = clerk.press("{down.repeat(3)}d +14\r")
+  expect saved_docket().date(hearing) == on("2027-06-17")
+  expect saved_docket().date(brief) == on("2027-06-10")
+}
+
+test "a deadline is fixed by order" {
+  var clerk = Clerk(lawsuit())
+  _ = clerk.press("{down.repeat(4)}d2027-05-29\r")
+  expect saved_docket().entry(brief).ordered_day() == on("2027-05-29")
+}
+
+test "lifting an order goes back to the rule" {
+  var clerk = Clerk(lawsuit())
+  _ = clerk.press("{down.repeat(5)}d{clear}\r")
+  expect saved_docket().date(exhibits) == on("2027-05-26")
+}
+
+test "opening an entry and saving it changes nothing" {
+  var clerk = Clerk(lawsuit())
+  _ = clerk.press("{down.repeat(each(0..8))}\r\r")
+  expect saved_docket().plan == lawsuit().plan and clerk.app.form is none
+}
+
+test "a mistake is explained, and what was typed is kept until Esc" {
+  (keys, reason) = each(
+    ("e \t2027-07-01", "It needs a name."),
+    ("eMediation\t2027-06-31", "That isn't a date."),
+    ("aSurreply\t{down}{down}", "A deadline needs a rule, or a date fixed by order."),
+    ("d{clear}9999-12-30", "would fall outside the years"),
+  )
+  var clerk = Clerk(lawsuit())
+  _ = clerk.press(keys)
+  typed = clerk.app.form
+  expect clerk.press("\r").contains(reason) and clerk.app.form == typed
+  _ = clerk.press(escape)
+  expect clerk.app.form is none and saved_docket().plan == lawsuit().plan
+}
