@@ -11,6 +11,7 @@ import ./records { Records }
 
 pub table Page | title: Str | key: Char {
   outline      | "Outline"  | '1'
+  rules        | "Rules"    | '2'
   calendar     | "Calendar" | '3'
 }
 
@@ -22,6 +23,7 @@ pub data App {
   page: Page = :outline,
   // The selected row of each list.
   entry_row: Size = 0,
+  rule_row: Size = 0,
   weekday_row: Size = 0,
   form: Form? = none,
   starts_at_date: Bool = false,
@@ -61,6 +63,9 @@ fn App.make(edit self, change: Change) {
   @save(Records { docket: after, notices: @folder.records.notices })
   @status = :done(cause)
   if change is :put_entry(id, _) { @select(id) }
+  if change is :put_rule(id, _) {
+    @rule_row = after.plan.rules.keys().find(id) else panic("it was just put")
+  }
 }
 
 fn App.select(edit self, id: EntryId) {

@@ -1,8 +1,9 @@
 // What's been typed into a dialog, and the change that it asks for.
 import unicode
 import ./changes { Change }
+import ./counting { Count, Rule, Unit, Way }
 import ./days { Day }
-import ./plan { Basis, Entry, EntryId, Plan, RuleId }
+import ./plan { Basis, Entry, EntryId, NamedRule, Plan, RuleId }
 
 // Why a change wasn't made.
 pub data Refusal { reason: Text }
@@ -19,7 +20,16 @@ pub data DeadlineForm {
   ordered: Text = "",
 }
 
-pub type Form = event(EventForm) | deadline(DeadlineForm)
+pub data RuleForm {
+  id: RuleId,
+  name: Text = "",
+  count: Text = "",
+  unit: Unit = :calendar_days,
+  way: Way = :later,
+  roll: Way = :later,
+}
+
+pub type Form = event(EventForm) | deadline(DeadlineForm) | rule(RuleForm)
 
 pub fn new_event(plan: Plan) -> Form { :event(EventForm { id: plan.unused_entry_id() }) }
 
@@ -41,6 +51,20 @@ pub fn edit_entry(plan: Plan, id: EntryId) -> Form {
   }
 }
 
+pub fn new_rule(plan: Plan) -> Form { :rule(RuleForm { id: plan.unused_rule_id() }) }
+
+pub fn edit_rule(plan: Plan, id: RuleId) -> Form {
+  (name, rule) = (plan.rules[id].name, plan.rules[id].rule)
+  :rule(RuleForm {
+    id,
+    name,
+    count: "{rule.count}",
+    unit: rule.unit,
+    way: rule.way,
+    roll: rule.roll,
+  })
+}
+
 fn typed(date: Day?) -> Text {
   if date is some(day) { days.plain(day) } else { "" }
 }
@@ -48,14 +72,18 @@ fn typed(date: Day?) -> Text {
 pub fn Form.change(self, plan: Plan) -> Change {
   match self {
     :event(form) => :put_entry(form.id, Entry {
-      title: name(form.title),
+      title: required_name(form.title),
       timing: :event(optional_date(form.date)),
     })
     :deadline(form) => {
-      title = name(form.title)
+      title = required_name(form.title)
       basis = basis_of(plan.rules.keys().get(form.rule_row), optional_date(form.ordered))
       :put_entry(form.id, Entry { title, timing: :deadline(form.parent, basis) })
     }
+    :rule(form) => :put_rule(form.id, NamedRule {
+      name: required_name(form.name),
+      rule: Rule { count: day_count(form.count), unit: form.unit, way: form.way, roll: form.roll },
+    })
   }
 }
 
@@ -64,10 +92,17 @@ fn basis_of(rule: RuleId?, ordered: Day?) -> Basis {
   :counted(rule else fail Refusal { reason: "A deadline needs a rule, or a date fixed by order." })
 }
 
-fn name(text: Str) -> Text {
+fn required_name(text: Str) -> Text {
   trimmed = unicode.trim(text)
   if trimmed.is_empty() { fail Refusal { reason: "It needs a name." } }
   trimmed
+}
+
+fn day_count(text: Str) -> Count {
+  if text.trim().to_int() is some(number) and Count.of(number) is some(count) { return count }
+  fail Refusal {
+    reason: "The days have to be a whole number from 0 to {counting.max_count.with_commas()}.",
+  }
 }
 
 // Only a blank means no date. A slip of the keys mustn't undate an event or lift an order.

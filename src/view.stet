@@ -5,6 +5,7 @@ import ./days
 import ./screens/calendar_page
 import ./screens/dialogs
 import ./screens/outline_page
+import ./screens/rules_page
 import ./screens/styles
 
 // This runs several times for each key, so the docket changes only inside a handler.
@@ -37,6 +38,7 @@ fn header(app: App) {
 fn page(edit app: App) {
   match app.page {
     :outline => outline_page.show(edit app)
+    :rules => rules_page.show(edit app)
     :calendar => calendar_page.show(edit app)
   }
 

@@ -1,8 +1,9 @@
 // The dialog for each form.
 import extra/term_ui as ui
 import /src/app { App }
+import /src/counting { Unit, Way }
 import /src/days
-import /src/forms { DeadlineForm, EventForm }
+import /src/forms { DeadlineForm, EventForm, RuleForm }
 import /src/plan { Plan }
 import ./styles
 
@@ -27,6 +28,7 @@ fn heading(app: App) -> Text {
   match app.form else panic("a dialog has a form") {
     :event(_) => "Event"
     :deadline(form) => "Deadline under \"{app.docket().entry(form.parent).title}\""
+    :rule(_) => "Counting rule"
   }
 }
 
@@ -37,6 +39,7 @@ fn fields(edit app: App) -> Bool {
   match edit open {
     :event(form) => event_fields(edit form)
     :deadline(form) => deadline_fields(edit form, plan)
+    :rule(form) => rule_fields(edit form)
   }
 }
 
@@ -60,6 +63,35 @@ fn rule_choice(plan: Plan, selected: Size) -> Size {
     named = rules.get(row) else return ui.label("{mark} No rule, only an order")
     ui.label("{mark} {named.name}: {named.rule.text()}")
   })
+}
+
+fn rule_fields(edit form: RuleForm) -> Bool {
+  on_name = text_field("name", "Name", edit form.name, "Time to respond")
+  on_count = text_field("count", "Days", edit form.count, "a number")
+  choice("Counting", edit form.unit, [
+    (Unit.calendar_days, "calendar days"),
+    (Unit.working_days, "working days"),
+  ])
+  choice("Direction", edit form.way, [
+    (Way.later, "after the trigger"),
+    (Way.earlier, "before the trigger"),
+  ])
+  choice("On a closed day", edit form.roll, [
+    (Way.later, "roll later"),
+    (Way.earlier, "roll earlier"),
+  ])
+  labeled("", () => ui.label("Left and Right choose.", style: styles.muted))
+  on_name or on_count
+}
+
+fn choice<T: Equal + Copy>(title: Str, edit value: T, options: [(T, Str)]) {
+  from options
+
+  var chosen: Size =
+    options.find_where(option => option.0 == value) else panic("every value is an option")
+  titles = options.map(option => "{if option.0 == value { "(*)" } else { "( )" }} {option.1}")
+  labeled(title, () => ui.tabs(title, titles.map(text => text[..]), edit chosen))
+  value = options[chosen].0
 }
 
 fn labeled(title: Str, children: fn()) {
