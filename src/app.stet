@@ -24,6 +24,7 @@ pub data App {
   // The selected row of each list.
   entry_row: Size = 0,
   rule_row: Size = 0,
+  holiday_row: Size = 0,
   weekday_row: Size = 0,
   form: Form? = none,
   starts_at_date: Bool = false,

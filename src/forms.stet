@@ -29,7 +29,9 @@ pub data RuleForm {
   roll: Way = :later,
 }
 
-pub type Form = event(EventForm) | deadline(DeadlineForm) | rule(RuleForm)
+pub data HolidayForm { name: Text = "", date: Text = "" }
+
+pub type Form = event(EventForm) | deadline(DeadlineForm) | rule(RuleForm) | holiday(HolidayForm)
 
 pub fn new_event(plan: Plan) -> Form { :event(EventForm { id: plan.unused_entry_id() }) }
 
@@ -84,6 +86,7 @@ pub fn Form.change(self, plan: Plan) -> Change {
       name: required_name(form.name),
       rule: Rule { count: day_count(form.count), unit: form.unit, way: form.way, roll: form.roll },
     })
+    :holiday(form) => :put_holiday(required_date(form.date), required_name(form.name))
   }
 }
 

@@ -50,7 +50,7 @@ test "Ctrl-C isn't a success" with scenarios {
 test "a change that's on the screen survives a kill" with scenarios {
   with_lawsuit(() => {
     program = start("firm")
-    press(program, "3 ", "Closed Mondays.")
+    press(program, "3\t ", "Closed Mondays.")
     program.signal(:kill)
     _ = program.wait_for_exit(1s)
     press(start("firm"), "", "Tue 2027-05-25")
@@ -61,7 +61,7 @@ test "a second window on the same docket is refused, and the first carries on" w
   with_lawsuit(() => {
     first = start("firm")
     second = start_command("firm", has_terminal: true)
-    press(first, "3 ", "Closed Mondays.")
+    press(first, "3\t ", "Closed Mondays.")
     expect second.wait_for_exit(1s) == 1 and screen(second).contains("open in another window")
   })
 }

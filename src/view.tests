@@ -28,13 +28,13 @@ test "an odd date is marked, and its row says why" {
 
 test "closing a day of the week recounts the docket, and saves it" {
   var clerk = Clerk(lawsuit())
-  _ = clerk.press("3 ")
+  _ = clerk.press("3\t ")
   expect saved_docket().date(reply) == on("2027-05-25")
 }
 
 test "a change that can't be saved isn't made" {
   var clerk = Clerk(lawsuit())
   Fs.free_bytes = 0
-  screen = clerk.press("3 ")
+  screen = clerk.press("3\t ")
   expect screen.contains("Not saved") and screen.contains("Monday open")
 }

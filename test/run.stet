@@ -29,7 +29,7 @@ fn main() {
   terminal = Exec.stream(child, :input) else panic("it has no terminal")
   var screen = tui.Pane.new(80, 24, 0)
   wait_for(terminal, edit screen, "no events yet")
-  terminal.add("3 ".bytes)
+  terminal.add("3\t ".bytes)
   wait_for(terminal, edit screen, "Closed Mondays.")
   terminal.add("q".bytes)
 

@@ -3,7 +3,7 @@ import extra/term_ui as ui
 import /src/app { App }
 import /src/counting { Unit, Way }
 import /src/days
-import /src/forms { DeadlineForm, EventForm, RuleForm }
+import /src/forms { DeadlineForm, EventForm, HolidayForm, RuleForm }
 import /src/plan { Plan }
 import ./styles
 
@@ -29,6 +29,7 @@ fn heading(app: App) -> Text {
     :event(_) => "Event"
     :deadline(form) => "Deadline under \"{app.docket().entry(form.parent).title}\""
     :rule(_) => "Counting rule"
+    :holiday(_) => "Holiday"
   }
 }
 
@@ -40,6 +41,7 @@ fn fields(edit app: App) -> Bool {
     :event(form) => event_fields(edit form)
     :deadline(form) => deadline_fields(edit form, plan)
     :rule(form) => rule_fields(edit form)
+    :holiday(form) => holiday_fields(edit form)
   }
 }
 
@@ -82,6 +84,12 @@ fn rule_fields(edit form: RuleForm) -> Bool {
   ])
   labeled("", () => ui.label("Left and Right choose.", style: styles.muted))
   on_name or on_count
+}
+
+fn holiday_fields(edit form: HolidayForm) -> Bool {
+  on_name = text_field("name", "Name", edit form.name, "Memorial Day")
+  on_date = date_field("Date", edit form.date, "Each year's holiday is entered by itself.")
+  on_name or on_date
 }
 
 fn choice<T: Equal + Copy>(title: Str, edit value: T, options: [(T, Str)]) {
