@@ -5,7 +5,7 @@ import ./days { Day }
 import ./docket { Docket }
 import ./folder { Folder }
 import ./forms { Form, Refusal }
-import ./notice
+import ./notice { Notice }
 import ./plan { EntryId }
 import ./records { Records }
 
@@ -13,7 +13,11 @@ pub table Page | title: Str | key: Char {
   outline      | "Outline"  | '1'
   rules        | "Rules"    | '2'
   calendar     | "Calendar" | '3'
+  notices      | "Notices"  | '4'
 }
+
+// A sheet covers the page until it's closed.
+pub type Sheet = notice(index: Size)
 
 pub type Status = quiet | done(Text) | refused(Text)
 
@@ -26,12 +30,16 @@ pub data App {
   rule_row: Size = 0,
   holiday_row: Size = 0,
   weekday_row: Size = 0,
+  notice_row: Size = 0,
+  sheet: Sheet? = none,
   form: Form? = none,
   starts_at_date: Bool = false,
   status: Status = :quiet,
 }
 
 pub fn App.docket(self) -> read Docket { @folder.records.docket }
+
+pub fn App.notices(self) -> [Frozen<Notice>] { @folder.records.notices }
 
 pub fn App.selected_entry(self) -> EntryId? { @docket().outline.get(@entry_row) }
 
@@ -61,8 +69,11 @@ fn App.make(edit self, change: Change) {
   }
 
   cause = notice.cause(@docket(), change)
-  @save(Records { docket: after, notices: @folder.records.notices })
-  @status = :done(cause)
+
+  // A new entry has no earlier date that anyone could be relying on.
+  is_new_entry = change is :put_entry(id, _) and not @docket().has(id)
+  @commit(after, if is_new_entry { none } else { notice.draft(cause, @docket(), after, @today) })
+  @status = :done(if @sheet is none { cause } else { "Saved." })
   if change is :put_entry(id, _) { @select(id) }
   if change is :put_rule(id, _) {
     @rule_row = after.plan.rules.keys().find(id) else panic("it was just put")
@@ -74,8 +85,11 @@ fn App.select(edit self, id: EntryId) {
 }
 
 // The screen is drawn from the folder's records, so a change only appears once it's saved.
-fn App.save(edit self, take updated: Records) {
-  @folder.save(updated) catch e { fail Refusal { reason: why_not_saved(e) } }
+fn App.commit(edit self, take docket: Docket, issued: Notice?) {
+  var notices = @folder.records.notices
+  if issued is some(new) { notices.push(Frozen.of(new)) }
+  @folder.save(Records { docket, notices }) catch e { fail Refusal { reason: why_not_saved(e) } }
+  @sheet = if issued is none { none } else { :notice(@notices().size - 1) }
 }
 
 fn why_not_saved(error: io.Error) -> Text {
@@ -84,4 +98,10 @@ fn why_not_saved(error: io.Error) -> Text {
   }
 
   "Not saved: {error.unquoted()}"
+}
+
+pub fn App.print_notice(edit self, index: Size) {
+  @status = :done("Printed to {@folder.print_notice(index)}") catch e {
+    :refused("Not printed: {e.unquoted()}")
+  }
 }

@@ -1,6 +1,7 @@
 // deadlines FOLDER
 //
-// Opens the docket in FOLDER, and shows it on the terminal until the clerk quits.
+// Opens the docket in FOLDER, and shows it on the terminal until the clerk quits. Then it prints
+// the change notices that were issued meanwhile.
 import cli
 import io
 import screen_io { ScreenIo }
@@ -65,7 +66,16 @@ fn run(path: Path) -> ui.Ending {
   }
 
   var app = App { folder: opened, today: today(local) }
-  run_on_screen(edit app, local) catch e { fail Failure { message: "can't use the terminal: {e}" } }
+  old_notices = app.notices().size
+  ending = run_on_screen(edit app, local) catch e {
+    fail Failure { message: "can't use the terminal: {e}" }
+  }
+
+  for index in old_notices..app.notices().size {
+    Console.print(app.notices()[index].printed(index + 1))
+  }
+
+  ending
 }
 
 fn main() -> u8 {

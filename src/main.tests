@@ -39,6 +39,20 @@ test "a new folder starts empty, and q quits" with scenarios {
   })
 }
 
+test "quitting prints this run's notices, and not earlier ones" with scenarios {
+  with_lawsuit(() => {
+    for number in 1..=2 {
+      program = start("firm")
+      press(program, "d -1\r", "NEWLY EARLIER")
+      program.type_text("q")
+      expect program.wait_for_exit(1s) == 0
+      printed = screen(program)
+      expect printed.starts_with("Change notice {number},") and printed.count("Change notice") == 1
+      expect printed.contains("Answer (Service)")
+    }
+  })
+}
+
 test "Ctrl-C isn't a success" with scenarios {
   with_lawsuit(() => {
     program = start("firm")

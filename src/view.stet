@@ -4,6 +4,7 @@ import ./app { App, Page }
 import ./days
 import ./screens/calendar_page
 import ./screens/dialogs
+import ./screens/notices_page
 import ./screens/outline_page
 import ./screens/rules_page
 import ./screens/styles
@@ -17,7 +18,12 @@ pub fn show(edit app: App) {
   })
 
   header(app)
-  page(edit app)
+  match app.sheet {
+    none => page(edit app)
+    some(:notice(index)) => notices_page.show_one(edit app, index)
+  }
+
+  if ui.is_pressed(:char('q'), help: "quit") { ui.quit() }
   status_line(app)
   if app.form is none { ui.key_help() } else { ui.label("") }
   dialogs.show(edit app)
@@ -40,13 +46,12 @@ fn page(edit app: App) {
     :outline => outline_page.show(edit app)
     :rules => rules_page.show(edit app)
     :calendar => calendar_page.show(edit app)
+    :notices => notices_page.show(edit app)
   }
 
   for tab in Page.all {
     if ui.is_pressed(:char(tab.key)) { app.page = tab }
   }
-
-  if ui.is_pressed(:char('q'), help: "quit") { ui.quit() }
 }
 
 fn status_line(app: App) {

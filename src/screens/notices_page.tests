@@ -1,0 +1,34 @@
+import io
+import system { FakeDisk }
+import /src/clerk { Clerk, down }
+import /src/samples { lawsuit }
+
+with Fs, Disk, FileInfo, FileControl = FakeDisk.new()
+
+test "a change that affects dates shows its notice at once" {
+  var clerk = Clerk(lawsuit())
+  screen = clerk.press("{down.repeat(3)}d -1\r")
+  expect screen.contains("Change notice 1, Sat 2027-05-01") and screen.contains("NEWLY EARLIER")
+  expect screen.contains("Tue 2027-05-25 was Wed 2027-05-26, -1 day Brief (Hearing)")
+  expect clerk.press("\r").contains("└ Brief Tue 2027-05-25")
+}
+
+test "entering something new, or renaming it, needs no notice" {
+  var clerk = Clerk(lawsuit())
+  expect clerk.press("aMotion\r\r to dismiss\r4").contains("There are no notices yet.")
+}
+
+test "an older notice can be read again and printed" {
+  var clerk = Clerk(lawsuit())
+  _ = clerk.press("d +1\r\rd +1\r\r4{down}")
+  expect clerk.press("\r").contains(`Set "Service" to Tue 2027-05-04.`)
+  expect clerk.press("p").contains("Printed to firm/notice-1.txt")
+  expect io.read_text("firm/notice-1.txt").contains("Fri 2027-05-14  was Thu 2027-05-13, +1 day")
+}
+
+test "it says so if a notice can't be printed" {
+  var clerk = Clerk(lawsuit())
+  _ = clerk.press("d +1\r")
+  Fs.free_bytes = 0
+  expect clerk.press("p").contains("Not printed")
+}
