@@ -17,7 +17,13 @@ pub table Page | title: Str | key: Char {
 }
 
 // A sheet covers the page until it's closed.
-pub type Sheet = notice(index: Size)
+pub type Sheet = notice(index: Size) | moving(Move)
+
+// A deadline that's been picked up, and the row of the outline that it would hang under.
+pub data Move { id: EntryId, target_row: Size, preview: Preview }
+
+// What a change would do, if it were made.
+pub type Preview = impossible(reason: Text) | no_effect | affects(lines: Frozen<List<Text>>)
 
 pub type Status = quiet | done(Text) | refused(Text)
 
@@ -58,6 +64,24 @@ pub fn App.submit_form(edit self) {
   @form = none
 }
 
+pub fn App.start_move(edit self, id: EntryId) {
+  match @docket().entry(id).parent() {
+    some(parent) => @aim_move(id, @docket().row_of(parent))
+    none => @status = :refused("Only a deadline can be moved. An event is the top of its chain.")
+  }
+}
+
+pub fn App.aim_move(edit self, id: EntryId, target_row: Size) {
+  preview = @preview(:move(id, @docket().outline[target_row]))
+  @sheet = :moving(Move { id, target_row, preview })
+}
+
+fn App.preview(self, change: Change) -> Preview {
+  after = changes.apply(@docket(), change) catch problem { return :impossible(problem.message()) }
+  draft = notice.draft("", @docket(), after, @today) else return :no_effect
+  :affects(Frozen.of(draft.lines))
+}
+
 // Makes a change, or says on the status line why it can't.
 pub fn App.attempt(edit self, change: Change) {
   @make(change) catch refusal { @status = :refused(refusal.reason) }
@@ -74,14 +98,10 @@ fn App.make(edit self, change: Change) {
   is_new_entry = change is :put_entry(id, _) and not @docket().has(id)
   @commit(after, if is_new_entry { none } else { notice.draft(cause, @docket(), after, @today) })
   @status = :done(if @sheet is none { cause } else { "Saved." })
-  if change is :put_entry(id, _) { @select(id) }
+  if change is :put_entry(id, _) | :move(id, _) { @entry_row = after.row_of(id) }
   if change is :put_rule(id, _) {
     @rule_row = after.plan.rules.keys().find(id) else panic("it was just put")
   }
-}
-
-fn App.select(edit self, id: EntryId) {
-  @entry_row = @docket().outline.find(id) else panic("every entry is in the outline")
 }
 
 // The screen is drawn from the folder's records, so a change only appears once it's saved.

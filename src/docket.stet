@@ -45,7 +45,7 @@ pub type Problem = never_open | adrift(Text) | missing_rule(Text) | off_calendar
 pub fn Problem.message(self) -> Text {
   match self {
     :never_open => "At least one day of the week has to be open."
-    :adrift(title) => "\"{title}\" wouldn't hang from any event."
+    :adrift(title) => "\"{title}\" would have no event above it. A branch can't hang under itself."
     :missing_rule(title) => "\"{title}\" needs a rule that wouldn't be there."
     :off_calendar(title) => "\"{title}\" would fall outside the years 0 to 9999."
   }
@@ -112,9 +112,13 @@ pub fn Docket.entry(self, id: EntryId) -> read Entry { @plan.entries[id] }
 // Returns none if the entry is undated, or isn't in this docket.
 pub fn Docket.date(self, id: EntryId) -> Day? { (try @places.get(id)).date }
 
+pub fn Docket.row_of(self, id: EntryId) -> Size {
+  @outline.find(id) else panic("every entry is in the outline")
+}
+
 // Returns an entry and everything below it, in outline order.
 pub fn Docket.branch(self, id: EntryId) -> [EntryId] {
-  start = @outline.find(id) else panic("every entry is in the outline")
+  start = @row_of(id)
   depth = @places[id].depth
   var end = start + 1
   while end < @outline.size and @places[@outline[end]].depth > depth { end += 1 }

@@ -6,6 +6,7 @@ import ./screens/calendar_page
 import ./screens/dialogs
 import ./screens/notices_page
 import ./screens/outline_page
+import ./screens/proposals
 import ./screens/rules_page
 import ./screens/styles
 
@@ -21,6 +22,7 @@ pub fn show(edit app: App) {
   match app.sheet {
     none => page(edit app)
     some(:notice(index)) => notices_page.show_one(edit app, index)
+    some(:moving(move)) => proposals.show_move(edit app, move)
   }
 
   if ui.is_pressed(:char('q'), help: "quit") { ui.quit() }

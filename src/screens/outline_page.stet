@@ -47,6 +47,8 @@ fn entry_keys(edit app: App, id: EntryId) {
   if ui.is_pressed(:char('d'), help: "date") {
     app.open_form(forms.edit_entry(app.docket().plan, id), starts_at_date: true)
   }
+
+  if ui.is_pressed(:char('m'), help: "move") { app.start_move(id) }
 }
 
 // Draws the outline, and returns the row that's selected now.

@@ -1,0 +1,28 @@
+// Moving a branch. It shows every date that would be affected before anything is changed.
+import extra/term_ui as ui
+import /src/app { App, Move, Preview }
+import ./notices_page
+import ./outline_page
+import ./styles
+
+pub fn show_move(edit app: App, move: Move) {
+  ui.panel("Hang \"{app.docket().entry(move.id).title}\" under…", height: :fill, () => {
+    row = outline_page.tree(app.docket(), move.target_row)
+    if row != move.target_row { app.aim_move(move.id, row) }
+  })
+
+  ui.panel("Dates affected (Tab to scroll)", height: :fill, () => preview(move.preview))
+  if ui.is_pressed(:enter, help: "move it here") {
+    app.attempt(:move(move.id, app.docket().outline[move.target_row]))
+  }
+
+  if ui.is_pressed(:escape, help: "cancel") { app.sheet = none }
+}
+
+fn preview(outcome: Preview) {
+  match outcome {
+    :impossible(reason) => ui.text(reason, style: styles.urgent)
+    :no_effect => ui.text("No date would change.")
+    :affects(lines) => ui.scroll_list("preview", lines.size, row => notices_page.line(lines[row]))
+  }
+}

@@ -1,0 +1,41 @@
+import system { FakeDisk }
+import /src/clerk { Clerk, down, escape, saved_docket, up }
+import /src/samples { answer, hearing, lawsuit, on, reply }
+
+with Fs, Disk, FileInfo, FileControl = FakeDisk.new()
+
+test "each place that a branch could go shows its dates, and Esc changes nothing" {
+  var clerk = Clerk(lawsuit())
+  expect clerk.press("{down}m").contains("No date would change.")
+  under_hearing = clerk.press(down.repeat(3))
+  expect under_hearing.contains("Mon 2027-06-14 was Thu 2027-05-13, +32 days Answer (Hearing)")
+  expect under_hearing.contains("Thu 2027-06-24 was Mon 2027-05-24, +31 days Reply (Hearing)")
+  expect clerk.press(down.repeat(4)).contains("UNDATED was Mon 2027-05-24 Reply (Trial)")
+  _ = clerk.press(escape)
+  expect clerk.app.sheet is none and saved_docket().plan == lawsuit().plan
+}
+
+test "Enter moves the branch, issues the notice, and keeps the branch selected" {
+  var clerk = Clerk(lawsuit())
+  expect clerk.press("{down}m{down.repeat(3)}\r").contains(`Moved "Answer" under "Hearing".`)
+  expect saved_docket().entry(answer).parent() == hearing
+  expect saved_docket().date(reply) == on("2027-06-24")
+  expect clerk.app.selected_entry() == answer
+}
+
+test "a move to an earlier trigger lists newly earlier deadlines" {
+  var clerk = Clerk(lawsuit())
+  screen = clerk.press("{down.repeat(4)}m{up.repeat(3)}\r")
+  expect screen.contains("NEWLY EARLIER") and screen.contains("! This is already past.")
+}
+
+test "a branch can't be hung under itself" {
+  var clerk = Clerk(lawsuit())
+  expect clerk.press("{down}m{down.repeat(each(1, 2))}\r").contains("can't hang under itself")
+  expect saved_docket().plan == lawsuit().plan
+}
+
+test "an event isn't moved" {
+  var clerk = Clerk(lawsuit())
+  expect clerk.press("m").contains("Only a deadline can be moved.") and clerk.app.sheet is none
+}
