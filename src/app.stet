@@ -17,7 +17,7 @@ pub table Page | title: Str | key: Char {
 }
 
 // A sheet covers the page until it's closed.
-pub type Sheet = notice(index: Size) | moving(Move)
+pub type Sheet = notice(index: Size) | moving(Move) | removing(EntryId, Preview)
 
 // A deadline that's been picked up, and the row of the outline that it would hang under.
 pub data Move { id: EntryId, target_row: Size, preview: Preview }
@@ -74,6 +74,10 @@ pub fn App.start_move(edit self, id: EntryId) {
 pub fn App.aim_move(edit self, id: EntryId, target_row: Size) {
   preview = @preview(:move(id, @docket().outline[target_row]))
   @sheet = :moving(Move { id, target_row, preview })
+}
+
+pub fn App.start_removal(edit self, id: EntryId) {
+  @sheet = :removing(id, @preview(:remove_entry(id)))
 }
 
 fn App.preview(self, change: Change) -> Preview {

@@ -23,6 +23,7 @@ pub fn show(edit app: App) {
     none => page(edit app)
     some(:notice(index)) => notices_page.show_one(edit app, index)
     some(:moving(move)) => proposals.show_move(edit app, move)
+    some(:removing(id, preview)) => proposals.show_removal(edit app, id, preview)
   }
 
   if ui.is_pressed(:char('q'), help: "quit") { ui.quit() }

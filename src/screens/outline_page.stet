@@ -49,6 +49,7 @@ fn entry_keys(edit app: App, id: EntryId) {
   }
 
   if ui.is_pressed(:char('m'), help: "move") { app.start_move(id) }
+  if ui.is_pressed(:char('x'), help: "remove") { app.start_removal(id) }
 }
 
 // Draws the outline, and returns the row that's selected now.

@@ -1,6 +1,8 @@
-// Moving a branch. It shows every date that would be affected before anything is changed.
+// Moving or removing a branch. Each shows every date that would be affected before anything is
+// changed.
 import extra/term_ui as ui
 import /src/app { App, Move, Preview }
+import /src/plan { EntryId }
 import ./notices_page
 import ./outline_page
 import ./styles
@@ -17,6 +19,13 @@ pub fn show_move(edit app: App, move: Move) {
   }
 
   if ui.is_pressed(:escape, help: "cancel") { app.sheet = none }
+}
+
+pub fn show_removal(edit app: App, id: EntryId, outcome: Preview) {
+  question = "Remove \"{app.docket().entry(id).title}\" and everything under it?"
+  ui.panel(question, height: :fill, () => preview(outcome))
+  if ui.is_pressed(:char('y'), help: "remove") { app.attempt(:remove_entry(id)) }
+  if ui.is_pressed(:escape, help: "keep") { app.sheet = none }
 }
 
 fn preview(outcome: Preview) {

@@ -39,3 +39,18 @@ test "an event isn't moved" {
   var clerk = Clerk(lawsuit())
   expect clerk.press("m").contains("Only a deadline can be moved.") and clerk.app.sheet is none
 }
+
+test "a removal lists the whole branch, and waits for a y" {
+  var clerk = Clerk(lawsuit())
+  screen = clerk.press("{down.repeat(3)}x\r")
+  expect screen.contains("Exhibits (Hearing)") and screen.contains("Objections (Hearing)")
+  _ = clerk.press(escape)
+  expect saved_docket().plan == lawsuit().plan
+  expect clerk.press("xy").contains(`Removed "Hearing".`) and saved_docket().outline.size == 4
+}
+
+test "removing the last row selects the one above" {
+  var clerk = Clerk(lawsuit())
+  _ = clerk.press("{down.repeat(7)}xy\r")
+  expect clerk.app.entry_row == 6
+}
