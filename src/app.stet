@@ -3,6 +3,7 @@ import io
 import ./changes { Change }
 import ./days { Day }
 import ./docket { Docket }
+import ./explanation { Line }
 import ./folder { Folder }
 import ./forms { Form, Refusal }
 import ./notice { Notice }
@@ -17,7 +18,11 @@ pub table Page | title: Str | key: Char {
 }
 
 // A sheet covers the page until it's closed.
-pub type Sheet = notice(index: Size) | moving(Move) | removing(EntryId, Preview)
+pub type Sheet =
+  | notice(index: Size)
+  | moving(Move)
+  | removing(EntryId, Preview)
+  | why(EntryId, Frozen<List<Line>>)
 
 // A deadline that's been picked up, and the row of the outline that it would hang under.
 pub data Move { id: EntryId, target_row: Size, preview: Preview }
@@ -62,6 +67,10 @@ pub fn App.submit_form(edit self) {
   }
 
   @form = none
+}
+
+pub fn App.explain(edit self, id: EntryId) {
+  @sheet = :why(id, Frozen.of(explanation.explain(@docket(), id)))
 }
 
 pub fn App.start_move(edit self, id: EntryId) {

@@ -9,6 +9,7 @@ import ./screens/outline_page
 import ./screens/proposals
 import ./screens/rules_page
 import ./screens/styles
+import ./screens/why
 
 // This runs several times for each key, so the docket changes only inside a handler.
 pub fn show(edit app: App) {
@@ -24,6 +25,7 @@ pub fn show(edit app: App) {
     some(:notice(index)) => notices_page.show_one(edit app, index)
     some(:moving(move)) => proposals.show_move(edit app, move)
     some(:removing(id, preview)) => proposals.show_removal(edit app, id, preview)
+    some(:why(id, lines)) => why.show(edit app, id, lines)
   }
 
   if ui.is_pressed(:char('q'), help: "quit") { ui.quit() }

@@ -49,6 +49,7 @@ fn entry_keys(edit app: App, id: EntryId) {
   }
 
   if ui.is_pressed(:char('m'), help: "move") { app.start_move(id) }
+  if ui.is_pressed(:char('w'), help: "why") { app.explain(id) }
   if ui.is_pressed(:char('x'), help: "remove") { app.start_removal(id) }
 }
 
