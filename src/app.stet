@@ -30,6 +30,11 @@ pub data Move { id: EntryId, target_row: Size, preview: Preview }
 // What a change would do, if it were made.
 pub type Preview = impossible(reason: Text) | no_effect | affects(lines: Frozen<List<Text>>)
 
+// Each step keeps a whole docket in memory.
+const max_undo_steps = 100
+
+pub data UndoStep { cause: Text, before: Frozen<Docket> }
+
 pub type Status = quiet | done(Text) | refused(Text)
 
 pub data App {
@@ -46,6 +51,7 @@ pub data App {
   form: Form? = none,
   starts_at_date: Bool = false,
   status: Status = :quiet,
+  undo_steps: List<UndoStep> = [],
 }
 
 pub fn App.docket(self) -> read Docket { @folder.records.docket }
@@ -106,23 +112,48 @@ fn App.make(edit self, change: Change) {
   }
 
   cause = notice.cause(@docket(), change)
+  step = UndoStep { cause, before: Frozen.of(copy @docket()) }
 
   // A new entry has no earlier date that anyone could be relying on.
   is_new_entry = change is :put_entry(id, _) and not @docket().has(id)
-  @commit(after, if is_new_entry { none } else { notice.draft(cause, @docket(), after, @today) })
-  @status = :done(if @sheet is none { cause } else { "Saved." })
+  @commit(
+    after,
+    cause,
+    if is_new_entry { none } else { notice.draft(cause, @docket(), after, @today) },
+  )
+  @undo_steps.push(step)
+  if @undo_steps.size > max_undo_steps { @undo_steps.remove(0) }
+
   if change is :put_entry(id, _) | :move(id, _) { @entry_row = after.row_of(id) }
   if change is :put_rule(id, _) {
     @rule_row = after.plan.rules.keys().find(id) else panic("it was just put")
   }
 }
 
+// Undoing is a change like any other. It has a notice of its own, and the first one stands, since
+// it may have been sent out.
+pub fn App.undo(edit self) {
+  step = @undo_steps.last() else {
+    @status = :refused("There's nothing to undo.")
+    return
+  }
+
+  cause = "Undid this change: {step.cause}"
+  @commit(step.before, cause, notice.draft(cause, @docket(), step.before, @today)) catch refusal {
+    @status = :refused(refusal.reason)
+    return
+  }
+
+  _ = @undo_steps.pop()
+}
+
 // The screen is drawn from the folder's records, so a change only appears once it's saved.
-fn App.commit(edit self, take docket: Docket, issued: Notice?) {
+fn App.commit(edit self, take docket: Docket, cause: Str, issued: Notice?) {
   var notices = @folder.records.notices
   if issued is some(new) { notices.push(Frozen.of(new)) }
   @folder.save(Records { docket, notices }) catch e { fail Refusal { reason: why_not_saved(e) } }
   @sheet = if issued is none { none } else { :notice(@notices().size - 1) }
+  @status = :done(if issued is none { cause } else { "Saved." })
 }
 
 fn why_not_saved(error: io.Error) -> Text {

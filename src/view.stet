@@ -57,6 +57,8 @@ fn page(edit app: App) {
   for tab in Page.all {
     if ui.is_pressed(:char(tab.key)) { app.page = tab }
   }
+
+  if ui.is_pressed(:char('u'), help: "undo") { app.undo() }
 }
 
 fn status_line(app: App) {

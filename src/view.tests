@@ -38,3 +38,23 @@ test "a change that can't be saved isn't made" {
   screen = clerk.press("3\t ")
   expect screen.contains("Not saved") and screen.contains("Monday open")
 }
+
+test "undo goes back a change at a time, and issues a notice of its own" {
+  var clerk = Clerk(lawsuit())
+  _ = clerk.press("d +1\r\rxy\r")
+  restored = clerk.press("u")
+  expect restored.contains(`Undid this change: Removed "Service".`) and restored.contains("ADDED")
+  expect clerk.press("\ru").contains("NEWLY EARLIER")
+  expect saved_docket().plan == lawsuit().plan and clerk.app.notices().size == 4
+  expect clerk.press("\ru").contains("There's nothing to undo.")
+}
+
+test "an undo that can't be saved can be tried again" {
+  var clerk = Clerk(lawsuit())
+  _ = clerk.press("d +1\r\r")
+  Fs.free_bytes = 0
+  expect clerk.press("u").contains("Not saved")
+  Fs.free_bytes = 1 << 30
+  _ = clerk.press("u")
+  expect saved_docket().plan == lawsuit().plan
+}

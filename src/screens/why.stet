@@ -7,7 +7,7 @@ import /src/explanation { Line }
 import /src/plan { EntryId }
 import ./styles
 
-pub fn show(edit app: App, id: EntryId, lines: [Line]) {
+pub fn show(edit app: App, id: EntryId, lines: Frozen<List<Line>>) {
   docket = app.docket()
   title = "Why \"{docket.entry(id).title}\" is {days.show_or_undated(docket.date(id))}"
   ui.panel(title, height: :fill, () => ui.scroll_list("why", lines.size, row => {
