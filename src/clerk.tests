@@ -23,11 +23,11 @@ pub fn Clerk.new(docket: Docket) -> Clerk {
   Clerk { app: App { folder, today: on("2027-05-01") }, session: ui.Session.new((80, 24)) }
 }
 
-// Types the keys, and returns the screen with each run of spaces as one.
+// Types the keys, and returns the screen with each run of spaces as one, and no side borders.
 pub fn Clerk.press(edit self, keys: Str) -> Text {
   @session.send_keys(keys)
   frame = @session.render((edit provider) => with ui.View = edit provider { view.show(edit @app) })
-  frame.text().lines().map(line => line.words().list().join(" ")).join("\n")
+  frame.text().lines().map(line => line.replace("│", " ").words().list().join(" ")).join("\n")
 }
 
 pub fn saved_docket() -> Docket { Folder.open("firm").records.docket }

@@ -7,7 +7,9 @@ import ./docket { Docket }
 import ./plan { EntryId }
 import ./shifts { Effect, Shift }
 
-const caution_mark = "    ! "
+// What's said about an entry lines up below its name.
+const indent = " ".repeat(18)
+const caution_mark = "{indent}! "
 
 // A notice is kept as it was worded, since the docket that it describes moves on.
 pub data Notice { issued: Day, cause: Text, lines: List<Text> }
@@ -26,7 +28,8 @@ pub fn draft(cause: Str, before: Docket, after: Docket, today: Day) -> Notice? {
 
     name = full_title(if shift.effect is :removed { before } else { after }, shift.id)
     now: Text = if shift.effect is :removed { "" } else { days.show_or_undated(shift.now) }
-    lines.push("  {now.pad_end(14)}  {history(shift).pad_end(29)}  {name}")
+    lines.push("  {now}".pad_end(indent.size) + name)
+    lines.push(indent + history(shift))
     for sentence in warnings(shift, after, today) { lines.push("{caution_mark}{sentence}") }
   }
 
@@ -38,8 +41,8 @@ fn history(shift: Shift) -> Text {
     (:added, _, _) => "is back on the docket"
     (:held, _, _) => "stays put"
     (_, some(was), some(now)) => {
-      sign = if now < was { "-" } else { "+" }
-      "was {days.show(was)}, {sign}{(now - was).abs().with_noun("day", "days")}"
+      way = if now < was { "earlier" } else { "later" }
+      "was {days.show(was)}, so {(now - was).abs().with_noun("day", "days")} {way}"
     }
     else => "was {days.show_or_undated(shift.was)}"
   }

@@ -16,24 +16,30 @@ test "a hearing that's brought forward" {
     Set "Hearing" to Thu 2027-05-20.
 
     NEWLY EARLIER
-      Thu 2027-05-13  was Wed 2027-05-26, -13 days   Brief (Hearing)
-        ! This is already past.
-      Thu 2027-05-20  was Thu 2027-06-03, -14 days   Hearing
+      Thu 2027-05-13  Brief (Hearing)
+                      was Wed 2027-05-26, so 13 days earlier
+                      ! This is already past.
+      Thu 2027-05-20  Hearing
+                      was Thu 2027-06-03, so 14 days earlier
 
     HELD BY ORDER
-      Thu 2027-05-20  stays put                      Exhibits (Hearing)
-        ! This isn't before "Hearing", as its rule intends.
+      Thu 2027-05-20  Exhibits (Hearing)
+                      stays put
+                      ! This isn't before "Hearing", as its rule intends.
 
     """
 }
 
 test "deadlines that are delayed, undated or removed" {
-  expect notice_of(:put_holiday(on("2027-05-24"), "Storm"))?.lines
-    == ["NOW LATER", "  Tue 2027-05-25  was Mon 2027-05-24, +1 day     Reply (Service)"]
+  expect notice_of(:put_holiday(on("2027-05-24"), "Storm"))?.lines == [
+    "NOW LATER",
+    "  Tue 2027-05-25  Reply (Service)",
+    "{indent}was Mon 2027-05-24, so 1 day later",
+  ]
   expect notice_of(:move(brief, trial))?.lines
-    == ["NOW UNDATED", "  UNDATED         was Wed 2027-05-26             Brief (Trial)"]
+    == ["NOW UNDATED", "  UNDATED         Brief (Trial)", "{indent}was Wed 2027-05-26"]
   expect notice_of(:remove_entry(brief))?.lines
-    == ["REMOVED", "                  was Wed 2027-05-26             Brief (Hearing)"]
+    == ["REMOVED", "                  Brief (Hearing)", "{indent}was Wed 2027-05-26"]
 }
 
 test "there's no notice if no date is affected" {

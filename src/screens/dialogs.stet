@@ -54,6 +54,7 @@ fn event_fields(edit form: EventForm) -> Bool {
 fn deadline_fields(edit form: DeadlineForm, plan: Plan) -> Bool {
   on_title = text_field("title", "Name", edit form.title, "Reply brief")
   labeled("Rule", () => form.rule_row = rule_choice(plan, form.rule_row))
+  hint(plan.rules.values().get(form.rule_row).map(named => named.rule.text()) else "")
   on_date = date_field("Fixed by order", edit form.ordered, "Leave it blank to count by the rule.")
   on_title or on_date
 }
@@ -63,7 +64,7 @@ fn rule_choice(plan: Plan, selected: Size) -> Size {
   ui.list("rule", rules.size + 1, selected, height: :fixed(min(rules.size + 1, 8)), row => {
     mark = if row == selected { "(*)" } else { "( )" }
     named = rules.get(row) else return ui.label("{mark} No rule, only an order")
-    ui.label("{mark} {named.name}: {named.rule.text()}")
+    ui.label("{mark} {named.name}")
   })
 }
 
@@ -82,7 +83,7 @@ fn rule_fields(edit form: RuleForm) -> Bool {
     (Way.later, "roll later"),
     (Way.earlier, "roll earlier"),
   ])
-  labeled("", () => ui.label("Left and Right choose.", style: styles.muted))
+  hint("Left and Right choose.")
   on_name or on_count
 }
 
@@ -109,6 +110,8 @@ fn labeled(title: Str, children: fn()) {
   })
 }
 
+fn hint(text: Str) { labeled("", () => ui.label(text, style: styles.muted)) }
+
 fn text_field(name: Str, title: Str, edit value: Text, example: Str) -> Bool {
   var is_entered = false
   labeled(title, () => is_entered = ui.text_input(name, edit value, placeholder: example))
@@ -118,12 +121,12 @@ fn text_field(name: Str, title: Str, edit value: Text, example: Str) -> Bool {
 // Reads the date back with its day of the week, which shows up most slips.
 fn date_field(title: Str, edit value: Text, if_blank: Str) -> Bool {
   is_entered = text_field("date", title, edit value, "YYYY-MM-DD")
-  hint: Text = match days.parse(value) {
+  reading: Text = match days.parse(value) {
     some(day) => "{days.show(day)}. Add +7 or -7 to shift it by a week."
     none if value.is_blank() => if_blank
     none => "Not a date yet."
   }
 
-  labeled("", () => ui.label(hint, style: styles.muted))
+  hint(reading)
   is_entered
 }

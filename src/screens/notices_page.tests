@@ -9,7 +9,7 @@ test "a change that affects dates shows its notice at once" {
   var clerk = Clerk(lawsuit())
   screen = clerk.press("{down.repeat(3)}d -1\r")
   expect screen.contains("Change notice 1, Sat 2027-05-01") and screen.contains("NEWLY EARLIER")
-  expect screen.contains("Tue 2027-05-25 was Wed 2027-05-26, -1 day Brief (Hearing)")
+  expect screen.contains("Tue 2027-05-25 Brief (Hearing)\nwas Wed 2027-05-26, so 1 day earlier")
   expect clerk.press("\r").contains("└ Brief Tue 2027-05-25")
 }
 
@@ -23,7 +23,7 @@ test "an older notice can be read again and printed" {
   _ = clerk.press("d +1\r\rd +1\r\r4{down}")
   expect clerk.press("\r").contains(`Set "Service" to Tue 2027-05-04.`)
   expect clerk.press("p").contains("Printed to firm/notice-1.txt")
-  expect io.read_text("firm/notice-1.txt").contains("Fri 2027-05-14  was Thu 2027-05-13, +1 day")
+  expect io.read_text("firm/notice-1.txt").contains("was Thu 2027-05-13, so 1 day later")
 }
 
 test "it says so if a notice can't be printed" {

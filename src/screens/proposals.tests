@@ -8,9 +8,13 @@ test "each place that a branch could go shows its dates, and Esc changes nothing
   var clerk = Clerk(lawsuit())
   expect clerk.press("{down}m").contains("No date would change.")
   under_hearing = clerk.press(down.repeat(3))
-  expect under_hearing.contains("Mon 2027-06-14 was Thu 2027-05-13, +32 days Answer (Hearing)")
-  expect under_hearing.contains("Thu 2027-06-24 was Mon 2027-05-24, +31 days Reply (Hearing)")
-  expect clerk.press(down.repeat(4)).contains("UNDATED was Mon 2027-05-24 Reply (Trial)")
+  expect under_hearing.contains(
+    "Mon 2027-06-14 Answer (Hearing)\nwas Thu 2027-05-13, so 32 days later"
+  )
+  expect under_hearing.contains(
+    "Thu 2027-06-24 Reply (Hearing)\nwas Mon 2027-05-24, so 31 days later"
+  )
+  expect clerk.press(down.repeat(4)).contains("UNDATED Reply (Trial)\nwas Mon 2027-05-24")
   _ = clerk.press(escape)
   expect clerk.app.sheet is none and saved_docket().plan == lawsuit().plan
 }
