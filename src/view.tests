@@ -58,3 +58,55 @@ test "an undo that can't be saved can be tried again" {
   _ = clerk.press("u")
   expect saved_docket().plan == lawsuit().plan
 }
+
+// Each of these gets somewhere, which a random key seldom does.
+table Keys    | typed: Str {
+  outline     | "1"
+  rules       | "2"
+  calendar    | "3"
+  notices     | "4"
+  next        | "\x1b[B"
+  previous    | "\x1b[A"
+  last        | "\x1b[F"
+  tab         | "\t"
+  enter       | "\r"
+  cancel      | "\x1b"
+  space       | " "
+  event       | "eEvent\t2027-05-14\r"
+  add         | "aTask\r"
+  add_holiday | "3aStorm\t2027-05-13\r"
+  add_rule    | "2aShort\t3\r"
+  date        | "d"
+  postpone    | "d +3\r"
+  hasten      | "d -9\r"
+  undate      | "d\x15\r"
+  move        | "m"
+  move_down   | "m\x1b[B\x1b[B\x1b[B\r"
+  why         | "w"
+  remove      | "x"
+  confirm     | "xy"
+  undo        | "u"
+  print       | "p"
+}
+
+test "whatever is typed, the screen's docket is the saved one, and no date changes without a notice" (
+  script: List<Keys>,
+) {
+  var clerk = Clerk(lawsuit())
+  for keys in script.first_items(40) {
+    (before, notice_count) = (copy clerk.app.docket(), clerk.app.notices().size)
+    _ = clerk.press(keys.typed)
+    after = clerk.app.docket()
+    expect saved_docket().plan == after.plan
+    if before.outline.any(id => not after.has(id) or after.date(id) != before.date(id)) {
+      expect clerk.app.notices().size > notice_count
+    }
+  }
+}
+
+test "every screen can be drawn in a tiny terminal" {
+  var clerk = Clerk(lawsuit())
+  clerk.session.resize(each((1, 1), (20, 5)))
+  _ = clerk.press(each("", "2a", "3a", "4", "a", "{down}m", "{down}w", "x", "d +1\r"))
+  expect not clerk.session.has_quit()
+}
