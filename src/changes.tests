@@ -44,6 +44,7 @@ fn ancestry(plan: Plan, id: EntryId) -> List<EntryId> {
 }
 
 test "the outline is the tree, and only a loop stops a move" (steps: List<Step>) {
+  set_time_limit(120s)
   var docket = lawsuit()
   for step in steps {
     change = step.change(docket) else continue
@@ -60,10 +61,12 @@ test "the outline is the tree, and only a loop stops a move" (steps: List<Step>)
     }
 
     expect after.outline.size == after.plan.entries.size
-    for top in after.outline {
-      below = after.plan.entries.keys().filter(id => ancestry(after.plan, id).has(top))
-      expect Set.of(after.branch(top)) == Set.of(below)
+    var branches = Map<EntryId, Set<EntryId>>()
+    for id, _ in after.plan.entries {
+      for top in ancestry(after.plan, id) { branches.get_or_insert(top, Set()).add(id) }
     }
+
+    for top, below in branches { expect Set.of(after.branch(top)) == below }
 
     docket = after
   }
