@@ -49,7 +49,14 @@ pub fn summary(docket: Docket, id: EntryId) -> Text {
 
 // Returns no steps for a date that isn't counted.
 fn steps_to(docket: Docket, id: EntryId) -> List<Step> {
-  claim if result.last() is some(last) { docket.date(id) == some(last.day) }
+  claim if docket.entry(id).timing is :deadline(parent, :counted(_))
+      and docket.date(parent) is some(start) {
+    result.size > 0
+      and result[0].day == start
+      and docket.date(id) == some(result[result.size - 1].day)
+  }
+
+  claim skips_no_day(result)
 
   :deadline(parent, :counted(rule_id)) = docket.entry(id).timing else return []
   trigger = docket.date(parent) else return []
