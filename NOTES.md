@@ -14,3 +14,19 @@
 5. A change notice lists every date that changed and no false ones, with the newly earlier deadlines first.
 6. The day-by-day explanation skips no day, and ends on the date that the outline shows.
 7. Nothing I entered is lost: a move keeps every deadline, and a change that I see on the screen is already saved.
+
+## Other rules
+- An event is always at the top of the outline, and can't be moved. A deadline needs a rule, an order or both.
+- Deadlines under one parent are listed in the order that they were first entered, even after a move.
+- A deadline counts from its parent's final date, after any roll or order.
+- A count of 0 is the trigger's own day, which rolls if it's closed.
+- Events and ordered dates never roll. One that's on a closed day is marked `!`, as is a deadline that isn't on the side of its trigger that its rule intends.
+- A new docket is closed on Saturdays and Sundays. At least one day of the week has to be open.
+- A holiday is one date, and doesn't repeat. Entering its date again renames it. A count that touches a year with no holidays says so.
+- Dates are typed as 2027-03-01, and "today" is the computer's local date.
+- A change is refused whole if it would hang a branch under itself, remove a rule that's in use, put a date outside the years 0 to 9999, or can't be saved.
+- Adding an entry issues no notice, and nor does a change that affects no date, or an edit to docket.json by hand.
+- A notice's sections are: newly earlier, newly dated, added (by an undo), now undated, now later, removed, and held by order (an ordered date whose trigger changed). Each has its soonest date first, and warns of a deadline that's today or past.
+- Notices are numbered, and kept for good. An undo issues its own, and withdraws none.
+- Undo goes back through the last 100 changes of this run.
+- One window at a time may have a docket open. If something else rewrites docket.json meanwhile, nothing more is saved until a restart. A damaged file is reported and left alone.
