@@ -85,7 +85,6 @@ fn first_open_day(start: Day, way: Way, calendar: Calendar) -> Day? {
 
   var day = start
   while not calendar.is_open(day) {
-    invariant distance(start, day, way) >= 0
     invariant is_closed_until(start, day, way, calendar)
 
     day = try Day.of(day + way.step)

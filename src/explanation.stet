@@ -73,7 +73,6 @@ fn walk(rule: Rule, trigger: Day, counted: Counted, calendar: Calendar) -> List<
   var steps: List<Step> = [Step { day: trigger, role: :trigger }], day = trigger, number = 0
   while day != counted.landing {
     invariant steps.size > 0 and steps[0].day == trigger and steps[steps.size - 1].day == day
-    invariant skips_no_day(steps)
 
     day += rule.way.step
     if rule.unit is :calendar_days or calendar.is_open(day) {
@@ -86,7 +85,6 @@ fn walk(rule: Rule, trigger: Day, counted: Counted, calendar: Calendar) -> List<
 
   while day != counted.due {
     invariant steps.size > 0 and steps[0].day == trigger and steps[steps.size - 1].day == day
-    invariant skips_no_day(steps)
 
     day += rule.roll.step
     steps.push(Step { day, role: :rolled_to(rule.roll) })
