@@ -44,6 +44,47 @@ pub fn apply(before: Docket, change: Change) -> Docket {
       }
   }
 
+  // Each change does just what was asked, and leaves the rest of what was entered alone. There's a
+  // claim for each part of a plan.
+  claim if succeeds {
+    every day: Day {
+      result.plan.calendar.holidays.get(day) == match change {
+        :put_holiday(put, name) if put == day => some(name)
+        :remove_holiday(removed) if removed == day => none
+        else => before.plan.calendar.holidays.get(day)
+      }
+    }
+  }
+
+  claim if succeeds {
+    every weekday: Weekday {
+      (result.plan.calendar.closed_weekdays.has(weekday)
+          != before.plan.calendar.closed_weekdays.has(weekday))
+        == (change == :toggle_weekday(weekday))
+    }
+  }
+
+  claim if succeeds {
+    every id: RuleId {
+      result.plan.rules.get(id) == match change {
+        :put_rule(put, named) if put == id => some(named)
+        :remove_rule(removed) if removed == id => none
+        else => before.plan.rules.get(id)
+      }
+    }
+  }
+
+  claim if succeeds {
+    every id: EntryId {
+      match change {
+        :put_entry(put, entry) if put == id => result.plan.entries.get(id) == some(entry)
+        :move(moved, _) if moved == id => before.has(id)  // The claim above says what it becomes.
+        :remove_entry(_) if not result.has(id) => true
+        else => result.plan.entries.get(id) == before.plan.entries.get(id)
+      }
+    }
+  }
+
   var plan = before.plan
   match change {
     :put_entry(id, entry) => plan.entries[id] = entry

@@ -33,6 +33,13 @@ test "a new holiday moves a counted deadline, and not an ordered one" {
     == on("2027-05-20")
 }
 
+test "removing a holiday leaves the earlier and the later ones" {
+  new_year = apply(lawsuit(), :put_holiday(on("2027-01-01"), "New Year's Day"))
+  three = apply(new_year, :put_holiday(on("2027-12-24"), "Christmas Eve"))
+  expect apply(three, :remove_holiday(on("2027-05-31"))).plan.calendar.holidays.values()
+    == ["New Year's Day", "Christmas Eve"]
+}
+
 test "a rule that's in use can't be removed" {
   expect apply(lawsuit(), :remove_rule(lead_rule)) fails :missing_rule("Brief")
 }
