@@ -31,6 +31,14 @@ pub fn apply(before: Docket, change: Change) -> Docket {
     every id, _ in before.plan.entries { result.has(id) }
   }
 
+  // A removal takes the entry that it names, and another one only along with its parent.
+  claim if succeeds and change is :remove_entry(removed) {
+    every id, entry in before.plan.entries {
+      (not result.has(id))
+        == (id == removed or entry.timing is :deadline(parent, _) and not result.has(parent))
+    }
+  }
+
   // A move gives one deadline a new parent, and touches nothing else that was entered.
   claim if succeeds and change is :move(moved, onto) {
     identical(result.plan, Plan { ..before.plan, entries: result.plan.entries })

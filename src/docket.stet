@@ -1,7 +1,9 @@
 // A plan with every date worked out. A Docket never changes, so its dates can't go stale: a change
 // makes a new one.
 import ./days { Day }
-import ./plan { Basis, Entry, EntryId, Plan }
+import ./plan {
+  Basis, Entry, EntryId, Plan, branches_are_unbroken, has_no_repeats, parent_of, parents_come_first,
+}
 
 // An event's depth is 0.
 pub data Place { depth: Size, date: Day? }
@@ -18,6 +20,12 @@ pub type Docket {
   }
 
   claim every id, _ in @places { @plan.entries.has(id) }
+
+  // The outline shows every entry once, in its own parent's branch.
+  claim every id, _ in @plan.entries { @outline.has(id) }
+  claim every id in @outline { @plan.entries.has(id) }
+  claim has_no_repeats(@outline)
+  claim parents_come_first(@outline, @plan) and branches_are_unbroken(@outline, @plan)
 
 spec fn belongs_at(entry: Entry, place: Place, places: Map<EntryId, Place>, plan: Plan) -> Bool {
   match entry.timing {
@@ -63,6 +71,7 @@ pub fn Docket.new(take plan: Plan) -> Docket {
   outline = plan.outline()
   var places = Map<EntryId, Place>()
   for id in outline {
+    invariant every placed, _ in places { outline.has(placed) }
     invariant every placed, place in places {
       plan.entries.get(placed) is some(entry) and belongs_at(entry, place, places, plan)
     }
@@ -118,9 +127,52 @@ pub fn Docket.row_of(self, id: EntryId) -> Size {
 
 // Returns an entry and everything below it, in outline order.
 pub fn Docket.branch(self, id: EntryId) -> [EntryId] {
+  claim every other: EntryId {
+    result.has(other)
+      == (other == id or parent_of(other, @plan) is some(parent) and result.has(parent))
+  }
+
   start = @row_of(id)
   depth = @places[id].depth
   var end = start + 1
-  while end < @outline.size and @places[@outline[end]].depth > depth { end += 1 }
+  while end < @outline.size and @places[@outline[end]].depth > depth {
+    invariant start < end <= @outline.size
+    invariant every row in start + 1..end { @places[@outline[row]].depth > depth }
+
+    end += 1
+  }
+
+  prove every row in 0..@outline.size {
+    every top in 0..row {
+      if parent_of(@outline[row], @plan) == some(@outline[top]) {
+        (start < row < end) == (start <= top < end)
+      }
+    }
+  } by {
+    deeper_between(self, top, row, start)
+    deeper_between(self, top, row, end)
+  }
+
   @outline[start..end]
+}
+
+// Each row between a deadline and its parent is deeper than the parent.
+proof fn deeper_between(docket: Docket, top: Int, last: Int, row: Int) {
+  require 0 <= top < last < docket.outline.size
+  require parent_of(docket.outline[last], docket.plan) == some(docket.outline[top])
+  decreases row
+
+  claim if top < row <= last {
+    docket.places[docket.outline[row]].depth > docket.places[docket.outline[top]].depth
+  }
+
+  if top < row < last {
+    prove every above in 0..row {
+      if parent_of(docket.outline[row], docket.plan) == some(docket.outline[above]) {
+        docket.places[docket.outline[above]].depth >= docket.places[docket.outline[top]].depth
+      }
+    } by {
+      deeper_between(docket, top, last, above)
+    }
+  }
 }
