@@ -32,7 +32,15 @@ pub fn between(before: Docket, after: Docket) -> List<Shift> {
     }
   }
 
+  // Nor does an ordered date stay put unannounced while its trigger changes.
+  claim every id, _ in before.plan.entries {
+    if stays_put(id, before, after) {
+      any shift in result { shift.id == id and shift.effect is :held }
+    }
+  }
+
   claim every shift in result { is_true(shift, before, after) }
+  claim result.all_distinct(shift => shift.id)
 
   // The newly earlier dates come first.
   claim every i in 0..result.size {
@@ -41,17 +49,29 @@ pub fn between(before: Docket, after: Docket) -> List<Shift> {
     }
   }
 
-  ids = before.plan.entries.keys() + after.plan.entries.keys().filter(id => not before.has(id))
-  shifts = ids.filter_map(id => {
-    Shift {
-      id,
-      effect: try effect_on(id, before, after),
-      was: before.date(id),
-      now: after.date(id),
-    }
-  })
+  claim every i in 0..result.size {
+    every j in i..result.size { may_precede(result[i], result[j]) }
+  }
 
+  ids = before.plan.entries.keys() + after.plan.entries.keys().filter(id => not before.has(id))
+  prove ids.all_distinct(id => id)
+  prove every id in ids { before.has(id) or after.has(id) }
+  shifts = ids.filter_map(id => shift_of(id, before, after))
+  prove every shift in shifts { is_true(shift, before, after) }
+  proof no_shift_repeats(ids, before, after)
+  prove shifts.all_distinct(shift => shift.id)
   shifts.sorted_by(shift => (Int(shift.effect), shift.now else shift.was else Int.max_value()))
+}
+
+fn shift_of(id: EntryId, before: Docket, after: Docket) -> Shift? {
+  claim if result is some(shift) { shift.id == id }
+  claim if result is some(shift) and (before.has(id) or after.has(id)) {
+    is_true(shift, before, after)
+  }
+
+  claim if stays_put(id, before, after) { result is some(shift) and shift.effect is :held }
+
+  Shift { id, effect: try effect_on(id, before, after), was: before.date(id), now: after.date(id) }
 }
 
 fn effect_on(id: EntryId, before: Docket, after: Docket) -> Effect? {
@@ -86,8 +106,44 @@ spec fn is_true(shift: Shift, before: Docket, after: Docket) -> Bool {
     :undated => after.has(shift.id) and shift.was is not none and shift.now is none
     :later => shift.was is some(was) and shift.now is some(now) and now > was
     :removed => before.has(shift.id) and not after.has(shift.id)
-    :held => shift.was == shift.now
-      and after.plan.entries.get(shift.id) is some(entry)
-      and entry.ordered_day() is not none
+    :held => stays_put(shift.id, before, after)
   }
+}
+
+// It's fixed by order at the same day as before, while its trigger is another entry, or has moved,
+// gained or lost its date.
+spec fn stays_put(id: EntryId, before: Docket, after: Docket) -> Bool {
+  before.plan.entries.get(id)?.timing is some(:deadline(old_trigger, :ordered(was, _)))
+    and after.plan.entries.get(id)?.timing is some(:deadline(trigger, :ordered(now, _)))
+    and was == now
+    and not (trigger == old_trigger and after.date(trigger) == before.date(trigger))
+}
+
+// The sections don't mix, and each has its soonest date first. An entry that no longer has a date
+// goes by the one that it had, and one that never had any comes last.
+spec fn may_precede(first: Shift, second: Shift) -> Bool {
+  if first.effect != second.effect { return section(first.effect) < section(second.effect) }
+  second_day = (second.now else second.was) else return true
+  (first.now else first.was) is some(first_day) and first_day <= second_day
+}
+
+spec fn section(effect: Effect) -> Int {
+  match effect {
+    :earlier => 1
+    :dated => 2
+    :added => 3
+    :undated => 4
+    :later => 5
+    :removed => 6
+    :held => 7
+  }
+}
+
+proof fn no_shift_repeats(ids: [EntryId], before: Docket, after: Docket) {
+  require ids.all_distinct(id => id)
+
+  claim ids.filter_map(id => shift_of(id, before, after)).all_distinct(shift => shift.id)
+  claim every shift in ids.filter_map(id => shift_of(id, before, after)) { ids.has(shift.id) }
+
+  if ids.size > 0 { no_shift_repeats(ids[..ids.size - 1], before, after) }
 }

@@ -37,6 +37,13 @@ test "an ordered deadline that's moved is listed as held, and nothing below it m
   expect effects(lawsuit(), apply(lawsuit(), :move(exhibits, service))) == [(exhibits, :held)]
 }
 
+test "an ordered deadline is listed as held when its trigger loses or gains a date" {
+  adjourned = apply(lawsuit(), :put_entry(hearing, event("Hearing", none)))
+  expect effects(lawsuit(), adjourned)
+    == [(brief, :undated), (hearing, :undated), (exhibits, :held)]
+  expect effects(adjourned, lawsuit()) == [(brief, :dated), (hearing, :dated), (exhibits, :held)]
+}
+
 test "no entry is listed twice, or when nothing has changed" (steps: List<Step>) {
   var docket = lawsuit()
   for step in steps {
