@@ -16,24 +16,73 @@ pub data Notice { issued: Day, cause: Text, lines: List<Text> }
 
 // Returns none if no date was affected.
 pub fn draft(cause: Str, before: Docket, after: Docket, today: Day) -> Notice? {
+  spec affected = shifts.between(before, after)
+  claim (result is none) == affected.is_empty()
+  claim if result is some(notice) { notice.issued == today and notice.cause == cause }
+  claim if result is some(notice) {
+    notice.lines == laid_out(affected, affected.map(shift => item(shift, before, after, today)))
+  }
+
   listed = shifts.between(before, after)
   if listed.is_empty() { return none }
 
+  items = listed.map(shift => item(shift, before, after, today))
   var lines = List<Text>()
   for index, shift in listed {
+    invariant lines == laid_out(listed[..index], items)
+
     if index == 0 or listed[index - 1].effect != shift.effect {
       if index > 0 { lines.push("") }
       lines.push(shift.effect.heading)
     }
 
-    name = full_title(if shift.effect is :removed { before } else { after }, shift.id)
-    now: Text = if shift.effect is :removed { "" } else { days.show_or_undated(shift.now) }
-    lines.push("  {now}".pad_end(indent.size) + name)
-    lines.push(indent + history(shift))
-    for sentence in warnings(shift, after, today) { lines.push("{caution_mark}{sentence}") }
+    lines.extend(items[index])
   }
 
   Notice { issued: today, cause, lines }
+}
+
+// Each shift's item in turn, with a heading over each section, and no other lines but blank ones.
+spec fn laid_out(listed: [Shift], items: [List<Text>]) -> [Text] {
+  shift = listed.last() else return []
+  (above, own) = (listed[..listed.size - 1], items.get(listed.size - 1) else [])
+  previous = above.last() else return [shift.effect.heading] + own
+  if previous.effect == shift.effect { return laid_out(above, items) + own }
+  laid_out(above, items) + ["", shift.effect.heading] + own
+}
+
+// The lines about one entry.
+fn item(shift: Shift, before: Docket, after: Docket, today: Day) -> List<Text> {
+  claim result.size >= 2
+
+  // The first line has the entry's name and its new date, and the second has its old one.
+  claim if shift.effect is :removed {
+    result[0].ends_with(full_title(before, shift.id))
+  } else {
+    result[0].starts_with("  {days.show_or_undated(shift.now)}")
+      and result[0].ends_with(full_title(after, shift.id))
+  }
+
+  claim if shift.effect is not :added | :held {
+    result[1].starts_with("{indent}was {days.show_or_undated(shift.was)}")
+  }
+
+  // No deadline lands on today or in the past without a warning, ahead of any other.
+  claim if shift.now is some(day)
+      and day <= today
+      and after.entry(shift.id).timing is :deadline(_, _) {
+    result.get(2)
+      == if day == today {
+        "{caution_mark}This is today."
+      } else {
+        "{caution_mark}This is already past."
+      }
+  }
+
+  name = full_title(if shift.effect is :removed { before } else { after }, shift.id)
+  now: Text = if shift.effect is :removed { "" } else { days.show_or_undated(shift.now) }
+  ["  {now}".pad_end(indent.size) + name, indent + history(shift)]
+    + warnings(shift, after, today).map(sentence => "{caution_mark}{sentence}")
 }
 
 fn history(shift: Shift) -> Text {
@@ -49,6 +98,11 @@ fn history(shift: Shift) -> Text {
 }
 
 fn warnings(shift: Shift, after: Docket, today: Day) -> List<Text> {
+  // Only a deadline that's today or past gets a warning on top of its cautions.
+  claim if shift.now is some(day) and (day > today or after.entry(shift.id).timing is :event(_)) {
+    result == cautions.all(after, shift.id)
+  }
+
   day = shift.now else return []
   var found = cautions.all(after, shift.id)
 

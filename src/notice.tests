@@ -42,6 +42,23 @@ test "deadlines that are delayed, undated or removed" {
     == ["REMOVED", "                  Brief (Hearing)", "{indent}was Wed 2027-05-26"]
 }
 
+test "a deadline that moves to today or before it has a warning, and its event has none" {
+  (today, warning) = each(
+    ("2027-05-13", List<Text>()),
+    ("2027-05-14", ["{caution_mark}This is today."]),
+    ("2027-05-15", ["{caution_mark}This is already past."]),
+  )
+  notice = notice_of(:put_entry(service, event("Service", on("2027-05-04"))), today)
+  expect notice?.lines
+    == [
+      "NOW LATER",
+      "  Tue 2027-05-04  Service",
+      "{indent}was Mon 2027-05-03, so 1 day later",
+      "  Fri 2027-05-14  Answer (Service)",
+      "{indent}was Thu 2027-05-13, so 1 day later",
+    ] + warning
+}
+
 test "there's no notice if no date is affected" {
   expect notice_of(:put_holiday(on("2027-12-24"), "Christmas Eve")) is none
   expect notice_of(:put_entry(service, event("Served", on("2027-05-03")))) is none
