@@ -2,7 +2,7 @@
 import io
 import ./changes { Change }
 import ./days { Day }
-import ./docket { Docket }
+import ./docket { Docket, adding_moves_nothing, keeps_every_date }
 import ./explanation { Line }
 import ./folder { Folder }
 import ./forms { Form, Refusal }
@@ -107,6 +107,16 @@ pub fn App.attempt(edit self, change: Change) {
 }
 
 fn App.make(edit self, change: Change) {
+  // A change is made whole, and can then be undone, or else it's refused whole.
+  claim if fails { identical(self, old self) }
+  claim if succeeds {
+    changes.apply((old self).docket(), change) returns changed and identical(@docket(), changed)
+  }
+
+  claim if succeeds {
+    @undo_steps.last() is some(step) and identical(step.before, (old self).docket())
+  }
+
   after = changes.apply(@docket(), change) catch problem {
     fail Refusal { reason: problem.message() }
   }
@@ -116,6 +126,10 @@ fn App.make(edit self, change: Change) {
 
   // A new entry has no earlier date that anyone could be relying on.
   is_new_entry = change is :put_entry(id, _) and not @docket().has(id)
+  prove if is_new_entry { keeps_every_date(@docket(), after) } by {
+    adding_moves_nothing(@docket(), after)
+  }
+
   @commit(
     after,
     cause,
@@ -133,6 +147,15 @@ fn App.make(edit self, change: Change) {
 // Undoing is a change like any other. It has a notice of its own, and the first one stands, since
 // it may have been sent out.
 pub fn App.undo(edit self) {
+  // It goes back to exactly the docket before the last change, or else it changes nothing.
+  claim if @status is :done(_) {
+    (old @undo_steps).last() is some(step)
+      and identical(@docket(), step.before)
+      and identical(@undo_steps + [step], old @undo_steps)
+  } else {
+    identical(self, App { ..old self, status: @status })
+  }
+
   step = @undo_steps.last() else {
     @status = :refused("There's nothing to undo.")
     return
@@ -149,6 +172,23 @@ pub fn App.undo(edit self) {
 
 // The screen is drawn from the folder's records, so a change only appears once it's saved.
 fn App.commit(edit self, take docket: Docket, cause: Str, issued: Notice?) {
+  // No date changes without the notice that lists it.
+  proved require issued == notice.draft(cause, @docket(), docket, @today)
+    or issued is none and keeps_every_date(@docket(), docket)
+
+  claim if fails { identical(self, old self) }
+  claim if succeeds { identical(@docket(), old docket) }
+
+  // The notice is saved with its change, and the earlier ones keep their words and their numbers.
+  claim if succeeds {
+    @notices()
+      == if issued is some(new) {
+        (old self).notices() + [Frozen.of(new)]
+      } else {
+        (old self).notices()
+      }
+  }
+
   var notices = @folder.records.notices
   if issued is some(new) { notices.push(Frozen.of(new)) }
   @folder.save(Records { docket, notices }) catch e { fail Refusal { reason: why_not_saved(e) } }

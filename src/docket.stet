@@ -176,3 +176,32 @@ proof fn deeper_between(docket: Docket, top: Int, last: Int, row: Int) {
     }
   }
 }
+
+pub spec fn keeps_every_date(before: Docket, after: Docket) -> Bool {
+  every id, _ in before.plan.entries { after.has(id) and after.date(id) == before.date(id) }
+}
+
+// Adding entries changes no date that was there.
+pub proof fn adding_moves_nothing(before: Docket, after: Docket) {
+  require identical(after.plan.calendar, before.plan.calendar)
+  require identical(after.plan.rules, before.plan.rules)
+  require every id, entry in before.plan.entries { after.plan.entries.get(id) == some(entry) }
+
+  claim keeps_every_date(before, after)
+
+  prove every id, _ in before.plan.entries { after.date(id) == before.date(id) } by {
+    keeps_date(id, before, after)
+  }
+}
+
+proof fn keeps_date(id: EntryId, before: Docket, after: Docket) {
+  require identical(after.plan.calendar, before.plan.calendar)
+  require identical(after.plan.rules, before.plan.rules)
+  require every other, entry in before.plan.entries { after.plan.entries.get(other) == some(entry) }
+  require before.has(id)
+  decreases before.places[id].depth
+
+  claim after.date(id) == before.date(id)
+
+  if before.entry(id).timing is :deadline(parent, _) { keeps_date(parent, before, after) }
+}

@@ -23,6 +23,14 @@ pub fn Folder.open(path: Path) -> Folder {
 pub fn Folder.save(edit self, take updated: Records) {
   claim if fails { identical(self, old self) }
 
+  // The records become the folder's only once they've been written to the file.
+  claim if succeeds { identical(@records, old updated) }
+  claim if succeeds {
+    any Snapshot.replace_if_unchanged(_, _, written, _) returned _ {
+      written == (old updated).encode().bytes
+    }
+  }
+
   bytes = updated.encode().into_bytes()
   @on_disk.replace_if_unchanged("{@path}/docket.json", bytes)
   @on_disk = Frozen.of(Snapshot { bytes })

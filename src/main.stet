@@ -15,6 +15,10 @@ import ./folder { Folder }
 import ./records
 import ./view
 
+// Every change is saved through App.commit, whose claims say that it has its notice.
+claim never uses Folder.save except [App.commit]
+claim never uses files except [files.read, folder.lock, Folder.save, Folder.print_notice]
+
 // Keeps a tree of legal deadlines in FOLDER, which is made if it's new.
 data Options { folder: cli.File }
 

@@ -1,3 +1,4 @@
+import io
 import system { FakeDisk }
 import ./changes { apply }
 import ./clerk { Clerk, down, saved_docket }
@@ -57,6 +58,25 @@ test "an undo that can't be saved can be tried again" {
   Fs.free_bytes = 1 << 30
   _ = clerk.press("u")
   expect saved_docket().plan == lawsuit().plan
+}
+
+test "undo goes back through the last 100 changes, and no further" {
+  var clerk = Clerk(lawsuit())
+  for number in 1..=101 {
+    clerk.app.attempt(:put_holiday(on("2030-01-01") + number, "Recess"))
+  }
+
+  for _ in 0..100 { clerk.app.undo() }
+  expect clerk.press("u").contains("There's nothing to undo.")
+  expect saved_docket().plan.calendar.holidays.keys() == [on("2027-05-31"), on("2030-01-02")]
+}
+
+test "once something else has rewritten the file, a change is refused and gets no notice" {
+  var clerk = Clerk(lawsuit())
+  _ = clerk.press("d +1\r\r")
+  io.save("firm/docket.json", "edited")
+  expect clerk.press(each("d +1\r", "u")).contains("docket.json has changed on the disk.")
+  expect clerk.app.notices().size == 1 and io.read_text("firm/docket.json") == "edited"
 }
 
 // Each of these gets somewhere, which a random key seldom does.
