@@ -44,6 +44,23 @@ test "a rule that's in use can't be removed" {
   expect apply(lawsuit(), :remove_rule(lead_rule)) fails :missing_rule("Brief")
 }
 
+test "a rule that's only kept behind an order can't be removed, and can once that's gone" {
+  without_brief = apply(lawsuit(), :remove_entry(brief))
+  expect apply(without_brief, :remove_rule(lead_rule)) fails :missing_rule("Exhibits")
+  expect apply(apply(without_brief, :remove_entry(exhibits)), :remove_rule(lead_rule)) succeeds
+}
+
+test "any six days of the week can be closed, and the seventh can't" {
+  last = each(Weekday.all)
+  var docket = apply(apply(lawsuit(), :toggle_weekday(:saturday)), :toggle_weekday(:sunday))
+  for weekday in Weekday.all {
+    if weekday != last { docket = apply(docket, :toggle_weekday(weekday)) }
+  }
+
+  expect days.weekday(docket.date(reply) else panic("it has a date")) == last
+  expect apply(docket, :toggle_weekday(last)) fails :never_open
+}
+
 // The entry and those above it, found by their parents and not by the outline.
 fn ancestry(plan: Plan, id: EntryId) -> List<EntryId> {
   parent = plan.entries[id].parent() else return [id]
@@ -76,5 +93,41 @@ test "the outline is the tree, and only a loop stops a move" (steps: List<Step>)
     for top, below in branches { expect Set.of(after.branch(top)) == below }
 
     docket = after
+  }
+}
+
+fn is_unfair(change: Change, plan: Plan) -> Bool {
+  match change {
+    :move(id, onto) => ancestry(plan, onto).has(id)
+    :remove_rule(id) => plan.entries.any((_, entry) => {
+      entry.timing is :deadline(_, :counted(rule) | :ordered(_, some(rule))) and rule == id
+    })
+    :toggle_weekday(weekday) =>
+      Weekday.all.filter(other => not plan.calendar.closed_weekdays.has(other)) == [weekday]
+    else => false
+  }
+}
+
+// Lists what's under `parent`, with siblings in the order of `entered`.
+fn listed_under(parent: EntryId?, entered: [EntryId], plan: Plan) -> List<EntryId> {
+  siblings = entered.filter(id => plan.entries[id].parent() == parent)
+  siblings.flat_map(id => [id] + listed_under(id, entered, plan))
+}
+
+test "only an unfair change is refused, and siblings stay in the order that they were entered" (
+  steps: List<Step>,
+) {
+  var docket = lawsuit(), entered = lawsuit().plan.entries.keys()
+  for step in steps.first_items(40) {
+    change = step.change(docket) else continue
+    if is_unfair(change, docket.plan) {
+      expect apply(docket, change) fails _
+      continue
+    }
+
+    docket = apply(docket, change)
+    if change is :put_entry(id, _) { _ = entered.push_unique(id) }
+    entered.retain(id => docket.has(id))
+    expect docket.outline == listed_under(none, entered, docket.plan)
   }
 }
