@@ -144,19 +144,19 @@ spec fn is_closed_until(start: Day, end: Day, way: Way, calendar: Calendar) -> B
   }
 }
 
-spec fn is_nth_open_day(day: Day, n: Int, way: Way, trigger: Day, calendar: Calendar) -> Bool {
+pub spec fn is_nth_open_day(day: Day, n: Int, way: Way, trigger: Day, calendar: Calendar) -> Bool {
   if n == 0 { return day == trigger }
   calendar.is_open(day) and open_days(trigger, distance(trigger, day, way), way, calendar) == n
 }
 
 // How many days it takes to get from `start` to `end` going that way. It's negative if `end` lies
 // the other way.
-spec fn distance(start: Int, end: Int, way: Way) -> Int {
+pub spec fn distance(start: Int, end: Int, way: Way) -> Int {
   if way is :later { end - start } else { start - end }
 }
 
 // How many of the `length` days that follow the trigger, going that way, are open.
-spec fn open_days(trigger: Int, length: Int, way: Way, calendar: Calendar) -> Int {
+pub spec fn open_days(trigger: Int, length: Int, way: Way, calendar: Calendar) -> Int {
   claim result >= 0
 
   if length <= 0 { return 0 }

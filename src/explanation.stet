@@ -1,7 +1,7 @@
 // Explains a date day by day.
 import ./calendar { Calendar }
 import ./cautions
-import ./counting { Counted, Rule, Way }
+import ./counting { Counted, Rule, Way, distance, is_nth_open_day, open_days, rolls_to }
 import ./days { Day }
 import ./docket { Docket }
 import ./plan { EntryId }
@@ -14,19 +14,37 @@ pub type Line = heading(Text) | note(Text) | caution(Text) | step(Step)
 
 // Explains each date from the nearest event or order above the entry, down to the entry itself.
 pub fn explain(docket: Docket, id: EntryId) -> List<Line> {
+  // What the clerk reads last is the date that the outline shows.
+  claim if docket.entry(id).timing is :deadline(_, :counted(_)) and docket.date(id) is some(date) {
+    result.last() is some(:step(step)) and step.day == date
+  }
+
   var chain: List<EntryId> = [id], top = id
   while docket.entry(top).timing is :deadline(parent, :counted(_)) {
+    invariant chain.first() == id
+
     chain.push(parent)
     top = parent
   }
 
   var lines = List<Line>()
-  for link in chain.reversed() {
+  for index, link in chain.reversed() {
+    invariant if index == chain.size
+        and docket.entry(id).timing is :deadline(_, :counted(_))
+        and docket.date(id) is some(date) {
+      lines.last() is some(:step(step)) and step.day == date
+    }
+
     if not lines.is_empty() { lines.push(:note("")) }
     lines.push(:heading("{docket.entry(link).title}: {days.show_or_undated(docket.date(link))}"))
     lines.push(:note(summary(docket, link)))
     for sentence in cautions.all(docket, link) { lines.push(:caution(sentence)) }
-    for step in steps_to(docket, link) { lines.push(:step(step)) }
+    steps = steps_to(docket, link)
+    for at, step in steps {
+      invariant if at > 0 { lines.last() == some(:step(steps[at - 1])) }
+
+      lines.push(:step(step))
+    }
   }
 
   lines
@@ -57,6 +75,12 @@ fn steps_to(docket: Docket, id: EntryId) -> List<Step> {
   }
 
   claim skips_no_day(result)
+  claim if docket.entry(id).timing is :deadline(parent, :counted(rule))
+      and docket.date(parent) is some(start) {
+    every step in result {
+      has_true_role(step, docket.plan.rules[rule].rule, start, docket.plan.calendar)
+    }
+  }
 
   :deadline(parent, :counted(rule_id)) = docket.entry(id).timing else return []
   trigger = docket.date(parent) else return []
@@ -67,12 +91,22 @@ fn steps_to(docket: Docket, id: EntryId) -> List<Step> {
 
 // Visits each day from the trigger to where the count lands, and then each day of the roll.
 fn walk(rule: Rule, trigger: Day, counted: Counted, calendar: Calendar) -> List<Step> {
+  proved require rolls_to(rule.roll, counted.landing, counted.due, calendar)
+
   claim result.size > 0 and result[0].day == trigger and result[result.size - 1].day == counted.due
   claim skips_no_day(result)
+  claim every step in result { has_true_role(step, rule, trigger, calendar) }
 
   var steps: List<Step> = [Step { day: trigger, role: :trigger }], day = trigger, number = 0
   while day != counted.landing {
     invariant steps.size > 0 and steps[0].day == trigger and steps[steps.size - 1].day == day
+    invariant distance(trigger, day, rule.way) >= 0
+    invariant number
+      == if rule.unit is :calendar_days {
+        distance(trigger, day, rule.way)
+      } else {
+        open_days(trigger, distance(trigger, day, rule.way), rule.way, calendar)
+      }
 
     day += rule.way.step
     if rule.unit is :calendar_days or calendar.is_open(day) {
@@ -85,6 +119,8 @@ fn walk(rule: Rule, trigger: Day, counted: Counted, calendar: Calendar) -> List<
 
   while day != counted.due {
     invariant steps.size > 0 and steps[0].day == trigger and steps[steps.size - 1].day == day
+    invariant distance(counted.landing, day, rule.roll) >= 0
+      and distance(day, counted.due, rule.roll) >= 0
 
     day += rule.roll.step
     steps.push(Step { day, role: :rolled_to(rule.roll) })
@@ -95,6 +131,19 @@ fn walk(rule: Rule, trigger: Day, counted: Counted, calendar: Calendar) -> List<
 
 spec fn skips_no_day(steps: [Step]) -> Bool {
   every i in 1..steps.size { (steps[i].day - steps[i - 1].day).abs() == 1 }
+}
+
+// "Day 3" is the third that the rule counts. Only a closed day is skipped or rolled off.
+spec fn has_true_role(step: Step, rule: Rule, trigger: Day, calendar: Calendar) -> Bool {
+  match step.role {
+    :trigger => step.day == trigger
+    :counted(number) if rule.unit is :calendar_days =>
+      distance(trigger, step.day, rule.way) == number
+    :counted(number) => is_nth_open_day(step.day, number, rule.way, trigger, calendar)
+    :skipped => rule.unit is :working_days and not calendar.is_open(step.day)
+    :rolled_to(way) =>
+      way == rule.roll and Day.of(step.day - way.step) is some(left) and not calendar.is_open(left)
+  }
 }
 
 pub fn Line.text(self, calendar: Calendar) -> Text {

@@ -1,6 +1,7 @@
 import ./changes { apply }
+import ./random_changes
 import ./samples {
-  Offset, SmallCalendar, SmallRule, answer, brief, lawsuit, nearby, objections, reply, trial,
+  Offset, SmallCalendar, SmallRule, answer, brief, lawsuit, nearby, objections, on, reply, trial,
 }
 
 fn explained(docket: Docket, id: EntryId) -> List<Text> {
@@ -50,6 +51,19 @@ test "an undated deadline is traced to the event that needs a date" {
   ]
 }
 
+test "each link of a chain is explained in turn, with its cautions" {
+  docket =
+    apply(apply(lawsuit(), :put_holiday(on("2027-05-20"), "Storm")), :move(answer, objections))
+  lines = explained(docket, reply)
+  expect lines[2] == "! This is a closed day: Storm."
+  expect explain(docket, reply).filter(line => line is :heading(_)) == [
+    :heading("Exhibits: Thu 2027-05-20"),
+    :heading("Objections: Tue 2027-06-01"),
+    :heading("Answer: Fri 2027-06-11"),
+    :heading("Reply: Mon 2027-06-21"),
+  ]
+}
+
 test "the days are numbered from 1 to the rule's count" (
   small: SmallRule,
   at: Offset,
@@ -71,4 +85,35 @@ test "the days are numbered from 1 to the rule's count" (
   }
 
   expect last_number == rule.count
+}
+
+test "every day of a chain is shown, from each parent's date to its deadline's" (
+  changes: List<random_changes.Step>,
+  row: u8,
+) {
+  var docket = lawsuit()
+  for step in changes.first_items(20) {
+    docket = apply(docket, step.change(docket) else continue) catch _ { continue }
+  }
+
+  if docket.outline.is_empty() { return }
+  id = docket.outline[Int(row) % docket.outline.size]
+  links = explain(docket, id).split_where(line => line == :note(""))
+  var link = id
+  for lines in reverse links {
+    shown = lines.filter(line => line is :step(_)).map(line => {
+      on(line.text(docket.plan.calendar).words().get(1) else panic("it has a date"))
+    })
+
+    :deadline(parent, :counted(_)) = docket.entry(link).timing else {
+      expect shown.is_empty() and lines == links[0]
+      return
+    }
+
+    expect shown.first() == docket.date(parent) and shown.last() == docket.date(link)
+    for at in 1..shown.size { expect (shown[at] - shown[at - 1]).abs() == 1 }
+    link = parent
+  }
+
+  panic("it didn't begin at an event or an order")
 }
