@@ -1,5 +1,5 @@
 // Dates that follow from what was entered, but that the clerk should look at twice.
-import ./days
+import ./days { Day }
 import ./docket { Docket }
 import ./plan { EntryId }
 
@@ -28,10 +28,20 @@ fn wrong_side(docket: Docket, id: EntryId) -> Text? {
 // A count treats a holiday that nobody has entered as an open day, which is likeliest in a new
 // year.
 pub fn missing_holidays(docket: Docket, id: EntryId) -> Text? {
-  :deadline(parent, :counted(_)) = docket.entry(id).timing else return none
-  (start, end) = (days.year(try docket.date(parent)), days.year(try docket.date(id)))
+  :deadline(parent, :counted(rule_id)) = docket.entry(id).timing else return none
+  (rule, trigger) = (docket.plan.rules[rule_id].rule, try docket.date(parent))
+  due = try docket.date(id)
+
+  // A count of calendar days can land in one year and roll back to another.
+  landing: Day = if rule.unit is :calendar_days {
+    trigger + rule.way.step * rule.count
+  } else {
+    due
+  }
+
+  (first, last) = (min(trigger, min(landing, due)), max(trigger, max(landing, due)))
   covered = Set.of(docket.plan.calendar.holidays.keys().map(day => days.year(day)))
-  for year in min(start, end)..=max(start, end) {
+  for year in days.year(first)..=days.year(last) {
     if not covered.has(year) { return "No holidays are entered for {year}." }
   }
 

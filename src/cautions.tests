@@ -1,7 +1,9 @@
 import ./changes { apply }
 import ./counting { Rule }
 import ./plan { NamedRule }
-import ./samples { answer, brief, event, exhibits, hearing, lawsuit, lead_rule, on, reply, service }
+import ./samples {
+  answer, brief, event, exhibits, hearing, lawsuit, lead_rule, on, reply, response_rule, service,
+}
 
 test "an ordinary docket has no cautions" {
   for id in lawsuit().outline { expect all(lawsuit(), id).is_empty() }
@@ -30,4 +32,18 @@ test "a count that reaches a year with no holidays says so" {
   docket = apply(lawsuit(), :put_entry(service, event("Service", on("2027-12-13"))))
   expect all(docket, answer).is_empty()
   expect all(docket, reply) == ["No holidays are entered for 2028."]
+}
+
+test "a count that lands in such a year says so, even if it rolls back out of it" {
+  rule = Rule { count: 10, unit: :calendar_days, way: :later, roll: :earlier }
+  served = apply(lawsuit(), :put_entry(service, event("Service", on("2027-12-22"))))
+  docket = apply(served, :put_rule(response_rule, NamedRule { name: "Response", rule }))
+  expect docket.date(answer) == on("2027-12-31")
+  expect all(docket, answer) == ["No holidays are entered for 2028."]
+}
+
+test "a count back from such a year says so, and an order doesn't" {
+  docket = apply(lawsuit(), :put_entry(hearing, event("Hearing", on("2028-01-04"))))
+  expect all(docket, brief) == ["No holidays are entered for 2028."]
+  expect all(docket, exhibits).is_empty() and all(docket, hearing).is_empty()
 }
