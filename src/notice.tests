@@ -1,7 +1,10 @@
 import ./changes { apply }
+import ./model_notice
 import ./plan { Entry }
+import ./random_changes { Step }
 import ./samples {
-  answer, brief, counted, event, exhibits, hearing, lawsuit, lead_rule, on, service, trial,
+  Offset, answer, brief, counted, event, exhibits, hearing, lawsuit, lead_rule, nearby, on, service,
+  trial,
 }
 
 fn notice_of(change: Change, today: Str = "2027-05-01") -> Notice? {
@@ -76,4 +79,27 @@ test "a cause names what was done" {
 test "a title can't send commands to a terminal" {
   notice = notice_of(:put_entry(service, event("\x1b[2J", none))) else panic("dates were lost")
   expect not notice.printed(1).contains("\x1b")
+}
+
+test "a change and its undoing print the lines that a plain version gives" (
+  steps: List<Step>,
+  at: Offset,
+) {
+  // Both events begin among the generated days, so that holidays and today meet their deadlines.
+  var docket = apply(lawsuit(), :put_entry(service, event("Service", nearby(3))))
+  docket = apply(docket, :put_entry(hearing, event("Hearing", nearby(28))))
+  for step in steps.first_items(20) {
+    changed = apply(docket, step.change(docket) else continue) catch _ { continue }
+    expect_plain_lines(docket, changed, nearby(at))
+    expect_plain_lines(changed, docket, nearby(at))
+    docket = changed
+  }
+}
+
+fn expect_plain_lines(before: Docket, after: Docket, today: Day) {
+  expected = model_notice.lines(before, after, today)
+  heading = "Change notice 7, {model_notice.shown(today)}\nA cause.\n\n"
+  printed = draft("A cause.", before, after, today).map(notice => notice.printed(7))
+  expect printed
+    == if expected.is_empty() { none } else { some("{heading}{expected.join("\n")}\n") }
 }

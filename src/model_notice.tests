@@ -1,0 +1,133 @@
+// A slow, plain version of a notice's lines, written from NOTES.md. It takes each docket's word for
+// its dates, and shares no code with shifts, notice or cautions.
+import time { Date }
+import ./days { Day }
+import ./docket { Docket }
+import ./plan { EntryId }
+
+const margin = "                  "
+
+const weekdays: List<Text> = [
+  "Monday", "Tuesday", "Wednesday", "Thursday", "Friday", "Saturday", "Sunday",
+]
+
+const headings: List<Text> = [
+  "NEWLY EARLIER", "NEWLY DATED", "ADDED", "NOW UNDATED", "NOW LATER", "REMOVED", "HELD BY ORDER",
+]
+
+// Returns no lines if there should be no notice.
+pub fn lines(before: Docket, after: Docket, today: Day) -> List<Text> {
+  var ids = before.plan.entries.keys()
+  for id, _ in after.plan.entries { _ = ids.push_unique(id) }
+  ids.sort_by(id => after.date(id) else before.date(id) else Int.max_value())
+
+  var page = List<Text>()
+  for heading in headings {
+    section = ids.filter(id => belongs_under(heading, id, before, after))
+    if section.is_empty() { continue }
+    if not page.is_empty() { page.push("") }
+    page.push(heading)
+    for id in section { page.append(about(id, heading, before, after, today)) }
+  }
+
+  page
+}
+
+fn belongs_under(heading: Str, id: EntryId, before: Docket, after: Docket) -> Bool {
+  if not before.has(id) { return heading == "ADDED" }
+  if not after.has(id) { return heading == "REMOVED" }
+  (was, now) = (before.date(id), after.date(id))
+  match heading {
+    "NEWLY EARLIER" => was is some(from) and now is some(to) and to < from
+    "NOW LATER" => was is some(from) and now is some(to) and to > from
+    "NEWLY DATED" => was is none and now is not none
+    "NOW UNDATED" => was is not none and now is none
+    "HELD BY ORDER" => was == now
+      and ordered_trigger(id, before) is some(old_trigger)
+      and ordered_trigger(id, after) is some(trigger)
+      and trigger != old_trigger
+    else => false
+  }
+}
+
+fn ordered_trigger(id: EntryId, docket: Docket) -> (EntryId, Day?)? {
+  :deadline(parent, :ordered(_, _)) = docket.entry(id).timing else return none
+  (parent, docket.date(parent))
+}
+
+fn about(id: EntryId, heading: Str, before: Docket, after: Docket, today: Day) -> List<Text> {
+  (was, now) = (before.date(id), after.date(id))
+  if heading == "REMOVED" {
+    return [margin + name(id, before), "{margin}was {shown(was)}"]
+  }
+
+  days_moved = if was is some(from) and now is some(to) { (to - from).abs() } else { 0 }
+  span = "{days_moved.with_commas()} {if days_moved == 1 { "day" } else { "days" }}"
+  history: Text = match heading {
+    "NEWLY EARLIER" => "was {shown(was)}, so {span} earlier"
+    "NOW LATER" => "was {shown(was)}, so {span} later"
+    "ADDED" => "is back on the docket"
+    "HELD BY ORDER" => "stays put"
+    else => "was {shown(was)}"
+  }
+
+  ["  {shown(now).pad_end(16)}{name(id, after)}", margin + history]
+    + warnings(id, after, today).map(warning => "{margin}! {warning}")
+}
+
+fn warnings(id: EntryId, docket: Docket, today: Day) -> List<Text> {
+  var found = List<Text>()
+  day = docket.date(id) else return found
+  (timing, calendar) = (docket.entry(id).timing, docket.plan.calendar)
+  if timing is :deadline(_, _) and day == today { found.push("This is today.") }
+  if timing is :deadline(_, _) and day < today { found.push("This is already past.") }
+  if calendar.holidays.get(day) is some(holiday) {
+    found.push("This is a closed day: {holiday}.")
+  } else if calendar.closed_weekdays.any(closed => closed.title == weekday(day)) {
+    found.push("This is a closed day: {weekday(day)}.")
+  }
+
+  :deadline(parent, :counted(rule_id) | :ordered(_, some(rule_id))) = timing else return found
+  trigger = docket.date(parent) else return found
+  (rule, title) = (docket.plan.rules[rule_id].rule, docket.entry(parent).title)
+  if day != trigger or rule.count > 0 {
+    if rule.way is :later and day <= trigger {
+      found.push("This isn't after \"{title}\", as its rule intends.")
+    }
+
+    if rule.way is :earlier and day >= trigger {
+      found.push("This isn't before \"{title}\", as its rule intends.")
+    }
+  }
+
+  if timing is :deadline(_, :counted(_)) and rule.count_from(trigger, calendar) is some(counted) {
+    years = [trigger, counted.landing, counted.due].map(touched => year(touched)).sorted()
+    for touched in years[0]..=years[2] {
+      if calendar.holidays.all((holiday, _) => year(holiday) != touched) {
+        return found + ["No holidays are entered for {touched}."]
+      }
+    }
+  }
+
+  found
+}
+
+fn name(id: EntryId, docket: Docket) -> Text {
+  entry = docket.entry(id)
+  :deadline(parent, _) = entry.timing else return entry.title
+  "{entry.title} ({event_title(parent, docket)})"
+}
+
+fn event_title(id: EntryId, docket: Docket) -> Text {
+  :deadline(parent, _) = docket.entry(id).timing else return docket.entry(id).title
+  event_title(parent, docket)
+}
+
+pub fn shown(date: Day?) -> Text {
+  day = date else return "UNDATED"
+  "{weekday(day)[..3]} {Date.from_day_number(day)}"
+}
+
+fn weekday(day: Day) -> Text { weekdays[Date.from_day_number(day).weekday() - 1] }
+
+fn year(day: Day) -> Int { Date.from_day_number(day).year }
