@@ -1,8 +1,11 @@
 import io
 import system { FakeDisk }
+import ./app { Preview }
 import ./changes { apply }
 import ./clerk { Clerk, down, saved_docket }
 import ./docket { Docket }
+import ./folder { Folder }
+import ./model_notice
 import ./samples { lawsuit, on, reply }
 
 with Fs, Disk, FileInfo, FileControl = FakeDisk.new()
@@ -100,6 +103,8 @@ table Keys    | typed: Str {
   postpone    | "d +3\r"
   hasten      | "d -9\r"
   undate      | "d\x15\r"
+  order       | "d\x152027-05-15\r"
+  rename      | "\r again\r"
   move        | "m"
   move_down   | "m\x1b[B\x1b[B\x1b[B\r"
   why         | "w"
@@ -109,19 +114,98 @@ table Keys    | typed: Str {
   print       | "p"
 }
 
-test "whatever is typed, the screen's docket is the saved one, and no date changes without a notice" (
+// Splits what's typed into its keys, since a few of them can make more than one change.
+fn Keys.one_by_one(self) -> List<Text> {
+  var keys = List<Text>(), rest = @typed
+  while not rest.is_empty() {
+    size = if rest.starts_with("\x1b[") { 3 } else { 1 }
+    keys.push(rest[..size])
+    rest = rest[size..]
+  }
+
+  keys
+}
+
+test "whatever is typed, the screen shows what's saved, and each change has just the right notice" (
   script: List<Keys>,
 ) {
+  set_time_limit(120s)
   var clerk = Clerk(lawsuit())
-  for keys in script.first_items(40) {
-    (before, notice_count) = (copy clerk.app.docket(), clerk.app.notices().size)
-    _ = clerk.press(keys.typed)
-    after = clerk.app.docket()
-    expect saved_docket().plan == after.plan
-    if before.outline.any(id => not after.has(id) or after.date(id) != before.date(id)) {
-      expect clerk.app.notices().size > notice_count
+  clerk.session.resize((100, 60))
+  for key in script.first_items(40).flat_map(keys => keys.one_by_one()) {
+    before = copy clerk.app
+    screen = clerk.press(key)
+    is_undo = key == "u" and before.form is none
+    expect_notice(before, clerk.app, is_undo)
+    expect_orders_kept(before, clerk.app, is_undo)
+    expect_shown(clerk.app, screen)
+    saved = Folder.open("firm").records
+    expect saved.docket.plan == clerk.app.docket().plan and saved.notices == clerk.app.notices()
+  }
+}
+
+fn expect_notice(before: App, after: App, is_undo: Bool) {
+  is_new_entry = after.docket().outline.size > before.docket().outline.size and not is_undo
+  lines = model_notice.lines(before.docket(), after.docket(), before.today)
+  if is_new_entry or lines.is_empty() {
+    expect after.notices() == before.notices()
+  } else {
+    count = before.notices().size
+    expect after.notices().size == count + 1 and after.notices()[..count] == before.notices()
+    expect after.notices()[count].lines == lines and after.sheet == :notice(count)
+  }
+
+  // A move or a removal does what its preview said.
+  if after.docket().plan != before.docket().plan and preview_of(before) is some(preview) {
+    expect preview == if lines.is_empty() { :no_effect } else { :affects(Frozen.of(lines)) }
+  }
+}
+
+fn preview_of(app: App) -> Preview? {
+  match try app.sheet {
+    :moving(move) => move.preview
+    :removing(_, preview) => preview
+    else => none
+  }
+}
+
+// An ordered date changes only by an undo, or to what's typed in that deadline's own form.
+fn expect_orders_kept(before: App, after: App, is_undo: Bool) {
+  for id, entry in before.docket().plan.entries {
+    day = entry.ordered_day() else continue
+    is_retyped =
+      before.form is some(:deadline(form)) and form.id == id and form.ordered != days.plain(day)
+    if after.docket().has(id) and not is_undo and not is_retyped {
+      expect after.docket().date(id) == day
     }
   }
+}
+
+// The outline has each entry's title and date, and an open notice has its lines, as far as they
+// fit.
+fn expect_shown(app: App, screen: Str) {
+  if app.form is not none { return }
+  if app.sheet is some(:notice(index)) {
+    expect squeezed(screen).contains(squeezed(app.notices()[index].lines.first_items(30).join(" ")))
+  } else if app.sheet is none and app.page is :outline {
+    rows = screen.lines()[3..]
+    for row, id in app.docket().outline.first_items(40) {
+      expect rows[row].contains(squeezed(app.docket().entry(id).title.first_bytes(30)))
+      expect rows[row].contains(model_notice.shown(app.docket().date(id)))
+    }
+  }
+}
+
+fn squeezed(text: Str) -> Text { text.words().list().join(" ") }
+
+test "a page's keys do nothing while a dialog is open, even outside a text field" {
+  var clerk = Clerk(lawsuit())
+  _ = clerk.press("d +1\r\raTask\t")
+  saved = saved_docket()
+  _ = clerk.press(each("q", "u", "x", "m", "e", "2"))
+  expect clerk.app.form is some(:deadline(form)) and form.title == "Task"
+  expect clerk.app.sheet is none and clerk.app.page is :outline
+  expect saved_docket().plan == saved.plan and not clerk.session.has_quit()
 }
 
 test "every screen can be drawn in a tiny terminal" {
