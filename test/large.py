@@ -3,6 +3,7 @@
 dates worked out by Python's own calendar."""
 import datetime
 import fcntl
+import itertools
 import json
 import os
 import pty
@@ -18,13 +19,16 @@ DAY = datetime.timedelta(days=1)
 START = datetime.date(2027, 3, 1)
 HOLIDAYS = {datetime.date(year, month, 1) for year in range(2020, 2200) for month in (1, 5, 9)}
 END = b"\x1b[F"
+WEEKEND = {5, 6}
+HEADINGS = ["NEWLY EARLIER", "NEWLY DATED", "ADDED", "NOW UNDATED", "NOW LATER", "REMOVED",
+            "HELD BY ORDER"]
+MARGIN = " " * 18
 
 
-def is_open(date):
-    return date.weekday() < 5 and date not in HOLIDAYS
+def due(rule, date, closed):
+    def is_open(date):
+        return date.weekday() not in closed and date not in HOLIDAYS
 
-
-def due(rule, date):
     step = {"later": DAY, "earlier": -DAY}
     left = rule["count"]
     while left:
@@ -35,14 +39,61 @@ def due(rule, date):
     return date
 
 
-def all_dates(rules, entries, start):
+def all_dates(rules, entries, start, closed=WEEKEND):
     dates = {0: start}
     for entry in entries[1:]:
         if "date" in entry:
             dates[entry["id"]] = datetime.date.fromisoformat(entry["date"])
         else:
-            dates[entry["id"]] = due(rules[entry["rule"]], dates[entry["parent"]])
+            trigger = dates[entry["parent"]]
+            dates[entry["id"]] = trigger and due(rules[entry["rule"]], trigger, closed)
     return dates
+
+
+def show(date):
+    return f"{date:%a %Y-%m-%d}" if date else "UNDATED"
+
+
+def effect(entry, was, now):
+    """Returns an entry's heading and the line below its name, or None if it isn't listed."""
+    id = entry["id"]
+    if id not in was:
+        return "ADDED", "is back on the docket"
+    old = f"was {show(was[id])}"
+    if id not in now:
+        return "REMOVED", old
+    if was[id] == now[id]:
+        is_held = id != 0 and "date" in entry and was[entry["parent"]] != now[entry["parent"]]
+        return ("HELD BY ORDER", "stays put") if is_held else None
+    if not (was[id] and now[id]):
+        return ("NEWLY DATED" if now[id] else "NOW UNDATED"), old
+    days = abs((now[id] - was[id]).days)
+    span = f"{old}, so {days:,} day{'s' * (days != 1)}"
+    if now[id] < was[id]:
+        return "NEWLY EARLIER", f"{span} earlier"
+    return "NOW LATER", f"{span} later"
+
+
+def expected_notice(entries, was, now):
+    """Returns a notice's lines, apart from its title, its cause, its warnings and blank ones."""
+    sections = {heading: [] for heading in HEADINGS}
+    for entry in sorted(entries, key=lambda e: now.get(e["id"]) or was.get(e["id"])):
+        id = entry["id"]
+        if listed := effect(entry, was, now):
+            name = f"Entry {id} (Entry 0)" if id else "Entry 0"
+            sections[listed[0]] += [f"  {show(now[id]) if id in now else '':16}{name}",
+                                    MARGIN + listed[1]]
+    return [line for heading, lines in sections.items() if lines for line in [heading] + lines]
+
+
+def check_notices(folder, printed, entries, versions):
+    """Checks that there's a notice for each step from one version of the dates to the next."""
+    notices = re.split(r"Change notice \d+, .*\n.*\n", printed.rpartition("\x1b[?1049l")[2])[1:]
+    assert len(notices) == len(versions) - 1, f"{folder}: {len(notices)} notices"
+    for number, (text, was, now) in enumerate(zip(notices, versions, versions[1:]), 1):
+        found = [line for line in text.splitlines() if line and not line.startswith(f"{MARGIN}! ")]
+        for line, expected in itertools.zip_longest(found, expected_notice(entries, was, now)):
+            assert line == expected, f"{folder}: notice {number} has {line!r} for {expected!r}"
 
 
 def run(folder, rules, entries, script):
@@ -64,7 +115,8 @@ def run(folder, rules, entries, script):
             while text not in output:
                 assert select.select([terminal], [], [], 60)[0], f"{folder} didn't show {text}"
                 output += os.read(terminal, 1 << 16)
-            print(f"{folder}: {keys} took {time.monotonic() - began:.2f} s")
+            if text:
+                print(f"{folder}: {keys} took {time.monotonic() - began:.2f} s")
 
         os.write(terminal, b"q")
         output = bytearray()
@@ -84,9 +136,20 @@ def run(folder, rules, entries, script):
 def check_bringing_forward(folder, rules, entries):
     printed = run(folder, rules, entries, [(b"d -10\r", b"EARLIER"), (b"\r" + END + b"w", b"Why")])
     was, now = all_dates(rules, entries, START), all_dates(rules, entries, START - 10 * DAY)
-    expected = sorted((str(now[id]), id, str(was[id])) for id in now if now[id] != was[id])
-    found = re.findall(r"(\S+)  Entry (\d+).*\n +was \w+ (\S+), so \d+ days? earlier", printed)
-    assert [(new, int(id), old) for new, id, old in found] == expected, f"{folder}: wrong notice"
+    check_notices(folder, printed, entries, [was, now])
+
+
+def check_every_section(folder, rules, entries):
+    """Postpones the event, undates it, removes it, and closes Mondays, with an undo after each."""
+    changes = [(b"d +9\r", all_dates(rules, entries, START + 9 * DAY)),
+               (b"d\x15\r", all_dates(rules, entries, None)),
+               (b"xy", {}),
+               (b"3\t ", all_dates(rules, entries, START, WEEKEND | {0}))]
+    original = all_dates(rules, entries, START)
+    printed = run(folder, rules, entries, [(keys + b"\ru\r", b"") for keys, _ in changes])
+    versions = [original] + [dates for _, changed in changes for dates in (changed, original)]
+    check_notices(folder, printed, entries, versions)
+    assert all(heading in printed for heading in HEADINGS)
 
 
 def rule(id, count, unit="working_days", way="later", roll="later"):
@@ -107,6 +170,7 @@ def main():
     for entry in wide[50::50]:
         entry["date"] = str(START + choose.randrange(300) * DAY)
     check_bringing_forward("wide", rules, [event] + wide)
+    check_every_section("sections", rules, [event] + wide)
 
     deep = [deadline(id, id - 1, 0) for id in range(1, 20_000)]
     check_bringing_forward("deep", [rule(0, 1)], [event] + deep)
