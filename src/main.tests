@@ -1,7 +1,7 @@
 // These tests run the real main on a simulated machine.
 import extra/tui
 import server/scenarios {
-  HostProcess, becomes_true, read_file, run_command, start_command, write_file,
+  HostProcess, becomes_true, move_clock, read_file, run_command, start_command, write_file,
 }
 import ./records { Records }
 import ./samples { lawsuit }
@@ -58,6 +58,16 @@ test "Ctrl-C isn't a success" with scenarios {
     program = start("firm")
     program.type_text("\x03")
     expect program.wait_for_exit(1s) == 130
+  })
+}
+
+test "a window that's left open for days dates its notice by the new day" with scenarios {
+  with_lawsuit(() => {
+    program = start("firm")
+    press(program, "", "Today is Mon 2027-03-01")
+    move_clock(72 * 24h)
+    press(program, "d -1\r", "Change notice 1, Wed 2027-05-12")
+    expect screen(program).contains("This is today.")
   })
 }
 
