@@ -39,3 +39,9 @@ pub fn parse(text: Str) -> Day? {
   if not (shift.starts_with("+") or shift.starts_with("-")) { return none }
   Day.of(try Int(day).checked_add(try shift.to_int()))
 }
+
+pub proof fn weekdays_follow_the_calendar(day: Day) {
+  claim Int(weekday(day)) + 1 == time.Date.from_day_number(day).weekday()
+}
+
+pub proof fn a_day_reads_back(day: Day) { claim parse(plain(day)) == some(day) }

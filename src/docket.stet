@@ -177,6 +177,25 @@ proof fn deeper_between(docket: Docket, top: Int, last: Int, row: Int) {
   }
 }
 
+// The harms that a clerk fears, in terms of what she entered and the date that she's shown: a
+// deadline on a day when she can't file, a date that was guessed, and an order that's not obeyed.
+pub proof fn no_date_misleads(docket: Docket, id: EntryId) {
+  require docket.has(id)
+
+  spec calendar = docket.plan.calendar
+  claim match docket.plan.entries[id].timing {
+    :event(date) => docket.date(id) == date
+    :deadline(_, :ordered(day, _)) => docket.date(id) == some(day)
+    :deadline(parent, :counted(_)) => if docket.date(id) is some(day) {
+      docket.date(parent) is not none
+        and not calendar.holidays.has(day)
+        and not calendar.closed_weekdays.has(days.weekday(day))
+    } else {
+      docket.date(parent) is none
+    }
+  }
+}
+
 pub spec fn keeps_every_date(before: Docket, after: Docket) -> Bool {
   every id, _ in before.plan.entries { after.has(id) and after.date(id) == before.date(id) }
 }

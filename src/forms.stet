@@ -117,3 +117,18 @@ fn optional_date(text: Str) -> Day? {
 fn required_date(text: Str) -> Day {
   days.parse(text) else fail Refusal { reason: "That isn't a date. Write it as in 2027-03-01." }
 }
+
+// Saving an entry's form without retyping its date or choosing another rule keeps its parent, its
+// rule and its order.
+pub proof fn an_untouched_form_keeps_the_timing(plan: Plan, id: EntryId) {
+  require plan.entries.has(id)
+  require if plan.entries[id].rule() is some(rule) { plan.rules.has(rule) }
+
+  claim if edit_entry(plan, id).change(plan) returns change {
+    change is :put_entry(put, entry) and put == id and entry.timing == plan.entries[id].timing
+  }
+
+  if plan.entries[id].timing is :event(some(day)) | :deadline(_, :ordered(day, _)) {
+    days.a_day_reads_back(day)
+  }
+}

@@ -114,3 +114,9 @@ fn SavedEntry.timing(self) -> Timing {
     (some(_), none, none) => fail Damaged { reason: "\"{@title}\" has neither a rule nor a date." }
   }
 }
+
+// An entry's row in the file holds its parent, its rule and its order or date, and gives them back.
+pub proof fn an_entry_reads_back(id: EntryId, entry: Entry) {
+  claim saved_entry(id, entry).timing() == entry.timing
+  claim EntryId(saved_entry(id, entry).id) == id and saved_entry(id, entry).title == entry.title
+}

@@ -43,6 +43,7 @@ test "a file that's been spoiled is refused" {
       `"rules": [`,
       `"rules": [{"id": 1, "name": "", "count": 1, "unit": "working_days", "way": "later", "roll": "later"},`,
     ),
+    (`"Memorial Day"`, `"Memorial Day", "2027-05-31": "Storm"`),
     (`"parent": 1`, `"parent": 2`),
     (`"parent": 1`, `"parent": 3`),
     (`"parent": 1, `, ""),

@@ -1,6 +1,7 @@
 import system { FakeDisk }
 import /src/clerk { Clerk, clear, down, escape, saved_docket }
-import /src/samples { brief, exhibits, hearing, lawsuit, on }
+import /src/plan { Entry }
+import /src/samples { brief, exhibits, hearing, lawsuit, on, service }
 
 with Fs, Disk, FileInfo, FileControl = FakeDisk.new()
 
@@ -34,6 +35,20 @@ test "opening an entry and saving it changes nothing" {
   var clerk = Clerk(lawsuit())
   _ = clerk.press("{down.repeat(each(0..8))}\r\r")
   expect saved_docket().plan == lawsuit().plan and clerk.app.form is none
+}
+
+test "an order with no rule can be renamed, and can't be lifted" {
+  var clerk = Clerk(lawsuit())
+  _ = clerk.press("aStay\t{down}{down}\t2027-05-29\r\r lifted\r")
+  id = clerk.app.selected_entry() else panic("it was just added")
+  renamed = Entry {
+    title: "Stay lifted",
+    timing: :deadline(service, :ordered(on("2027-05-29"), none)),
+  }
+
+  expect saved_docket().entry(id) == renamed
+  expect clerk.press("d{clear}\r").contains("A deadline needs a rule, or a date fixed by order.")
+  expect saved_docket().entry(id) == renamed
 }
 
 test "a mistake is explained, and what was typed is kept until Esc" {
