@@ -3,8 +3,8 @@ import ./model_notice
 import ./plan { Entry }
 import ./random_changes { Step }
 import ./samples {
-  Offset, answer, brief, counted, event, exhibits, hearing, lawsuit, lead_rule, nearby, on, service,
-  trial,
+  Offset, answer, brief, counted, event, exhibits, hearing, lawsuit, lead_rule, nearby, on,
+  response_rule, service, trial,
 }
 
 fn notice_of(change: Change, today: Str = "2027-05-01") -> Notice? {
@@ -74,6 +74,17 @@ test "a cause names what was done" {
     == `Lifted the order on "Exhibits".`
   expect cause(lawsuit(), :move(answer, hearing)) == `Moved "Answer" under "Hearing".`
   expect cause(lawsuit(), :toggle_weekday(:saturday)) == "Opened Saturdays."
+  expect cause(lawsuit(), :put_entry(hearing, event("Hearing", none)))
+    == `Set "Hearing" to UNDATED.`
+  expect cause(lawsuit(), :put_entry(brief, counted("Brief", hearing, response_rule)))
+    == `Edited "Brief".`
+  expect cause(lawsuit(), :put_holiday(on("2027-05-13"), "Storm"))
+    == "Made Thu 2027-05-13 a holiday: Storm."
+  expect cause(lawsuit(), :remove_holiday(on("2027-05-31")))
+    == "Removed the holiday on Mon 2027-05-31."
+  expect cause(lawsuit(), :put_rule(lead_rule, lawsuit().plan.rules[response_rule]))
+    == `Set the rule "Response" to 10 calendar days after, rolls later.`
+  expect cause(lawsuit(), :remove_rule(lead_rule)) == `Removed the rule "Lead time".`
 }
 
 test "a title can't send commands to a terminal" {

@@ -97,3 +97,13 @@ pub fn lawsuit_plan() -> Plan {
 pub fn lawsuit() -> Docket {
   Docket.new(lawsuit_plan()) catch e { panic("{e.message()}") }
 }
+
+// The lawsuit with Task 1 to Task 100 under its Answer, which is too many for one screen.
+pub fn crowded_lawsuit() -> Docket {
+  var plan = lawsuit_plan()
+  for number in 1..=100 {
+    plan.entries[EntryId(100 + number)] = counted("Task {number}", answer, response_rule)
+  }
+
+  Docket.new(plan) catch e { panic("{e.message()}") }
+}

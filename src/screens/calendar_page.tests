@@ -1,5 +1,6 @@
 import system { FakeDisk }
 import /src/clerk { Clerk, down, saved_docket }
+import /src/days { Day }
 import /src/docket { Docket }
 import /src/samples { answer, brief, lawsuit, on }
 
@@ -19,6 +20,24 @@ test "adding or removing a holiday recounts the docket" {
   var removing = Clerk(lawsuit())
   _ = removing.press("3x")
   expect saved_docket().date(brief) == on("2027-05-27")
+}
+
+test "x removes the selected holiday, whatever order they were entered in" {
+  row = each(0..3)
+  var clerk = Clerk(lawsuit())
+  _ = clerk.press("3aChristmas Eve\t2027-12-24\raNew Year's Day\t2027-01-01\r{down.repeat(row)}x")
+  var left: List<Day> = [on("2027-01-01"), on("2027-05-31"), on("2027-12-24")]
+  _ = left.remove(row)
+  expect saved_docket().plan.calendar.holidays.keys().sorted() == left
+}
+
+test "Space opens or closes the selected day of the week" {
+  weekday = each(Weekday.all)
+  var clerk = Clerk(lawsuit())
+  _ = clerk.press("3\t{down.repeat(Int(weekday))} ")
+  (was, now) = (lawsuit().plan.calendar, saved_docket().plan.calendar)
+  expect Weekday.all.filter(day => was.closed_weekdays.has(day) != now.closed_weekdays.has(day))
+    == [weekday]
 }
 
 test "a holiday needs a date" {

@@ -1,7 +1,7 @@
 import io
 import system { FakeDisk }
-import /src/clerk { Clerk, down }
-import /src/samples { lawsuit }
+import /src/clerk { Clerk, down, end }
+import /src/samples { crowded_lawsuit, lawsuit }
 
 with Fs, Disk, FileInfo, FileControl = FakeDisk.new()
 
@@ -24,6 +24,18 @@ test "an older notice can be read again and printed" {
   expect clerk.press("\r").contains(`Set "Service" to Tue 2027-05-04.`)
   expect clerk.press("p").contains("Printed to firm/notice-1.txt")
   expect io.read_text("firm/notice-1.txt").contains("was Thu 2027-05-13, so 1 day later")
+}
+
+test "p prints the newest notice, from its own screen or from the list" {
+  var clerk = Clerk(lawsuit())
+  expect clerk.press("d +1\r\rd +1\r{each("", "\r4")}p").contains("Printed to firm/notice-2.txt")
+  expect io.read_text("firm/notice-2.txt").contains(`Set "Service" to Wed 2027-05-05.`)
+}
+
+test "a long notice can be read to its last line" {
+  var clerk = Clerk(crowded_lawsuit())
+  expect clerk.press("d +7\r{end}")
+    .contains("Tue 2027-06-01 Task 100 (Service)\nwas Mon 2027-05-24, so 8 days later")
 }
 
 test "it says so if a notice can't be printed" {

@@ -1,6 +1,6 @@
 import system { FakeDisk }
-import /src/clerk { Clerk, down, escape, saved_docket, up }
-import /src/samples { answer, hearing, lawsuit, on, reply }
+import /src/clerk { Clerk, down, end, escape, saved_docket, up }
+import /src/samples { answer, crowded_lawsuit, hearing, lawsuit, on, reply }
 
 with Fs, Disk, FileInfo, FileControl = FakeDisk.new()
 
@@ -51,6 +51,12 @@ test "a removal lists the whole branch, and waits for a y" {
   _ = clerk.press(escape)
   expect saved_docket().plan == lawsuit().plan
   expect clerk.press("xy").contains(`Removed "Hearing".`) and saved_docket().outline.size == 4
+}
+
+test "a long preview can be read to its last line" {
+  var clerk = Clerk(crowded_lawsuit())
+  (keys, event) = each(("{down}x{end}", "Service"), ("{down}m{end}\t{end}", "Trial"))
+  expect clerk.press(keys).contains("Task 100 ({event})\nwas Mon 2027-05-24")
 }
 
 test "removing the last row selects the one above" {

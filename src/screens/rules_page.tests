@@ -1,7 +1,10 @@
 import system { FakeDisk }
+import /src/changes { apply }
 import /src/clerk { Clerk, clear, down, right, saved_docket }
+import /src/counting { Rule, Unit, Way }
 import /src/docket { Docket }
-import /src/samples { lawsuit, on, reply }
+import /src/plan { NamedRule }
+import /src/samples { lawsuit, lead_rule, on, reply }
 
 with Fs, Disk, FileInfo, FileControl = FakeDisk.new()
 
@@ -23,6 +26,13 @@ test "opening a rule and saving it changes nothing" {
   var clerk = Clerk(lawsuit())
   _ = clerk.press("2{down.repeat(each(0, 1))}\r\r")
   expect saved_docket().plan == lawsuit().plan and clerk.app.form is none
+}
+
+test "renaming a rule keeps each of its choices" {
+  rule = Rule { count: 3, unit: each(Unit.all), way: each(Way.all), roll: each(Way.all) }
+  var clerk = Clerk(apply(lawsuit(), :put_rule(lead_rule, NamedRule { name: "Lead", rule })))
+  _ = clerk.press("2{down}\r time\r")
+  expect saved_docket().plan.rules[lead_rule] == NamedRule { name: "Lead time", rule }
 }
 
 test "a count has to be a whole number of days" {

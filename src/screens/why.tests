@@ -1,10 +1,8 @@
 import system { FakeDisk }
-import /src/clerk { Clerk, down, escape }
+import /src/clerk { Clerk, down, end, escape }
 import /src/samples { lawsuit }
 
 with Fs, Disk, FileInfo, FileControl = FakeDisk.new()
-
-const end = "\x1b[F"
 
 test "w explains the selected date, from its event down to its roll" {
   var clerk = Clerk(lawsuit())
