@@ -26,7 +26,8 @@
 - Dates are typed as 2027-03-01, and "today" is the computer's local date.
 - A change is refused whole if it would hang a branch under itself, remove a rule that's in use, put a date outside the years 0 to 9999, or can't be saved.
 - Adding an entry issues no notice, and nor does a change that affects no date, or an edit to docket.json by hand.
-- A notice's sections are: newly earlier, newly dated, added (by an undo), now undated, now later, removed, and held by order (an ordered date whose trigger changed). Each has its soonest date first, and warns of a deadline that's today or past.
+- A notice's sections are: newly earlier, newly dated, added (by an undo), now undated, now later, removed, and held by order (an ordered date whose trigger is now another entry, or has moved, gained or lost its date). Each has its soonest date first, and warns of a deadline that's today or past.
 - Notices are numbered, and kept for good. An undo issues its own, and withdraws none.
 - Undo goes back through the last 100 changes of this run.
+- Ctrl-C, SIGTERM, SIGINT and SIGHUP put the terminal back and print this run's notices, as quitting does. A form that's half typed is dropped.
 - One window at a time may have a docket open. If something else rewrites docket.json meanwhile, nothing more is saved until a restart. A damaged file is reported and left alone.

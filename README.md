@@ -38,17 +38,40 @@ You get this notice, which `p` prints to my-docket/notice-1.txt:
 | 4 Notices | Enter, `p` | Read a past notice, or print it to a file |
 
 ## What's proved
+The proofs are about calls that return. They don't rule out a panic.
+
+**Dates**
 - A rule gives exactly the day that it describes. Calendar days and working days are counted from the day next to the trigger, and a closed day rolls the rule's own way to the first open one. It gives no date only if that would be outside the years 0 to 9999.
 - Under any rule and holidays, a later trigger never gives an earlier deadline.
-- In every docket, each deadline hangs from an event. An ordered one has its order's date. Any other has the date that its rule gives from its parent's, and is undated exactly when its parent is.
-- No change moves an ordered date, except one to that very deadline. Only a removal loses an entry, and a move changes one parent and nothing else that was entered.
-- The list of dates behind a notice has every entry whose date changed, with its real old and new dates, under the right heading, and with the newly earlier ones first.
-- The days that explain a counted date start at its parent's date, skip none, and end on the date itself.
+- In every docket, each deadline hangs from an event. An ordered one has its order's date. Any other has the date that its rule gives from its parent's, is undated exactly when its parent is, and is never on a holiday or a closed day of the week.
+- The days of the week are the standard library's, and a date that's written into a form reads back as the same day.
+- The outline lists every entry once, after its parent, with nothing from another branch between them.
+
+**Changes**
+- A change that's accepted does just what was asked, and leaves every other entry, rule, holiday and day of the week as it was. A move changes one parent, and a removal takes exactly its branch.
+- No change moves an ordered date, except one to that very deadline. If an entry's form is saved as it was opened, its parent, rule and date stay the same.
+- A change that's refused leaves the open docket and its notices as they were. An accepted one puts the docket before it on the undo list, and an undo either restores the last one there or changes nothing.
+- The open docket takes a change only after the call that writes its file has succeeded. An entry's row in the file gives back its title, parent, rule and entered date.
+
+**Notices**
+- Every change or undo that alters a date or removes an entry is saved together with its notice, and leaves the earlier notices alone. Adding an entry alters no other date. Every save goes through the one function that this is proved of.
+- A notice lists each entry whose date changed once, under the right heading. An ordered date is under HELD BY ORDER exactly when it stayed put while its trigger was swapped for another, moved, or gained or lost its date. Nothing else is listed but entries that were removed or put back.
+- The sections are in order, with the newly earlier dates first, and each has its soonest date first.
+- A notice's lines are those entries and their headings. An entry whose date changed is shown with its real new and old dates. A listed deadline that's today or past has that warning.
+
+**Explanations**
+- The days that explain a counted date start at its parent's date and skip none, and the explanation ends on the date itself. Each numbered day is that day of the count, and only a closed day is skipped or rolled off.
 
 ## What's only tested
-- Which day of the week a date is, and reading and writing dates. The proofs take the calendar's word for which days are open.
-- That a fair change is accepted, that a removal takes just its branch, and undo.
-- The outline's order, the wording of notices and explanations, the numbering of the days, and the `!` cautions.
-- The screens and forms, and that each change of date issues a notice. These are also tried with generated keys.
-- Saving and loading, including crashes, power cuts, a full disk and a second window.
-- Dockets of 20,000 entries, against dates worked out in Python. Recounting and saving one takes about 0.2 s, or 4 s if it's all one chain.
+- That a fair change or an undo is accepted, the order of siblings, and undo's limit of 100.
+- The rest of a notice's words: how headings, dates and names are spelled, the number of days moved, the cause, the `!` cautions, that no warning is false, and the printed page. All but the cause are compared with a plain version, on generated changes.
+- The words of an explanation, and that it shows all of those days for each link of its chain.
+- The screens and forms: that a key asks for the right change, that a preview matches its notice, and that what's drawn is what's saved. These are also tried with generated keys.
+- That today is the local date, even in a window that's been left open.
+- The file as a whole, and what the disk does with it, including crashes, power cuts, a full disk and a second window.
+- That the terminal is put back and the notices are printed after `q`, Ctrl-C, SIGTERM, SIGINT and SIGHUP.
+- Dockets of 20,000 entries, with every section of their notices checked against dates worked out in Python. Recounting and saving one takes about 0.2 s, or 4 s if it's all one chain.
+
+## What's checked as it runs
+- A docket.json that's read in has to have no repeated id, loop, missing parent or missing rule, and has to leave a day of the week open. Each change is checked for the last four too.
+- A save is refused if the file is no longer the one that was read.
