@@ -43,6 +43,13 @@ test "a change that can't be saved isn't made" {
   expect screen.contains("Not saved") and screen.contains("Monday open")
 }
 
+test "a save that fails at its last sync isn't left in the file, and can be tried again" {
+  var clerk = Clerk(lawsuit())
+  Fs.failing_changes = [5]  // The sixth syncs the folder, once the file has been replaced.
+  expect clerk.press("d -7\r").contains("Not saved") and saved_docket().plan == lawsuit().plan
+  expect clerk.press("\r").contains("NEWLY EARLIER")
+}
+
 test "undo goes back a change at a time, and issues a notice of its own" {
   var clerk = Clerk(lawsuit())
   _ = clerk.press("d +1\r\rxy\r")
