@@ -25,6 +25,7 @@
 - A holiday is one date, and doesn't repeat. Entering its date again renames it. A count that touches a year with no holidays says so.
 - Dates are typed as 2027-03-01, and "today" is the computer's local date.
 - A change is refused whole if it would hang a branch under itself, remove a rule that's in use, put a date outside the years 0 to 9999, or can't be saved.
+- A save that fails leaves docket.json as it was. If the disk fails again while that's being checked or put right, the clerk is told that the change may or may not be saved, and to restart.
 - Adding an entry issues no notice, and nor does a change that affects no date, or an edit to docket.json by hand.
 - A notice's sections are: newly earlier, newly dated, added (by an undo), now undated, now later, removed, and held by order (an ordered date whose trigger is now another entry, or has moved, gained or lost its date). Each has its soonest date first, and warns of a deadline that's today or past.
 - Notices are numbered, and kept for good. An undo issues its own, and withdraws none.

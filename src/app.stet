@@ -4,7 +4,7 @@ import ./changes { Change }
 import ./days { Day }
 import ./docket { Docket, adding_moves_nothing, keeps_every_date }
 import ./explanation { Line }
-import ./folder { Folder }
+import ./folder { Folder, InDoubt }
 import ./forms { Form, Refusal }
 import ./notice { Notice }
 import ./plan { EntryId }
@@ -191,7 +191,15 @@ fn App.commit(edit self, take docket: Docket, cause: Str, issued: Notice?) {
 
   var notices = @folder.records.notices
   if issued is some(new) { notices.push(Frozen.of(new)) }
-  @folder.save(Records { docket, notices }) catch e { fail Refusal { reason: why_not_saved(e) } }
+  @folder.save(Records { docket, notices }) catch e {
+    reason: Text = match e {
+      io.Error(error) => why_not_saved(error)
+      InDoubt(doubt) => "This may or may not be saved. Restart to see. {doubt.error.unquoted()}"
+    }
+
+    fail Refusal { reason }
+  }
+
   @sheet = if issued is none { none } else { :notice(@notices().size - 1) }
   @status = :done(if issued is none { cause } else { "Saved." })
 }

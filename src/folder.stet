@@ -19,7 +19,11 @@ pub fn Folder.open(path: Path) -> Folder {
   Folder { path, on_disk: Frozen.of(on_disk), records: Frozen.of(found) }
 }
 
-// Fails with :changed, and saves nothing, if an editor or a syncing service has rewritten the file.
+// A save failed, and so did putting the file back, so it may hold either version.
+pub data InDoubt { error: io.Error }
+
+// If this fails with an io.Error, nothing was saved. The reason is :changed if an editor or a
+// syncing service has rewritten the file.
 pub fn Folder.save(edit self, take updated: Records) {
   claim if fails { identical(self, old self) }
 
@@ -31,10 +35,31 @@ pub fn Folder.save(edit self, take updated: Records) {
     }
   }
 
+  // Nor is a save that succeeds ever taken back.
+  claim if succeeds { Folder.take_back never called }
+
   bytes = updated.encode().into_bytes()
-  @on_disk.replace_if_unchanged("{@path}/docket.json", bytes)
+  @on_disk.replace_if_unchanged("{@path}/docket.json", bytes) catch error {
+    if error.reason is not :changed {
+      @take_back(bytes) catch _ { fail InDoubt { error } }
+    }
+
+    fail error
+  }
+
   @on_disk = Frozen.of(Snapshot { bytes })
   @records = Frozen.of(updated)
+}
+
+// A write can fail after it has replaced the file, while it's making that durable.
+fn Folder.take_back(self, written: List<u8>) {
+  file: Path = "{@path}/docket.json"
+  if file_changes.snapshot(file).bytes == @on_disk.bytes { return }
+  ours = Snapshot { bytes: written }
+  match @on_disk.bytes {
+    some(previous) => ours.replace_if_unchanged(file, previous)
+    none => ours.remove_if_unchanged(file)
+  }
 }
 
 // Writes a notice as a text file for a printer or an e-mail, and returns where.
