@@ -11,6 +11,7 @@ import ./view
 pub const up = "\x1b[A"
 pub const down = "\x1b[B"
 pub const right = "\x1b[C"
+pub const home = "\x1b[H"
 pub const end = "\x1b[F"
 pub const escape = "\x1b"
 pub const clear = "\x15"

@@ -1,5 +1,6 @@
 import system { FakeDisk }
-import /src/clerk { Clerk, down, end, escape, saved_docket, up }
+import /src/changes { apply }
+import /src/clerk { Clerk, down, end, escape, home, saved_docket, up }
 import /src/samples { answer, crowded_lawsuit, hearing, lawsuit, on, reply }
 
 with Fs, Disk, FileInfo, FileControl = FakeDisk.new()
@@ -57,6 +58,13 @@ test "a long preview can be read to its last line" {
   var clerk = Clerk(crowded_lawsuit())
   (keys, event) = each(("{down}x{end}", "Service"), ("{down}m{end}\t{end}", "Trial"))
   expect clerk.press(keys).contains("Task 100 ({event})\nwas Mon 2027-05-24")
+}
+
+test "after one target's preview is scrolled, the next starts at its newly earlier deadlines" {
+  var clerk = Clerk(apply(crowded_lawsuit(), :move(answer, hearing)))
+  _ = clerk.press("{down.repeat(2)}m{end}\t{end}\t")
+  screen = clerk.press(home)
+  expect screen.contains("NEWLY EARLIER") and screen.contains("Thu 2027-05-13 Answer (Service)")
 }
 
 test "removing the last row selects the one above" {
