@@ -2,11 +2,11 @@ import io
 import system { FakeDisk }
 import ./app { Preview }
 import ./changes { apply }
-import ./clerk { Clerk, down, saved_docket }
+import ./clerk { Clerk, down, end, escape, saved_docket, up }
 import ./docket { Docket }
 import ./folder { Folder }
 import ./model_notice
-import ./samples { lawsuit, on, reply }
+import ./samples { crowded_lawsuit, lawsuit, on, reply }
 
 with Fs, Disk, FileInfo, FileControl = FakeDisk.new()
 
@@ -204,6 +204,28 @@ fn expect_shown(app: App, screen: Str) {
 }
 
 fn squeezed(text: Str) -> Text { text.words().list().join(" ") }
+
+test "whatever list was scrolled before, the next one that's shown starts at its first line" {
+  set_time_limit(120s)
+  var clerk = Clerk(crowded_lawsuit())
+  _ = clerk.press(down + each("m{end}\t{end}\t", "x{end}", "w{end}", "d2027-05-20\r{end}"))
+  for _ in 0..2 {
+    was_open = copy clerk.app.sheet
+    screen = clerk.press(each(up, down, "\r", escape, "m", "x", "w", "u"))
+    if clerk.app.sheet != was_open and first_line(clerk.app) is some(line) {
+      expect screen.contains(line)
+    }
+  }
+}
+
+fn first_line(app: App) -> Text? {
+  if preview_of(app) is some(:affects(lines)) { return lines[0] }
+  match try app.sheet {
+    :notice(index) => app.notices()[index].lines[0]
+    :why(_, lines) => lines[0].text(app.docket().plan.calendar)
+    else => none
+  }
+}
 
 test "a page's keys do nothing while a dialog is open, even outside a text field" {
   var clerk = Clerk(lawsuit())
