@@ -13,7 +13,11 @@ pub fn show_move(edit app: App, move: Move) {
     if row != move.target_row { app.aim_move(move.id, row) }
   })
 
-  ui.panel("Dates affected (Tab to scroll)", height: :fill, () => preview(move.preview))
+  ui.panel("Dates affected (Tab to scroll)", height: :fill, () => {
+    // Each target has a list of its own, which starts at the top, with the newly earlier dates.
+    ui.component("{move.target_row}", () => preview(move.preview))
+  })
+
   if ui.is_pressed(:enter, help: "move it here") {
     app.attempt(:move(move.id, app.docket().outline[move.target_row]))
   }
