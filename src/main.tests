@@ -3,6 +3,7 @@ import extra/tui
 import server/scenarios {
   HostProcess, becomes_true, move_clock, read_file, run_command, start_command, write_file,
 }
+import ./clerk { down }
 import ./records { Records }
 import ./samples { lawsuit }
 
@@ -68,6 +69,24 @@ test "a window that's left open for days dates its notice by the new day" with s
     move_clock(72 * 24h)
     press(program, "d -1\r", "Change notice 1, Wed 2027-05-12")
     expect screen(program).contains("This is today.")
+  })
+}
+
+test "a window that's left open shows the new day before any key is pressed" with scenarios {
+  with_lawsuit(() => {
+    program = start("firm")
+    move_clock(24h)
+    press(program, "", "Today is Tue 2027-03-02")
+  })
+}
+
+test "a move's preview that's left open warns of what has since become past" with scenarios {
+  with_lawsuit(() => {
+    program = start("firm")
+    press(program, "{down}m{down.repeat(3)}", "Mon 2027-06-14  Answer")
+    move_clock(106 * 24h)
+    press(program, "\t", "Today is Tue 2027-06-15")
+    expect screen(program).contains("This is already past.")
   })
 }
 
