@@ -2,7 +2,7 @@ import io
 import system { FakeDisk }
 import ./app { Preview }
 import ./changes { apply }
-import ./clerk { Clerk, down, end, escape, saved_docket, up }
+import ./clerk { Clerk, down, end, escape, home, saved_docket, up }
 import ./docket { Docket }
 import ./folder { Folder }
 import ./model_notice
@@ -146,9 +146,24 @@ test "whatever is typed, the screen shows what's saved, and each change has just
     expect_notice(before, clerk.app, is_undo)
     expect_orders_kept(before, clerk.app, is_undo)
     expect_shown(clerk.app, screen)
+
+    // Every screen is drawn again soon, with no key, in case the day has changed.
+    expect clerk.session.next_timeout() is some(wait) and wait <= 1s
+
     saved = Folder.open("firm").records
     expect saved.docket.plan == clerk.app.docket().plan and saved.notices == clerk.app.notices()
   }
+}
+
+test "however many days a preview is left open, it says what the notice then does" {
+  var clerk = Clerk(lawsuit())
+  _ = clerk.press(down.repeat(4) + each("x", "m{home}", "m{home}{down}", "m{down}{down}", "m{end}"))
+  clerk.app.today += each(-7..=21)
+  _ = clerk.press("")
+  before = copy clerk.app
+  _ = clerk.press(if before.sheet is some(:removing(_, _)) { "y" } else { "\r" })
+  expect clerk.app.docket().plan != before.docket().plan
+  expect_notice(before, clerk.app, false)
 }
 
 fn expect_notice(before: App, after: App, is_undo: Bool) {
