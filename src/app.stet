@@ -24,8 +24,9 @@ pub type Sheet =
   | removing(EntryId, Preview)
   | why(EntryId, Frozen<List<Line>>)
 
-// A deadline that's been picked up, and the row of the outline that it would hang under.
-pub data Move { id: EntryId, target_row: Size, preview: Preview }
+// A deadline that's been picked up, and the row of the outline that it would hang under. The
+// preview's warnings hold only on the day that it's `as_of`.
+pub data Move { id: EntryId, target_row: Size, preview: Preview, as_of: Day }
 
 // What a change would do, if it were made.
 pub type Preview = impossible(reason: Text) | no_effect | affects(lines: Frozen<List<Text>>)
@@ -88,7 +89,7 @@ pub fn App.start_move(edit self, id: EntryId) {
 
 pub fn App.aim_move(edit self, id: EntryId, target_row: Size) {
   preview = @preview(:move(id, @docket().outline[target_row]))
-  @sheet = :moving(Move { id, target_row, preview })
+  @sheet = :moving(Move { id, target_row, preview, as_of: @today })
 }
 
 pub fn App.start_removal(edit self, id: EntryId) {

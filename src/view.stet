@@ -35,6 +35,7 @@ pub fn show(edit app: App) {
 }
 
 fn header(app: App) {
+  _ = ui.every("clock", 1s)  // The day can change while no key is pressed.
   ui.row(() => {
     for tab in Page.all {
       style = if tab == app.page { styles.current_page } else { styles.plain }

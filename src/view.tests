@@ -50,6 +50,13 @@ test "a save that fails at its last sync isn't left in the file, and can be trie
   expect clerk.press("\r").contains("NEWLY EARLIER")
 }
 
+test "a refusal and what was typed stay on the screen as time passes" {
+  var clerk = Clerk(lawsuit())
+  screen = clerk.press(each("m", "eMediation\t2027-06-31\r"))
+  clerk.session.advance(1m)
+  expect clerk.press("") == screen
+}
+
 test "undo goes back a change at a time, and issues a notice of its own" {
   var clerk = Clerk(lawsuit())
   _ = clerk.press("d +1\r\rxy\r")

@@ -10,7 +10,7 @@ import ./styles
 pub fn show_move(edit app: App, move: Move) {
   ui.panel("Hang \"{app.docket().entry(move.id).title}\" under…", height: :fill, () => {
     row = outline_page.tree(app.docket(), move.target_row)
-    if row != move.target_row { app.aim_move(move.id, row) }
+    if row != move.target_row or move.as_of != app.today { app.aim_move(move.id, row) }
   })
 
   ui.panel("Dates affected (Tab to scroll)", height: :fill, () => {
