@@ -5,6 +5,10 @@
 - May a roll carry a deadline onto or past its trigger, as "1 day before a Monday hearing, rolling later" does? Here the rule is obeyed, and the date is flagged.
 - Do firms need rules in months or years? Here a rule counts calendar days or working days, the two that the spec names.
 - Do all courts close on the same days? Here a docket has one calendar.
+- Should a notice go out when a new holiday closes the day of a hearing or an order? Here no date moves, so there's none, and the row is only marked `!`.
+- Should a new deadline that's already past be flagged? Here only a notice warns of that, and adding an entry issues none.
+- Do matters need names of their own? Here a notice names a deadline by its event, so two matters that each have a "Reply" under a "Service" read alike.
+- May docket.json be restored, removed or edited from outside? Here the dates then change with no notice. An older copy also reuses notice numbers, and printing one replaces the notice-N.txt that had its number.
 
 ## Rules that must always hold
 1. Every counted date is what my rule and my holidays give from its parent's date, and is never left over from before a change.

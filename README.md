@@ -67,8 +67,8 @@ The proofs are about calls that return. They don't rule out a panic.
 - The rest of a notice's words: how headings, dates and names are spelled, the number of days moved, the cause, the `!` cautions, that no warning is false, and the printed page. All but the cause are compared with a plain version, on generated changes.
 - The words of an explanation, and that it shows all of those days for each link of its chain.
 - The screens and forms: that a key asks for the right change, that a preview matches its notice, and that what's drawn is what's saved. These are also tried with generated keys.
-- That today is the local date, even in a window that's been left open.
-- The file as a whole, and what the disk does with it, including crashes, power cuts, a full disk and a second window.
+- That today is the local date, and that the screen and its preview follow it in a window that's been left open.
+- The file as a whole, and what the disk does with it, including crashes, power cuts, a full disk and a second window. That includes that a change that's "Not saved" isn't in the file, which is tried with a fault at each step of a save.
 - That the terminal is put back and the notices are printed after `q`, Ctrl-C, SIGTERM, SIGINT and SIGHUP.
 - Dockets of 20,000 entries, with every section of their notices checked against dates worked out in Python. Recounting and saving one takes about 0.2 s, or 4 s if it's all one chain.
 
