@@ -3,9 +3,9 @@ import extra/tui
 import server/scenarios {
   HostProcess, becomes_true, move_clock, read_file, run_command, start_command, write_file,
 }
-import ./clerk { down }
+import ./clerk { clear, down }
 import ./records { Records }
-import ./samples { lawsuit }
+import ./samples { lawsuit, motion }
 
 // The machine has the sample lawsuit in the folder `firm`.
 fn with_lawsuit(scene: fn()) {
@@ -97,6 +97,31 @@ test "a change that's on the screen survives a kill" with scenarios {
     program.signal(:kill)
     _ = program.wait_for_exit(1s)
     press(start("firm"), "", "Tue 2027-05-25")
+  })
+}
+
+test "after docket.json is restored, printing keeps the notice that had that number"
+    with scenarios {
+  backup = Records { docket: motion() }.encode()
+  scenarios.run(main, autostart: false, files: [("firm/docket.json", backup)], () => {
+    first_run = start("firm")
+    press(first_run, "d{clear}2027-05-27\rp", "Printed to firm/notice-1.txt")
+    first_run.type_text("q")
+    expect first_run.wait_for_exit(1s) == 0
+    first = read_file("firm/notice-1.txt") else panic("it was printed")
+    expect first.contains(`Set "Hearing" to Thu 2027-05-27.`)
+
+    write_file("firm/docket.json", backup)
+    second_run = start("firm")
+    press(second_run, "d{clear}2027-06-10\rp", "Printed to")
+    expect read_file("firm/notice-1.txt") == first
+    expect screen(second_run).contains("Printed to firm/notice-1-2.txt")
+    second = read_file("firm/notice-1-2.txt") else panic("it was printed")
+    expect second.contains(`Set "Hearing" to Thu 2027-06-10.`)
+
+    press(second_run, "\r4", "Issued")
+    press(second_run, "p", "Printed to firm/notice-1-2.txt")
+    expect read_file("firm/notice-1-3.txt") is none
   })
 }
 

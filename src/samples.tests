@@ -107,3 +107,23 @@ pub fn crowded_lawsuit() -> Docket {
 
   Docket.new(plan) catch e { panic("{e.message()}") }
 }
+
+// Hearing           Thu 2027-06-03
+//   Reply           Mon 2027-06-14
+//   Brief           Thu 2027-06-03, by order
+pub fn motion() -> Docket {
+  plan = Plan {
+    calendar: Calendar { holidays: Map.of_pairs([(on("2027-01-01"), "New Year's Day")]) },
+    rules: Map.of_pairs([(response_rule, NamedRule { name: "Response", rule: ten_days_after })]),
+    entries: Map.of_pairs([
+      (hearing, event("Hearing", on("2027-06-03"))),
+      (reply, counted("Reply", hearing, response_rule)),
+      (
+        brief,
+        Entry { title: "Brief", timing: :deadline(hearing, :ordered(on("2027-06-03"), none)) },
+      ),
+    ]),
+  }
+
+  Docket.new(plan) catch e { panic("{e.message()}") }
+}
