@@ -1,3 +1,4 @@
+import file_details
 import sim
 import system { FakeDisk }
 import ./changes { apply }
@@ -39,6 +40,65 @@ test "a notice is printed to a file of its own" {
   expect folder.print_notice(0) == "firm/notice-1.txt"
   expect io.read_text("firm/notice-1.txt")
     == "Change notice 1, Thu 2027-01-07\nMoved.\n\nNOW LATER\n"
+}
+
+// What may already have a name that a notice would be printed under.
+type Occupant =
+  | nothing
+  | same_text
+  | cut_short
+  | annotated
+  | same_size
+  | other(List<u8>)
+  | folder
+  | broken_link
+
+fn Occupant.put(self, file: Path, page: Str) {
+  match self {
+    :nothing => {}
+    :same_text => io.save(file, page)
+    :cut_short => io.save(file, page.trim_end())
+    :annotated => io.save(file, "{page}Rang the court.")
+    :same_size => io.save(file, page.lower_ascii())
+    :other(bytes) => io.save(file, bytes)
+    :folder => io.make_folders(file)
+    :broken_link => file_details.make_symlink("elsewhere.txt", file)
+  }
+}
+
+fn printout_name(position: Int) -> Text {
+  if position == 0 { "notice-1.txt" } else { "notice-1-{position + 1}.txt" }
+}
+
+test "whatever is in the folder, a print takes the first name that's free or has its text, and changes nothing else" (
+  occupants: List<Occupant>,
+) {
+  var folder = opened()
+  folder.save(after_move())
+  page = after_move().notices[0].printed(1)
+  for position, occupant in occupants { occupant.put("firm/{printout_name(position)}", page) }
+
+  first_fit =
+    occupants.find_where(occupant => occupant is :nothing | :same_text) else occupants.size
+  file = "firm/{printout_name(first_fit)}"
+  var expected = copy Fs.files
+  expected[file] = copy page.bytes
+  for _ in 0..2 {
+    expect folder.print_notice(0) == file and Fs.files == expected
+  }
+}
+
+test "through crashes, disk faults and a power cut, a print leaves an earlier one as it was" {
+  var folder = opened()
+  folder.save(after_move())
+  io.save("firm/notice-1.txt", "an earlier notice")
+  printed = simulate(() => sim.with_crashes(() => some(folder.print_notice(0)) catch _ { none }))
+  if printed is some(file) {
+    expect Fs.files[file] == after_move().notices[0].printed(1).bytes
+  }
+
+  Disk.restart(Sim.below(9))
+  expect io.read_text("firm/notice-1.txt") == "an earlier notice"
 }
 
 test "through crashes and a power cut, a change and its notice are kept or lost together" {

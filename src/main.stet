@@ -17,7 +17,9 @@ import ./view
 
 // Every change is saved through App.commit, whose claims say that it has its notice.
 claim never uses Folder.save except [App.commit]
-claim never uses files except [files.read, folder.lock, Folder.save, Folder.print_notice]
+
+// No file is ever replaced or removed but by a save of the docket. Any other needs a free name.
+claim never uses files except [files.read, folder.lock, Folder.save, io.save_new]
 
 // Keeps a tree of legal deadlines in FOLDER, which is made if it's new.
 data Options { folder: cli.File }
