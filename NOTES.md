@@ -8,7 +8,7 @@
 - Should a notice go out when a new holiday closes the day of a hearing or an order? Here no date moves, so there's none, and the row is only marked `!`.
 - Should a new deadline that's already past be flagged? Here only a notice warns of that, and adding an entry issues none.
 - Do matters need names of their own? Here a notice names a deadline by its event, so two matters that each have a "Reply" under a "Service" read alike.
-- May docket.json be restored, removed or edited from outside? Here the dates then change with no notice. An older copy also reuses notice numbers, and printing one replaces the notice-N.txt that had its number.
+- May docket.json be restored, removed or edited from outside? Here the dates then change with no notice.
 
 ## Rules that must always hold
 1. Every counted date is what my rule and my holidays give from its parent's date, and is never left over from before a change.
@@ -18,6 +18,7 @@
 5. A change notice lists every date that changed and no false ones, with the newly earlier deadlines first.
 6. The day-by-day explanation skips no day, and ends on the date that the outline shows.
 7. Nothing I entered is lost: a move keeps every deadline, and a change that I see on the screen is already saved.
+8. Printing never replaces a file that holds other text.
 
 ## Other rules
 - An event is always at the top of the outline, and can't be moved. A deadline needs a rule, an order or both.
@@ -33,6 +34,7 @@
 - Adding an entry issues no notice, and nor does a change that affects no date, or an edit to docket.json by hand.
 - A notice's sections are: newly earlier, newly dated, added (by an undo), now undated, now later, removed, and held by order (an ordered date whose trigger is now another entry, or has moved, gained or lost its date). Each has its soonest date first, and warns of a deadline that's today or past.
 - Notices are numbered, and kept for good. An undo issues its own, and withdraws none.
+- A notice is printed to the first of notice-N.txt, notice-N-2.txt, notice-N-3.txt and so on that is free or already holds exactly its text, and the screen names that file. A name that's taken by a folder, or by a file that may not be read, is passed over.
 - Undo goes back through the last 100 changes of this run.
 - Ctrl-C, SIGTERM, SIGINT and SIGHUP put the terminal back and print this run's notices, as quitting does. A form that's half typed is dropped.
 - One window at a time may have a docket open. If something else rewrites docket.json meanwhile, nothing more is saved until a restart. A damaged file is reported and left alone.

@@ -62,9 +62,26 @@ fn Folder.take_back(self, written: List<u8>) {
   }
 }
 
-// Writes a notice as a text file for a printer or an e-mail, and returns where.
+// Writes a notice as a text file for a printer or an e-mail, and returns where. A docket that was
+// restored from a copy reuses notice numbers, so another notice may already have the name.
 pub fn Folder.print_notice(self, index: Size) -> Text {
-  file: Path = "{@path}/notice-{index + 1}.txt"
-  io.save(file, @records.notices[index].printed(index + 1))
-  "{file.display()}"
+  page = @records.notices[index].printed(index + 1)
+  var attempt = 0
+  loop {
+    attempt += 1
+    suffix: Text = if attempt == 1 { "" } else { "-{attempt}" }
+    file: Path = "{@path}/notice-{index + 1}{suffix}.txt"
+    if not has_text(file, page) {
+      io.save_new(file, page) catch io.Error { reason: :exists, .. } { continue }
+    }
+
+    return "{file.display()}"
+  }
+}
+
+// A file that may not be read isn't known to have it. A pipe isn't read, since that could hang.
+fn has_text(file: Path, text: Str) -> Bool {
+  found = (io.stat(file) catch io.Error { reason: :denied, .. } { none }) else return false
+  if found.kind is not :file or found.size != text.size { return false }
+  (io.read(file) == text.bytes) catch io.Error { reason: :denied, .. } { false }
 }

@@ -88,6 +88,14 @@ test "whatever is in the folder, a print takes the first name that's free or has
   }
 }
 
+test "a print passes over a file that it may not read" {
+  var folder = opened()
+  folder.save(after_move())
+  io.save("firm/notice-1.txt", after_move().notices[0].printed(1).lower_ascii())
+  file_details.set_metadata(io.open_to_write("firm/notice-1.txt"), mode: 0o200)
+  expect folder.print_notice(0) == "firm/notice-1-2.txt"
+}
+
 test "through crashes, disk faults and a power cut, a print leaves an earlier one as it was" {
   var folder = opened()
   folder.save(after_move())
