@@ -36,7 +36,7 @@ const max_undo_steps = 100
 
 pub data UndoStep { cause: Text, before: Frozen<Docket> }
 
-pub type Status = quiet | done(Text) | refused(Text)
+pub type Status = quiet | done(Text) | printed(path: Text) | refused(Text)
 
 pub data App {
   folder: Folder,
@@ -214,7 +214,7 @@ fn why_not_saved(error: io.Error) -> Text {
 }
 
 pub fn App.print_notice(edit self, index: Size) {
-  @status = :done("Printed to {@folder.print_notice(index)}") catch e {
+  @status = :printed(@folder.print_notice(index)) catch e {
     :refused("Not printed: {e.unquoted()}")
   }
 }

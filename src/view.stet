@@ -1,4 +1,5 @@
 // The frame around every page, and the keys that work on all of them.
+import unicode
 import extra/term_ui as ui
 import ./app { App, Page }
 import ./days
@@ -66,6 +67,15 @@ fn status_line(app: App) {
   match app.status {
     :quiet => ui.label("")
     :done(message) => ui.label(message)
+    :printed(path) => ui.row(() => {
+      ui.label("Printed to ")
+
+      // A long path loses its start, since the file's name is at its end.
+      ui.with_size(
+        height: :fixed(1),
+        (columns, _) => ui.label(unicode.truncate_start(path, columns)),
+      )
+    })
     :refused(_) if app.form is not none => ui.label("")  // The dialog shows it.
     :refused(reason) => ui.text(reason, style: styles.urgent)
   }

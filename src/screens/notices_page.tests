@@ -1,6 +1,7 @@
 import io
 import system { FakeDisk }
 import /src/clerk { Clerk, down, end }
+import /src/folder { Folder }
 import /src/samples { crowded_lawsuit, lawsuit }
 
 with Fs, Disk, FileInfo, FileControl = FakeDisk.new()
@@ -30,6 +31,15 @@ test "p prints the newest notice, from its own screen or from the list" {
   var clerk = Clerk(lawsuit())
   expect clerk.press("d +1\r\rd +1\r{each("", "\r4")}p").contains("Printed to firm/notice-2.txt")
   expect io.read_text("firm/notice-2.txt").contains(`Set "Service" to Wed 2027-05-05.`)
+}
+
+test "the screen names the printed file, however long its folder's path is" {
+  var clerk = Clerk(lawsuit())
+  path: Path = "firm/{"matters".repeat(20)}"
+  io.make_folders(path)
+  clerk.app.folder = Folder.open(path)
+  screen = clerk.press("eHearing\t2027-06-03\rd +1\rp")
+  expect screen.contains("Printed to …") and screen.contains("matters/notice-1.txt")
 }
 
 test "a long notice can be read to its last line" {
