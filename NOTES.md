@@ -1,15 +1,5 @@
 # Notes
 
-## Open questions about the spec
-- Is the trigger's own day counted? Here it never is: day 1 is the day after it, or the day before it when counting back.
-- May a roll carry a deadline onto or past its trigger, as "1 day before a Monday hearing, rolling later" does? Here the rule is obeyed, and the date is flagged.
-- Do firms need rules in months or years? Here a rule counts calendar days or working days, the two that the spec names.
-- Do all courts close on the same days? Here a docket has one calendar.
-- Should a notice go out when a new holiday closes the day of a hearing or an order? Here no date moves, so there's none, and the row is only marked `!`.
-- Should a new deadline that's already past be flagged? Here only a notice warns of that, and adding an entry issues none.
-- Do matters need names of their own? Here a notice names a deadline by its event, so two matters that each have a "Reply" under a "Service" read alike.
-- May docket.json be restored, removed or edited from outside? Here the dates then change with no notice.
-
 ## Rules that must always hold
 1. Every counted date is what my rule and my holidays give from its parent's date, and is never left over from before a change.
 2. A counted deadline never falls on a closed day. It rolls the way that its own rule says, and no further than it has to.
@@ -19,6 +9,7 @@
 6. The day-by-day explanation skips no day, and ends on the date that the outline shows.
 7. Nothing I entered is lost: a move keeps every deadline, and a change that I see on the screen is already saved.
 8. Printing never replaces a file that holds other text.
+9. When a change closes the day of an event or an order, that date stays put, and its notice lists it once.
 
 ## Other rules
 - An event is always at the top of the outline, and can't be moved. A deadline needs a rule, an order or both.
@@ -31,10 +22,14 @@
 - Dates are typed as 2027-03-01, and "today" is the computer's local date.
 - A change is refused whole if it would hang a branch under itself, remove a rule that's in use, put a date outside the years 0 to 9999, or can't be saved.
 - A save that fails leaves docket.json as it was. If the disk fails again while that's being checked or put right, the clerk is told that the change may or may not be saved, and to restart.
-- Adding an entry issues no notice, and nor does a change that affects no date, or an edit to docket.json by hand.
-- A notice's sections are: newly earlier, newly dated, added (by an undo), now undated, now later, removed, and held by order (an ordered date whose trigger is now another entry, or has moved, gained or lost its date). Each has its soonest date first, and warns of a deadline that's today or past.
+- Adding an entry issues no notice, and nor does a change that puts nothing in any of a notice's sections.
+- The message for a new deadline, counted or ordered, begins `! This is already past.` or `! This is today.` if that's so. An event or an undated deadline gets no such warning.
+- A notice's sections are: newly earlier, now on a closed day, newly dated, added (by an undo), now undated, now later, removed, and held by order (an ordered date whose trigger is now another entry, or has moved, gained or lost its date). Each has its soonest date first, and warns of a deadline that's today or past.
+- "Now on a closed day" has each event and ordered deadline that keeps its date while that day goes from open to closed, by a holiday, a day of the week or an undo. One that's also held by order is listed only here.
 - Notices are numbered, and kept for good. An undo issues its own, and withdraws none.
 - A notice is printed to the first of notice-N.txt, notice-N-2.txt, notice-N-3.txt and so on that is free or already holds exactly its text, and the screen names that file. A name that's taken by a folder, or by a file that may not be read, is passed over.
+- When the outline cuts the selected row's name, it's shown whole beneath, along with the row's cautions and rule. That holds for names of up to 150 characters at 80 by 24. The selected target of a move is shown whole too.
+- In a notice or a preview on the screen, the later lines of a long name or warning start in the column of names. A printed notice isn't wrapped.
 - Undo goes back through the last 100 changes of this run.
 - Ctrl-C, SIGTERM, SIGINT and SIGHUP put the terminal back and print this run's notices, as quitting does. A form that's half typed is dropped.
 - One window at a time may have a docket open. If something else rewrites docket.json meanwhile, nothing more is saved until a restart. A damaged file is reported and left alone.

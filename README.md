@@ -37,6 +37,13 @@ You get this notice, which `p` prints to my-docket/notice-1.txt:
 | | Tab, then Space | Open or close a day of the week |
 | 4 Notices | Enter, `p` | Read a past notice, or print it to a file |
 
+## Limits
+- The trigger's own day is never counted. Day 1 is the day after it, or the day before it when counting back.
+- A roll onto or past the trigger is obeyed, and flagged with `!`.
+- Rules count only days, not months or years, and a docket has one calendar.
+- Matters have no names of their own, so put the matter in its event's name.
+- Restoring or editing docket.json issues no notice. An older copy also reuses notice numbers.
+
 ## What's proved
 The proofs are about calls that return. They don't rule out a panic.
 
