@@ -173,9 +173,11 @@ pub fn App.undo(edit self) {
 
 // The screen is drawn from the folder's records, so a change only appears once it's saved.
 fn App.commit(edit self, take docket: Docket, cause: Str, issued: Notice?) {
-  // No date changes without the notice that lists it.
+  // No date changes, and no day closes, without the notice that lists it.
   proved require issued == notice.draft(cause, @docket(), docket, @today)
-    or issued is none and keeps_every_date(@docket(), docket)
+    or issued is none
+      and keeps_every_date(@docket(), docket)
+      and docket.plan.calendar == @docket().plan.calendar
 
   claim if fails { identical(self, old self) }
   claim if succeeds { identical(@docket(), old docket) }

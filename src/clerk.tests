@@ -5,7 +5,7 @@ import ./app { App }
 import ./docket { Docket }
 import ./folder { Folder }
 import ./records { Records }
-import ./samples { on }
+import ./samples { motion, on }
 import ./view
 
 pub const up = "\x1b[A"
@@ -23,6 +23,13 @@ pub fn Clerk.new(docket: Docket) -> Clerk {
   var folder = Folder.open("firm")
   folder.save(Records { docket })
   Clerk { app: App { folder, today: on("2027-05-01") }, session: ui.Session.new((80, 24)) }
+}
+
+// A clerk with the sample motion, on Thu 2027-01-07.
+pub fn Clerk.with_motion() -> Clerk {
+  var clerk = Clerk(motion())
+  clerk.app.today = on("2027-01-07")
+  clerk
 }
 
 // Types the keys, and returns the screen with each run of spaces as one, and no side borders.

@@ -12,7 +12,14 @@ const weekdays: List<Text> = [
 ]
 
 const headings: List<Text> = [
-  "NEWLY EARLIER", "NEWLY DATED", "ADDED", "NOW UNDATED", "NOW LATER", "REMOVED", "HELD BY ORDER",
+  "NEWLY EARLIER",
+  "NOW ON A CLOSED DAY",
+  "NEWLY DATED",
+  "ADDED",
+  "NOW UNDATED",
+  "NOW LATER",
+  "REMOVED",
+  "HELD BY ORDER",
 ]
 
 // Returns no lines if there should be no notice.
@@ -42,12 +49,22 @@ fn belongs_under(heading: Str, id: EntryId, before: Docket, after: Docket) -> Bo
     "NOW LATER" => was is some(from) and now is some(to) and to > from
     "NEWLY DATED" => was is none and now is not none
     "NOW UNDATED" => was is not none and now is none
+    "NOW ON A CLOSED DAY" => was == now
+      and after.entry(id).timing is :event(some(day)) | :deadline(_, :ordered(day, _))
+      and not is_closed(day, before)
+      and is_closed(day, after)
     "HELD BY ORDER" => was == now
+      and not belongs_under("NOW ON A CLOSED DAY", id, before, after)
       and ordered_trigger(id, before) is some(old_trigger)
       and ordered_trigger(id, after) is some(trigger)
       and trigger != old_trigger
     else => false
   }
+}
+
+fn is_closed(day: Day, docket: Docket) -> Bool {
+  calendar = docket.plan.calendar
+  calendar.holidays.has(day) or calendar.closed_weekdays.any(closed => closed.title == weekday(day))
 }
 
 fn ordered_trigger(id: EntryId, docket: Docket) -> (EntryId, Day?)? {
@@ -67,7 +84,7 @@ fn about(id: EntryId, heading: Str, before: Docket, after: Docket, today: Day) -
     "NEWLY EARLIER" => "was {shown(was)}, so {span} earlier"
     "NOW LATER" => "was {shown(was)}, so {span} later"
     "ADDED" => "is back on the docket"
-    "HELD BY ORDER" => "stays put"
+    "NOW ON A CLOSED DAY" | "HELD BY ORDER" => "stays put"
     else => "was {shown(was)}"
   }
 

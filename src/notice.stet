@@ -63,7 +63,7 @@ fn item(shift: Shift, before: Docket, after: Docket, today: Day) -> List<Text> {
       and result[0].ends_with(full_title(after, shift.id))
   }
 
-  claim if shift.effect is not :added | :held {
+  claim if shift.effect is not :added | :closed | :held {
     result[1].starts_with("{indent}was {days.show_or_undated(shift.was)}")
   }
 
@@ -88,7 +88,7 @@ fn item(shift: Shift, before: Docket, after: Docket, today: Day) -> List<Text> {
 fn history(shift: Shift) -> Text {
   match (shift.effect, shift.was, shift.now) {
     (:added, _, _) => "is back on the docket"
-    (:held, _, _) => "stays put"
+    (:closed | :held, _, _) => "stays put"
     (_, some(was), some(now)) => {
       way = if now < was { "earlier" } else { "later" }
       "was {days.show(was)}, so {(now - was).abs().with_noun("day", "days")} {way}"

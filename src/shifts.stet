@@ -1,12 +1,14 @@
 // What a change did to each date.
+import ./changes { Change }
 import ./days { Day }
 import ./docket { Docket }
 import ./plan { EntryId }
 
-// These are in the order that a notice lists them. `held` is an ordered date that stayed put while
-// its trigger changed.
+// These are in the order that a notice lists them. `closed` is a date that stayed put while its day
+// closed, and `held` is any other ordered date that stayed put while its trigger changed.
 pub table Effect | heading: Str {
   earlier        | "NEWLY EARLIER"
+  closed         | "NOW ON A CLOSED DAY"
   dated          | "NEWLY DATED"
   added          | "ADDED"
   undated        | "NOW UNDATED"
@@ -34,8 +36,15 @@ pub fn between(before: Docket, after: Docket) -> List<Shift> {
 
   // Nor does an ordered date stay put unannounced while its trigger changes.
   claim every id, _ in before.plan.entries {
-    if stays_put(id, before, after) {
+    if stays_put(id, before, after) and not day_closes(id, before, after) {
       any shift in result { shift.id == id and shift.effect is :held }
+    }
+  }
+
+  // Nor does the day of an event or an order close unannounced.
+  claim every id, _ in before.plan.entries {
+    if day_closes(id, before, after) {
+      any shift in result { shift.id == id and shift.effect is :closed }
     }
   }
 
@@ -69,7 +78,11 @@ fn shift_of(id: EntryId, before: Docket, after: Docket) -> Shift? {
     is_true(shift, before, after)
   }
 
-  claim if stays_put(id, before, after) { result is some(shift) and shift.effect is :held }
+  claim if day_closes(id, before, after) {
+    result is some(shift) and shift.effect is :closed
+  } else if stays_put(id, before, after) {
+    result is some(shift) and shift.effect is :held
+  }
 
   Shift { id, effect: try effect_on(id, before, after), was: before.date(id), now: after.date(id) }
 }
@@ -83,6 +96,8 @@ fn effect_on(id: EntryId, before: Docket, after: Docket) -> Effect? {
     (some(_), none) => :undated
     (some(was), some(now)) if now < was => :earlier
     (some(was), some(now)) if now > was => :later
+    (some(_), some(day))
+      if before.plan.calendar.is_open(day) and not after.plan.calendar.is_open(day) => :closed
     (some(_), some(_)) => if is_held(id, before, after) { :held } else { none }
   }
 }
@@ -93,6 +108,20 @@ fn is_held(id: EntryId, before: Docket, after: Docket) -> Bool {
   old_parent != new_parent or before.date(old_parent) != after.date(new_parent)
 }
 
+// The harm that a clerk fears: she closes the day of a hearing or an order, and the date slips, or
+// nothing tells her to ring the court.
+pub proof fn no_day_closes_unnoticed(before: Docket, change: Change, id: EntryId, day: Day) {
+  require before.has(id)
+  require before.entry(id).timing == :event(day) or before.entry(id).ordered_day() == day
+  require before.plan.calendar.is_open(day)
+  require change is :put_holiday(holiday, _) and holiday == day
+    or change == :toggle_weekday(days.weekday(day))
+
+  claim if changes.apply(before, change) returns after and between(before, after) returns listed {
+    after.date(id) == day and any shift in listed { shift.id == id }
+  }
+}
+
 spec fn is_earlier(shift: Shift) -> Bool {
   shift.was is some(was) and shift.now is some(now) and now < was
 }
@@ -101,13 +130,22 @@ spec fn is_earlier(shift: Shift) -> Bool {
 spec fn is_true(shift: Shift, before: Docket, after: Docket) -> Bool {
   shift.was == before.date(shift.id) and shift.now == after.date(shift.id) and match shift.effect {
     :earlier => is_earlier(shift)
+    :closed => day_closes(shift.id, before, after)
     :dated => before.has(shift.id) and shift.was is none and shift.now is not none
     :added => not before.has(shift.id) and after.has(shift.id)
     :undated => after.has(shift.id) and shift.was is not none and shift.now is none
     :later => shift.was is some(was) and shift.now is some(now) and now > was
     :removed => before.has(shift.id) and not after.has(shift.id)
-    :held => stays_put(shift.id, before, after)
+    :held => stays_put(shift.id, before, after) and not day_closes(shift.id, before, after)
   }
+}
+
+// It's an event or an order with the same date as before, and that day was open and is now closed.
+spec fn day_closes(id: EntryId, before: Docket, after: Docket) -> Bool {
+  after.plan.entries.get(id)?.timing is some(:event(some(day)) | :deadline(_, :ordered(day, _)))
+    and before.date(id) == some(day)
+    and before.plan.calendar.is_open(day)
+    and not after.plan.calendar.is_open(day)
 }
 
 // It's fixed by order at the same day as before, while its trigger is another entry, or has moved,
@@ -130,12 +168,13 @@ spec fn may_precede(first: Shift, second: Shift) -> Bool {
 spec fn section(effect: Effect) -> Int {
   match effect {
     :earlier => 1
-    :dated => 2
-    :added => 3
-    :undated => 4
-    :later => 5
-    :removed => 6
-    :held => 7
+    :closed => 2
+    :dated => 3
+    :added => 4
+    :undated => 5
+    :later => 6
+    :removed => 7
+    :held => 8
   }
 }
 

@@ -44,6 +44,13 @@ test "an ordered deadline is listed as held when its trigger loses or gains a da
   expect effects(adjourned, lawsuit()) == [(brief, :dated), (hearing, :dated), (exhibits, :held)]
 }
 
+test "dates whose day closes follow the newly earlier ones, with the soonest first" {
+  before = apply(lawsuit(), :put_entry(trial, event("Trial", on("2027-06-04"))))
+  rehung = apply(before, :move(brief, trial))
+  expect effects(rehung, apply(rehung, :toggle_weekday(:thursday)))
+    == [(brief, :earlier), (exhibits, :closed), (hearing, :closed), (answer, :later)]
+}
+
 test "no entry is listed twice, or when nothing has changed" (steps: List<Step>) {
   var docket = lawsuit()
   for step in steps {

@@ -20,26 +20,28 @@ START = datetime.date(2027, 3, 1)
 HOLIDAYS = {datetime.date(year, month, 1) for year in range(2020, 2200) for month in (1, 5, 9)}
 END = b"\x1b[F"
 WEEKEND = {5, 6}
-HEADINGS = ["NEWLY EARLIER", "NEWLY DATED", "ADDED", "NOW UNDATED", "NOW LATER", "REMOVED",
-            "HELD BY ORDER"]
+HEADINGS = ["NEWLY EARLIER", "NOW ON A CLOSED DAY", "NEWLY DATED", "ADDED", "NOW UNDATED",
+            "NOW LATER", "REMOVED", "HELD BY ORDER"]
 MARGIN = " " * 18
 
 
-def due(rule, date, closed):
-    def is_open(date):
-        return date.weekday() not in closed and date not in HOLIDAYS
+def is_open(date, closed):
+    return date.weekday() not in closed and date not in HOLIDAYS
 
+
+def due(rule, date, closed):
     step = {"later": DAY, "earlier": -DAY}
     left = rule["count"]
     while left:
         date += step[rule["way"]]
-        left -= rule["unit"] == "calendar_days" or is_open(date)
-    while not is_open(date):
+        left -= rule["unit"] == "calendar_days" or is_open(date, closed)
+    while not is_open(date, closed):
         date += step[rule["roll"]]
     return date
 
 
-def all_dates(rules, entries, start, closed=WEEKEND):
+def version(rules, entries, start, closed=WEEKEND):
+    """Returns each entry's date, and the closed days of the week."""
     dates = {0: start}
     for entry in entries[1:]:
         if "date" in entry:
@@ -47,22 +49,25 @@ def all_dates(rules, entries, start, closed=WEEKEND):
         else:
             trigger = dates[entry["parent"]]
             dates[entry["id"]] = trigger and due(rules[entry["rule"]], trigger, closed)
-    return dates
+    return dates, closed
 
 
 def show(date):
     return f"{date:%a %Y-%m-%d}" if date else "UNDATED"
 
 
-def effect(entry, was, now):
+def effect(entry, before, after):
     """Returns an entry's heading and the line below its name, or None if it isn't listed."""
-    id = entry["id"]
+    id, (was, closed_before), (now, closed_after) = entry["id"], before, after
     if id not in was:
         return "ADDED", "is back on the docket"
     old = f"was {show(was[id])}"
     if id not in now:
         return "REMOVED", old
     if was[id] == now[id]:
+        day = "date" in entry and now[id]
+        if day and is_open(day, closed_before) and not is_open(day, closed_after):
+            return "NOW ON A CLOSED DAY", "stays put"
         is_held = id != 0 and "date" in entry and was[entry["parent"]] != now[entry["parent"]]
         return ("HELD BY ORDER", "stays put") if is_held else None
     if not (was[id] and now[id]):
@@ -74,12 +79,13 @@ def effect(entry, was, now):
     return "NOW LATER", f"{span} later"
 
 
-def expected_notice(entries, was, now):
+def expected_notice(entries, before, after):
     """Returns a notice's lines, apart from its title, its cause, its warnings and blank ones."""
+    (was, _), (now, _) = before, after
     sections = {heading: [] for heading in HEADINGS}
     for entry in sorted(entries, key=lambda e: now.get(e["id"]) or was.get(e["id"])):
         id = entry["id"]
-        if listed := effect(entry, was, now):
+        if listed := effect(entry, before, after):
             name = f"Entry {id} (Entry 0)" if id else "Entry 0"
             sections[listed[0]] += [f"  {show(now[id]) if id in now else '':16}{name}",
                                     MARGIN + listed[1]]
@@ -135,17 +141,17 @@ def run(folder, rules, entries, script):
 
 def check_bringing_forward(folder, rules, entries):
     printed = run(folder, rules, entries, [(b"d -10\r", b"EARLIER"), (b"\r" + END + b"w", b"Why")])
-    was, now = all_dates(rules, entries, START), all_dates(rules, entries, START - 10 * DAY)
+    was, now = version(rules, entries, START), version(rules, entries, START - 10 * DAY)
     check_notices(folder, printed, entries, [was, now])
 
 
 def check_every_section(folder, rules, entries):
     """Postpones the event, undates it, removes it, and closes Mondays, with an undo after each."""
-    changes = [(b"d +9\r", all_dates(rules, entries, START + 9 * DAY)),
-               (b"d\x15\r", all_dates(rules, entries, None)),
-               (b"xy", {}),
-               (b"3\t ", all_dates(rules, entries, START, WEEKEND | {0}))]
-    original = all_dates(rules, entries, START)
+    changes = [(b"d +9\r", version(rules, entries, START + 9 * DAY)),
+               (b"d\x15\r", version(rules, entries, None)),
+               (b"xy", ({}, WEEKEND)),
+               (b"3\t ", version(rules, entries, START, WEEKEND | {0}))]
+    original = version(rules, entries, START)
     printed = run(folder, rules, entries, [(keys + b"\ru\r", b"") for keys, _ in changes])
     versions = [original] + [dates for _, changed in changes for dates in (changed, original)]
     check_notices(folder, printed, entries, versions)

@@ -2,7 +2,7 @@ import system { FakeDisk }
 import /src/clerk { Clerk, down, saved_docket }
 import /src/days { Day }
 import /src/docket { Docket }
-import /src/samples { answer, brief, lawsuit, on }
+import /src/samples { answer, brief, hearing, lawsuit, on }
 
 with Fs, Disk, FileInfo, FileControl = FakeDisk.new()
 
@@ -50,4 +50,58 @@ test "the last open day of the week can't be closed" {
   plan.calendar.closed_weekdays = Set.of(Weekday.all.filter(weekday => weekday is not :tuesday))
   var clerk = Clerk(Docket.new(plan))
   expect clerk.press("3\t{down} ").contains("At least one day of the week has to be open.")
+}
+
+const margin = " ".repeat(18)
+
+fn hearing_and_brief_closed(reason: Str) -> List<Text> {
+  [
+    "NOW ON A CLOSED DAY",
+    "  Thu 2027-06-03  Hearing",
+    "{margin}stays put",
+    "{margin}! This is a closed day: {reason}.",
+    "  Thu 2027-06-03  Brief (Hearing)",
+    "{margin}stays put",
+    "{margin}! This is a closed day: {reason}.",
+  ]
+}
+
+fn Clerk.notice_lines(self) -> List<List<Text>> { @app.notices().map(issued => issued.lines) }
+
+test "a holiday on the day of a hearing and an order issues a notice, and so does an undo that brings it back" {
+  var clerk = Clerk.with_motion()
+  expected = hearing_and_brief_closed("Court closed")
+  expect clerk.press("3aCourt closed\t2027-06-03\r").contains("NOW ON A CLOSED DAY")
+  expect clerk.notice_lines() == [expected]
+  expect [hearing, brief].all(id => saved_docket().date(id) == on("2027-06-03"))
+
+  expect clerk.press("\r{down}x").contains("Removed the holiday on Thu 2027-06-03.")
+  expect clerk.notice_lines() == [expected]
+  _ = clerk.press("u")
+  expect clerk.notice_lines() == [expected, expected]
+}
+
+test "an order whose day closes while its trigger moves is listed once, ahead of the later dates" {
+  var clerk = Clerk.with_motion()
+  _ = clerk.press("{down}aSurreply\t{down}\t2027-06-14\r3aStorm\t2027-06-14\r")
+  expect clerk.notice_lines() == [
+    [
+      "NOW ON A CLOSED DAY",
+      "  Mon 2027-06-14  Surreply (Hearing)",
+      "{margin}stays put",
+      "{margin}! This is a closed day: Storm.",
+      "",
+      "NOW LATER",
+      "  Tue 2027-06-15  Reply (Hearing)",
+      "{margin}was Mon 2027-06-14, so 1 day later",
+    ],
+  ]
+}
+
+test "closing a day of the week issues a notice, and a holiday on a closed day adds none" {
+  var clerk = Clerk.with_motion()
+  _ = clerk.press("3\t{down.repeat(3)} ")
+  expect clerk.notice_lines() == [hearing_and_brief_closed("Thursday")]
+  expect clerk.press("\raCourt closed\t2027-06-03\r").contains("Made Thu 2027-06-03 a holiday")
+  expect clerk.notice_lines().size == 1
 }
