@@ -1,5 +1,6 @@
 // The state of the interface, and what the clerk can do to it.
 import io
+import ./cautions
 import ./changes { Change }
 import ./days { Day }
 import ./docket { Docket, adding_moves_nothing, keeps_every_date }
@@ -36,7 +37,7 @@ const max_undo_steps = 100
 
 pub data UndoStep { cause: Text, before: Frozen<Docket> }
 
-pub type Status = quiet | done(Text) | printed(path: Text) | refused(Text)
+pub type Status = quiet | done(Text) | warned(Text) | printed(path: Text) | refused(Text)
 
 pub data App {
   folder: Folder,
@@ -118,6 +119,16 @@ fn App.make(edit self, change: Change) {
     @undo_steps.last() is some(step) and identical(step.before, (old self).docket())
   }
 
+  // A new deadline that's today or past is never added without a warning.
+  claim if succeeds
+      and change is :put_entry(id, entry)
+      and entry.timing is :deadline(_, _)
+      and not (old self).docket().has(id)
+      and @docket().date(id) is some(day)
+      and day <= @today {
+    @status is :warned(_)
+  }
+
   after = changes.apply(@docket(), change) catch problem {
     fail Refusal { reason: problem.message() }
   }
@@ -138,6 +149,13 @@ fn App.make(edit self, change: Change) {
   )
   @undo_steps.push(step)
   if @undo_steps.size > max_undo_steps { @undo_steps.remove(0) }
+
+  // There's no notice to warn of a new deadline, so the status line does.
+  if is_new_entry
+      and change is :put_entry(id, entry)
+      and cautions.already_due(entry, after.date(id), @today) is some(sentence) {
+    @status = :warned("! {sentence} {cause}")
+  }
 
   if change is :put_entry(id, _) | :move(id, _) { @entry_row = after.row_of(id) }
   if change is :put_rule(id, _) {

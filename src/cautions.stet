@@ -1,7 +1,7 @@
 // Dates that follow from what was entered, but that the clerk should look at twice.
 import ./days { Day }
 import ./docket { Docket }
-import ./plan { EntryId }
+import ./plan { Entry, EntryId }
 
 // Returns a sentence for each thing that's odd about an entry's date.
 pub fn oddities(docket: Docket, id: EntryId) -> List<Text> {
@@ -46,6 +46,13 @@ pub fn missing_holidays(docket: Docket, id: EntryId) -> Text? {
   }
 
   none
+}
+
+// An event in the past is only history, but a deadline there may have been missed.
+pub fn already_due(entry: Entry, date: Day?, today: Day) -> Text? {
+  day = try date
+  if entry.parent() is none or day > today { return none }
+  if day < today { "This is already past." } else { "This is today." }
 }
 
 pub fn all(docket: Docket, id: EntryId) -> List<Text> {

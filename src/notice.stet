@@ -103,12 +103,10 @@ fn warnings(shift: Shift, after: Docket, today: Day) -> List<Text> {
     result == cautions.all(after, shift.id)
   }
 
-  day = shift.now else return []
+  if shift.now is none { return [] }
   var found = cautions.all(after, shift.id)
-
-  // An event in the past is only history, but a deadline there may have been missed.
-  if after.entry(shift.id).parent() is not none and day <= today {
-    found.insert(0, if day < today { "This is already past." } else { "This is today." })
+  if cautions.already_due(after.entry(shift.id), shift.now, today) is some(sentence) {
+    found.insert(0, sentence)
   }
 
   found

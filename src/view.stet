@@ -67,6 +67,7 @@ fn status_line(app: App) {
   match app.status {
     :quiet => ui.label("")
     :done(message) => ui.label(message)
+    :warned(message) => ui.label(message, style: styles.caution)
     :printed(path) => ui.row(() => {
       ui.label("Printed to ")
 

@@ -65,3 +65,37 @@ test "a mistake is explained, and what was typed is kept until Esc" {
   _ = clerk.press(escape)
   expect clerk.app.form is none and saved_docket().plan == lawsuit().plan
 }
+
+fn status_line(screen: Str) -> Text { screen.lines()[22] }
+
+test "a new deadline that's today or past is added with a warning, and its event with none" {
+  (served, due, message) = each(
+    ("2026-12-01", "2026-12-11", `! This is already past. Added "Answer".`),
+    ("2026-12-28", "2027-01-07", `! This is today. Added "Answer".`),
+    ("2026-12-29", "2027-01-08", `Added "Answer".`),
+  )
+  var clerk = Clerk.with_motion()
+  expect status_line(clerk.press("eService\t{served}\r")) == `Added "Service".`
+  expect status_line(clerk.press("aAnswer\r")) == message
+  expect saved_docket().date(clerk.app.selected_entry() else panic("it was just added")) == on(due)
+  expect clerk.app.notices().is_empty()
+}
+
+test "a new order is warned of by its own date, and an undated deadline isn't" {
+  (ordered, message) = each(
+    ("2027-01-06", `! This is already past. Added "Answer".`),
+    ("2027-01-07", `! This is today. Added "Answer".`),
+    ("2027-01-08", `Added "Answer".`),
+    ("", `Added "Answer".`),
+  )
+  var clerk = Clerk.with_motion()
+  expect status_line(clerk.press("eTrial\raAnswer\t\t{ordered}\r")) == message
+  expect clerk.app.notices().is_empty()
+}
+
+test "the warning about a new deadline isn't repeated when it's renamed or undone" {
+  var clerk = Clerk.with_motion()
+  _ = clerk.press("aAnswer\t\t2027-01-06\r")
+  expect status_line(clerk.press("\r again\r")) == `Edited "Answer again".`
+  expect clerk.press("uu").contains(`Undid this change: Added "Answer".`)
+}
