@@ -34,9 +34,21 @@ pub fn Clerk.with_motion() -> Clerk {
 
 // Types the keys, and returns the screen with each run of spaces as one, and no side borders.
 pub fn Clerk.press(edit self, keys: Str) -> Text {
+  @press_exactly(keys)
+    .lines()
+    .map(line => line.replace("│", " ").words().list().join(" "))
+    .join("\n")
+}
+
+// Types the keys, and returns the screen as it's drawn.
+pub fn Clerk.press_exactly(edit self, keys: Str) -> Text {
   @session.send_keys(keys)
-  frame = @session.render((edit provider) => with ui.View = edit provider { view.show(edit @app) })
-  frame.text().lines().map(line => line.replace("│", " ").words().list().join(" ")).join("\n")
+  @session.render((edit provider) => with ui.View = edit provider { view.show(edit @app) }).text()
+}
+
+// Leaves out spaces, line breaks, side borders and scroll bars, so that a text may wrap anywhere.
+pub fn run_together(text: Str) -> Text {
+  text.replace("│", " ").replace("┃", " ").words().list().join("")
 }
 
 pub fn saved_docket() -> Docket { Folder.open("firm").records.docket }

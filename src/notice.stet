@@ -124,6 +124,13 @@ pub fn is_heading(line: Str) -> Bool { Effect.all.any(effect => effect.heading =
 
 pub fn is_caution(line: Str) -> Bool { line.starts_with(caution_mark) }
 
+// Splits a line about an entry at the column of names. Returns none for any other line.
+pub fn columns(line: Str) -> (Str, Str)? {
+  if not line.starts_with("  ") { return none }
+  date = line.first_bytes(indent.size)
+  (date, line[date.size..])
+}
+
 pub fn Notice.title(self, number: Int) -> Text { "Change notice {number}, {days.show(@issued)}" }
 
 // The file may have been edited by hand, so control characters are kept from the printer.

@@ -108,6 +108,16 @@ pub fn crowded_lawsuit() -> Docket {
   Docket.new(plan) catch e { panic("{e.message()}") }
 }
 
+pub const opposition = "Plaintiff's opposition to defendant's motion for summary judgment"
+pub const other_opposition = "Plaintiff's opposition to defendant's motion to strike"
+
+// Returns 150 characters: a letter, and then as many of the piece as fit.
+pub fn long_name(first: Str, piece: Str) -> Text {
+  var name = copy first
+  for character in piece.repeat(148).char_list()[..148] { name.push_char(character) }
+  name + "."
+}
+
 // Hearing           Thu 2027-06-03
 //   Reply           Mon 2027-06-14
 //   Brief           Thu 2027-06-03, by order

@@ -54,7 +54,15 @@ fn print_key(edit app: App, index: Size) {
   if ui.is_pressed(:char('p'), help: "print to a file") { app.print_notice(index) }
 }
 
-pub fn line(text: Str) { ui.text(text, style: line_style(text)) }
+// A long name or warning wraps within its own column, clear of the dates.
+pub fn line(text: Str) {
+  style = line_style(text)
+  (date, words) = notice.columns(text) else return ui.text(text, style: style)
+  ui.row(() => {
+    ui.label(date, width: :fixed(date.size))
+    ui.text(words, style: style, width: :fill)
+  })
+}
 
 fn line_style(text: Str) -> Style {
   if text == Effect.earlier.heading { return styles.urgent }

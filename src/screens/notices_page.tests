@@ -1,8 +1,8 @@
 import io
 import system { FakeDisk }
-import /src/clerk { Clerk, down, end }
+import /src/clerk { Clerk, clear, down, end, home, run_together }
 import /src/folder { Folder }
-import /src/samples { crowded_lawsuit, lawsuit }
+import /src/samples { crowded_lawsuit, lawsuit, long_name, opposition, other_opposition }
 
 with Fs, Disk, FileInfo, FileControl = FakeDisk.new()
 
@@ -53,4 +53,65 @@ test "it says so if a notice can't be printed" {
   _ = clerk.press("d +1\r")
   Fs.free_bytes = 0
   expect clerk.press("p").contains("Not printed")
+}
+
+test "long names wrap in the column of names, and are printed on one line" {
+  var clerk = Clerk.with_motion()
+  _ = clerk.press("a{opposition}\r{home}a{other_opposition}\r{home}")
+  rows = clerk.press_exactly("d{clear}2027-05-27\rp")
+    .lines()
+    .map(row => row.replace("│", "").trim_end() + "")
+  expect rows[9..15] == [
+    "  Mon 2027-06-07  Plaintiff's opposition to defendant's motion for summary",
+    "                  judgment (Hearing)",
+    "                  was Mon 2027-06-14, so 7 days earlier",
+    "  Mon 2027-06-07  Plaintiff's opposition to defendant's motion to strike",
+    "                  (Hearing)",
+    "                  was Mon 2027-06-14, so 7 days earlier",
+  ]
+  printed = io.read_text("firm/notice-1.txt")
+  expect printed.contains("\n  Mon 2027-06-07  {opposition} (Hearing)\n")
+  expect printed.contains("\n  Mon 2027-06-07  {other_opposition} (Hearing)\n")
+}
+
+// The rows from a text's first to its last hold just that text, each from the column of names.
+fn expect_in_column(screen: Str, text: Str) {
+  column = "│  Thu 2027-06-03  ".char_count()
+  rows = screen.lines().map(row => row.char_list())
+  var found = ""
+  for row in rows.filter(cells => cells.size > column and cells[0] == '│') {
+    (margin, words) = (spelled(row[1..column]), spelled(row[column..]))
+    if found.is_empty() and not (margin.starts_with("  ") and words.starts_with(text[..1])) {
+      continue
+    }
+
+    expect (found.is_empty() or margin.is_blank()) and not words.starts_with(" ")
+    found.add(run_together(words))
+    if found.size >= run_together(text).size { break }
+  }
+
+  expect found == run_together(text)
+}
+
+fn spelled(characters: [Char]) -> Text { characters.map(character => "{character}").join("") }
+
+test "in a notice or a preview, each line of a long name or warning starts in the column of names" {
+  piece = each("motion to strike ", "x", "two  spaces.  ", "répliqué ", "答辩")
+  (name, holiday) = (long_name("N", piece), long_name("C", piece))
+  var clerk = Clerk.with_motion()
+  _ = clerk.press("a{name}\r")
+  (keys, text) = each(
+    ("x", "{name} (Hearing)"),
+    ("m{down}", "{name} (Hearing)"),
+    ("d2027-06-15\r", "{name} (Hearing)"),
+    ("3a{holiday}\t2027-06-03\r", "! This is a closed day: {holiday}."),
+  )
+  expect_in_column(clerk.press_exactly(keys), text)
+}
+
+test "a name that's taller than its preview can be scrolled through" {
+  var clerk = Clerk.with_motion()
+  var seen = clerk.press("a{"word ".repeat(120)}middle {"word ".repeat(120)}last\rm{down}\t")
+  for _ in 0..20 { seen.add(clerk.press(down)) }
+  expect seen.contains("middle") and seen.contains("last (Hearing)")
 }
