@@ -13,6 +13,12 @@ import ./styles
 // Deeper entries show their level as a number, to leave room for their titles.
 const max_indent = 8
 
+// What's said beneath the outline leaves room for its heading, the selected row and a separator.
+const min_tree_height = 3
+
+// Most rows' details fit in this, so the outline seldom changes its height.
+const min_details_height = 3
+
 const columns = [
   ui.TableColumn { title: "Event or deadline" },
   ui.TableColumn { title: "Date", width: :fixed(16) },
@@ -29,9 +35,12 @@ const first_steps = """
 pub fn show(edit app: App) {
   ui.panel("", height: :fill, () => {
     if app.docket().outline.is_empty() { return ui.text(first_steps) }
-    app.entry_row = tree(app.docket(), app.entry_row)
-    ui.separator()
-    if app.selected_entry() is some(id) { details(app.docket(), id) }
+    ui.with_size((_, height) => {
+      (row, is_cut) = tree(app.docket(), app.entry_row)
+      app.entry_row = row
+      ui.separator()
+      if app.selected_entry() is some(id) { details(app.docket(), id, is_cut, height) }
+    })
   })
 
   if ui.is_pressed(:char('e'), help: "event") { app.open_form(forms.new_event(app.docket().plan)) }
@@ -53,23 +62,31 @@ fn entry_keys(edit app: App, id: EntryId) {
   if ui.is_pressed(:char('x'), help: "remove") { app.start_removal(id) }
 }
 
-// Draws the outline, and returns the row that's selected now.
-pub fn tree(docket: Docket, selected: Size) -> Size {
-  ui.table_list("outline", columns, docket.outline.size, selected, (row, column) => {
+// Draws the outline, and returns the row that's selected now, and whether its name is cut.
+pub fn tree(docket: Docket, selected: Size) -> (Size, Bool) {
+  var cut_rows = List<Size>()
+  chosen = ui.table_list("outline", columns, docket.outline.size, selected, (row, column) => {
     id = docket.outline[row]
     match column {
-      0 => title_cell(docket, id)
+      0 => ui.with_size(height: :fixed(1), (width, _) => {
+        title = indented_title(docket, id)
+        if tui.display_width(title) > width { cut_rows.push(row) }
+        is_event = docket.places[id].depth == 0
+        ui.label(title, style: if is_event { styles.strong } else { styles.plain })
+      })
       1 => date_cell(docket, id)
       else => basis_cell(docket, id)
     }
   })
+
+  (chosen, cut_rows.has(chosen))
 }
 
-fn title_cell(docket: Docket, id: EntryId) {
+fn indented_title(docket: Docket, id: EntryId) -> Text {
   (depth, title) = (docket.places[id].depth, docket.entry(id).title)
-  if depth == 0 { return ui.label(title, style: styles.strong) }
+  if depth == 0 { return title }
   level: Text = if depth > max_indent { "{depth}" } else { "" }
-  ui.label("{"  ".repeat(min(depth, max_indent) - 1)}└{level} {title}")
+  "{"  ".repeat(min(depth, max_indent) - 1)}└{level} {title}"
 }
 
 fn date_cell(docket: Docket, id: EntryId) {
@@ -94,10 +111,21 @@ fn basis_cell(docket: Docket, id: EntryId) {
   }
 }
 
-fn details(docket: Docket, id: EntryId) {
-  ui.column(height: :fixed(3), () => {
-    warnings = cautions.all(docket, id)
-    if not warnings.is_empty() { ui.text("! {warnings.join(" ")}", style: styles.caution) }
-    ui.text(explanation.summary(docket, id))
+// Takes no more than half of a panel of this height, however long the name is.
+pub fn whole_name(docket: Docket, id: EntryId, panel_height: Size) {
+  title = docket.entry(id).title
+  ui.column(height: :at_most(panel_height / 2), () => ui.text(title, style: styles.strong))
+}
+
+// The cautions and the rule may quote long names too, so this grows to fit them.
+fn details(docket: Docket, id: EntryId, is_cut: Bool, panel_height: Size) {
+  ui.row(height: :at_most(max(panel_height - min_tree_height, min_details_height)), () => {
+    ui.column(width: :fixed(0), height: :fixed(min_details_height), () => {})  // Only a strut.
+    ui.column(width: :fill, () => {
+      if is_cut { whole_name(docket, id, panel_height) }
+      warnings = cautions.all(docket, id)
+      if not warnings.is_empty() { ui.text("! {warnings.join(" ")}", style: styles.caution) }
+      ui.text(explanation.summary(docket, id))
+    })
   })
 }

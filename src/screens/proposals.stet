@@ -9,8 +9,14 @@ import ./styles
 
 pub fn show_move(edit app: App, move: Move) {
   ui.panel("Hang \"{app.docket().entry(move.id).title}\" under…", height: :fill, () => {
-    row = outline_page.tree(app.docket(), move.target_row)
-    if row != move.target_row or move.as_of != app.today { app.aim_move(move.id, row) }
+    ui.with_size((_, height) => {
+      (row, is_cut) = outline_page.tree(app.docket(), move.target_row)
+      if row != move.target_row or move.as_of != app.today { app.aim_move(move.id, row) }
+      if is_cut {
+        ui.separator()
+        outline_page.whole_name(app.docket(), app.docket().outline[row], height)
+      }
+    })
   })
 
   ui.panel("Dates affected (Tab to scroll)", height: :fill, () => {

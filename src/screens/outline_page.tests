@@ -1,0 +1,79 @@
+import system { FakeDisk }
+import /src/cautions
+import /src/clerk { Clerk, down, end, home, run_together, up }
+import /src/counting { Rule }
+import /src/plan { Entry, NamedRule }
+import /src/samples {
+  counted, crowded_lawsuit, event, long_name, on, opposition, other_opposition, response_rule,
+}
+
+with Fs, Disk, FileInfo, FileControl = FakeDisk.new()
+
+test "selecting either of two names that are cut alike shows it whole" {
+  var clerk = Clerk.with_motion()
+  second = clerk.press("a{opposition}\r{home}a{other_opposition}\r")
+  expect second.count("Plaintiff's opposition to defend…") == 2
+  expect second.contains(other_opposition) and not second.contains(opposition)
+  first = clerk.press(up)
+  expect first.contains(opposition) and not first.contains(other_opposition)
+}
+
+test "a name is repeated beneath the outline just when its row cuts it" {
+  var clerk = Clerk(each(samples.lawsuit(), crowded_lawsuit()))
+  clerk.session.resize((each(80, 85), 24))
+  (row, letter) = each(("", "W"), (down.repeat(2), "W"), (down, "答"))
+  _ = clerk.press(row)
+  id = clerk.app.selected_entry() else panic("there are entries")
+  for count in 10..45 {
+    name = letter.repeat(count)
+    clerk.app.attempt(:put_entry(id, Entry { ..clerk.app.docket().entry(id), title: name }))
+    clerk.app.status = :quiet  // It would name the entry too.
+    expect run_together(clerk.press("")).count(name) == 1
+  }
+}
+
+// Every name that the row's details quote is long, and it's the last of more rows than fit.
+fn long_winded(piece: Str, is_ordered: Bool) -> Clerk {
+  rule = Rule { count: 1, unit: :calendar_days, way: :earlier, roll: :later }
+  name = long_name("N", piece)
+  last = if is_ordered {
+    Entry {
+      title: name,
+      timing: :deadline(samples.trial, :ordered(on("2028-06-06"), response_rule)),
+    }
+  } else {
+    counted(name, samples.trial, response_rule)
+  }
+
+  var plan = crowded_lawsuit().plan
+  plan.rules[response_rule] = NamedRule { name: long_name("R", "rule "), rule }
+  if is_ordered {
+    plan.calendar.holidays[on("2028-06-06")] = long_name("H", piece)
+  }
+
+  plan.entries[samples.trial] = event(long_name("T", piece), on("2028-06-05"))
+  plan.entries[plan.unused_entry_id()] = last
+  Clerk(Docket.new(plan))
+}
+
+test "a name of 150 characters is shown whole at 80 by 24, with its row, its cautions and its rule" {
+  piece = each("motion to strike ", "x", "{"y".repeat(39)} ", "répliqué ", "答辩")
+  var clerk = long_winded(piece, each(false, true))
+  screen = clerk.press(end)
+  (docket, id) = (clerk.app.docket(), clerk.app.selected_entry() else panic("there are entries"))
+  warnings = cautions.all(docket, id)
+  expect warnings.size == 2
+  for text in [long_name("N", piece), explanation.summary(docket, id)] + warnings {
+    expect run_together(screen).contains(run_together(text))
+  }
+
+  expect screen.contains("└ N")
+  expect run_together(clerk.press("m")).contains(run_together(long_name("T", piece)))
+}
+
+test "a name that fills the screen leaves its row and its rule in view" {
+  var clerk = Clerk.with_motion()
+  screen = clerk.press("a{"word ".repeat(500)}\r")
+  expect screen.contains("└ word word") and screen.contains("A closed day rolls later.")
+  expect clerk.press("aAnswer\r").contains("└ Answer Thu 2027-06-24")
+}
