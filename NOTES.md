@@ -28,7 +28,7 @@
 - "Now on a closed day" has each event and ordered deadline that keeps its date while that day goes from open to closed, by a holiday, a day of the week or an undo. One that's also held by order is listed only here.
 - Notices are numbered, and kept for good. An undo issues its own, and withdraws none.
 - A notice is printed to the first of notice-N.txt, notice-N-2.txt, notice-N-3.txt and so on that is free or already holds exactly its text, and the screen names that file. A name that's taken by a folder, or by a file that may not be read, is passed over.
-- When the outline cuts the selected row's name, it's shown whole beneath, along with the row's cautions and rule. That holds for names of up to 150 characters at 80 by 24. The selected target of a move is shown whole too.
+- When the outline cuts the selected row's name, it's shown whole beneath, along with the row's cautions and rule. That holds for names of up to 150 characters at 80 by 24, unless a row's name, its trigger's and its rule's or holiday's are all near that length in double-width characters. The selected target of a move is shown whole too.
 - In a notice or a preview on the screen, the later lines of a long name or warning start in the column of names. A printed notice isn't wrapped.
 - Undo goes back through the last 100 changes of this run.
 - Ctrl-C, SIGTERM, SIGINT and SIGHUP put the terminal back and print this run's notices, as quitting does. A form that's half typed is dropped.

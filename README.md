@@ -1,6 +1,6 @@
 # Deadline Chain Outline
 
-A full-screen terminal program for a docket clerk. Enter the firm's counting rules and holidays, and nest each deadline under its trigger. Moving a branch or postponing a hearing recounts the chain, leaves ordered dates where they are, and issues a change notice with the newly earlier deadlines first.
+A full-screen terminal program for a docket clerk. Enter the firm's counting rules and holidays, and nest each deadline under its trigger. Moving a branch or postponing a hearing recounts the chain, leaves ordered dates where they are, and issues a change notice with the newly earlier deadlines first. Closing the day of a hearing or an order issues one too.
 
     stet build
     tmp/main my-docket
@@ -23,6 +23,8 @@ You get this notice, which `p` prints to my-docket/notice-1.txt:
       Thu 2027-05-13  Reply (Service)
                       was Mon 2027-06-14, so 32 days earlier
                       ! No holidays are entered for 2027.
+
+If notice-1.txt already holds other text, it's left alone, and the notice goes to notice-1-2.txt, notice-1-3.txt and so on.
 
 ## Keys
 | Page | Key | What it does |
@@ -58,13 +60,16 @@ The proofs are about calls that return. They don't rule out a panic.
 - A change that's accepted does just what was asked, and leaves every other entry, rule, holiday and day of the week as it was. A move changes one parent, and a removal takes exactly its branch.
 - No change moves an ordered date, except one to that very deadline. If an entry's form is saved as it was opened, its parent, rule and date stay the same.
 - A change that's refused leaves the open docket and its notices as they were. An accepted one puts the docket before it on the undo list, and an undo either restores the last one there or changes nothing.
+- A new deadline that's today or past is added with a warning. Its words, and that no other entry gets one, are only tested.
 - The open docket takes a change only after the call that writes its file has succeeded. An entry's row in the file gives back its title, parent, rule and entered date.
 
 **Notices**
-- Every change or undo that alters a date or removes an entry is saved together with its notice, and leaves the earlier notices alone. Adding an entry alters no other date. Every save goes through the one function that this is proved of.
-- A notice lists each entry whose date changed once, under the right heading. An ordered date is under HELD BY ORDER exactly when it stayed put while its trigger was swapped for another, moved, or gained or lost its date. Nothing else is listed but entries that were removed or put back.
+- Every change or undo that alters a date, removes an entry, or closes the day of an event or an order is saved together with its notice, and leaves the earlier notices alone. Adding an entry alters no other date. Every save goes through the one function that this is proved of.
+- A notice lists each entry whose date changed once, under the right heading. An event or an ordered date is listed once under NOW ON A CLOSED DAY exactly when it stayed put while its day went from open to closed. Any other ordered date is under HELD BY ORDER exactly when it stayed put while its trigger was swapped for another, moved, or gained or lost its date. Nothing else is listed but entries that were removed or put back.
+- A new holiday, or closing a day of the week, leaves an event or an order on that day where it is.
 - The sections are in order, with the newly earlier dates first, and each has its soonest date first.
 - A notice's lines are those entries and their headings. An entry whose date changed is shown with its real new and old dates. A listed deadline that's today or past has that warning.
+- Printing creates a file only by the library's call that refuses a name that's taken. Nothing but a save of the docket replaces or removes a file.
 
 **Explanations**
 - The days that explain a counted date start at its parent's date and skip none, and the explanation ends on the date itself. Each numbered day is that day of the count, and only a closed day is skipped or rolled off.
@@ -74,6 +79,8 @@ The proofs are about calls that return. They don't rule out a panic.
 - The rest of a notice's words: how headings, dates and names are spelled, the number of days moved, the cause, the `!` cautions, that no warning is false, and the printed page. All but the cause are compared with a plain version, on generated changes.
 - The words of an explanation, and that it shows all of those days for each link of its chain.
 - The screens and forms: that a key asks for the right change, that a preview matches its notice, and that what's drawn is what's saved. These are also tried with generated keys.
+- That a cut name is shown whole with its cautions and rule, and that long names and warnings wrap in their column.
+- Which name a notice is printed under, and that an earlier printout survives it, even with crashes and disk faults.
 - That today is the local date, and that the screen and its preview follow it in a window that's been left open.
 - The file as a whole, and what the disk does with it, including crashes, power cuts, a full disk and a second window. That includes that a change that's "Not saved" isn't in the file, which is tried with a fault at each step of a save.
 - That the terminal is put back and the notices are printed after `q`, Ctrl-C, SIGTERM, SIGINT and SIGHUP.
