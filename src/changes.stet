@@ -1,7 +1,7 @@
 // The ways that a docket can be changed.
 import ./days { Day, Weekday }
 import ./docket { Docket }
-import ./plan { Entry, EntryId, NamedRule, Plan, RuleId }
+import ./plan { Entry, EntryId, Mark, NamedRule, Plan, RuleId }
 
 // A `put` adds something, or replaces what has that id or day. Removing an entry removes its
 // branch.
@@ -9,6 +9,8 @@ pub type Change =
   | put_entry(EntryId, Entry)
   | move(EntryId, onto: EntryId)
   | remove_entry(EntryId)
+  | put_mark(EntryId, Mark)
+  | remove_mark(EntryId)
   | put_rule(RuleId, NamedRule)
   | remove_rule(RuleId)
   | put_holiday(Day, name: Text)
@@ -93,6 +95,23 @@ pub fn apply(before: Docket, change: Change) -> Docket {
     }
   }
 
+  // A deadline is done only if that very one was marked, and stays so for as long as it's there.
+  claim if succeeds {
+    every id: EntryId {
+      result.plan.marks.get(id) == match change {
+        :put_mark(put, mark) if put == id => some(mark)
+        :remove_mark(removed) if removed == id => none
+        :remove_entry(_) if not result.has(id) => none
+        else => before.plan.marks.get(id)
+      }
+    }
+  }
+
+  // A new entry is never born done, whatever had its id before.
+  claim if succeeds and change is :put_entry(id, _) and not before.has(id) {
+    not result.is_done(id)
+  }
+
   var plan = before.plan
   match change {
     :put_entry(id, entry) => plan.entries[id] = entry
@@ -103,7 +122,10 @@ pub fn apply(before: Docket, change: Change) -> Docket {
     :remove_entry(id) => {
       branch = Set.of(before.branch(id))
       plan.entries.retain((other, _) => not branch.has(other))
+      plan.marks.retain((other, _) => not branch.has(other))
     }
+    :put_mark(id, mark) => plan.marks[id] = mark
+    :remove_mark(id) => plan.marks.retain((other, _) => other != id)
     :put_rule(id, named) => plan.rules[id] = named
     :remove_rule(id) => plan.rules.retain((other, _) => other != id)
     :put_holiday(day, name) => plan.calendar.holidays[day] = name

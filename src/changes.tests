@@ -1,7 +1,7 @@
 import ./random_changes { Step }
 import ./samples {
-  answer, brief, event, exhibits, hearing, lawsuit, lead_rule, objections, on, reply, service,
-  trial,
+  answer, brief, counted, done_on, event, exhibits, hearing, lawsuit, lead_rule, objections, on,
+  reply, service, trial,
 }
 
 test "moving a branch recounts all of it" {
@@ -59,6 +59,26 @@ test "any six days of the week can be closed, and the seventh can't" {
 
   expect days.weekday(docket.date(reply) else panic("it has a date")) == last
   expect apply(docket, :toggle_weekday(last)) fails :never_open
+}
+
+test "a mark outlasts an edit and a move, and reopening leaves no trace of it" {
+  done = apply(lawsuit(), :put_mark(answer, done_on("2027-05-01")))
+  edited = apply(done, :put_entry(answer, counted("Response", service, lead_rule)))
+  expect apply(edited, :move(answer, trial)).plan.marks == done.plan.marks
+  expect done.plan.marks.keys() == [answer] and done.places == lawsuit().places
+  expect apply(done, :remove_mark(answer)).plan == lawsuit().plan
+}
+
+test "a new deadline isn't done because a removed one with its id was" {
+  removed = apply(apply(lawsuit(), :put_mark(reply, done_on("2027-05-01"))), :remove_entry(answer))
+  expect not apply(removed, :put_entry(reply, counted("New", hearing, lead_rule))).is_done(reply)
+}
+
+test "only a deadline can be marked" {
+  expect apply(
+    lawsuit(),
+    :put_mark(each(hearing, EntryId(99)), done_on("2027-05-01")),
+  ) fails :stray_mark
 }
 
 // The entry and those above it, found by their parents and not by the outline.

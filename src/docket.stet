@@ -2,7 +2,8 @@
 // makes a new one.
 import ./days { Day }
 import ./plan {
-  Basis, Entry, EntryId, Plan, branches_are_unbroken, has_no_repeats, parent_of, parents_come_first,
+  Basis, Entry, EntryId, Mark, Plan, branches_are_unbroken, has_no_repeats, parent_of,
+  parents_come_first,
 }
 
 // An event's depth is 0.
@@ -20,6 +21,9 @@ pub type Docket {
   }
 
   claim every id, _ in @places { @plan.entries.has(id) }
+
+  // Only a deadline is done. Ids are reused, so a mark that outlived its own would pass to another.
+  claim every id, _ in @plan.marks { parent_of(id, @plan) is not none }
 
   // The outline shows every entry once, in its own parent's branch.
   claim every id, _ in @plan.entries { @outline.has(id) }
@@ -48,7 +52,7 @@ spec fn is_due_on(date: Day?, basis: Basis, parent_date: Day?, plan: Plan) -> Bo
 }
 
 // Why a plan has no docket. The Text is the title of the entry that's at fault.
-pub type Problem = never_open | adrift(Text) | missing_rule(Text) | off_calendar(Text)
+pub type Problem = never_open | adrift(Text) | missing_rule(Text) | off_calendar(Text) | stray_mark
 
 pub fn Problem.message(self) -> Text {
   match self {
@@ -56,6 +60,7 @@ pub fn Problem.message(self) -> Text {
     :adrift(title) => "\"{title}\" would have no event above it. A branch can't hang under itself."
     :missing_rule(title) => "\"{title}\" needs a rule that wouldn't be there."
     :off_calendar(title) => "\"{title}\" would fall outside the years 0 to 9999."
+    :stray_mark => "Only a deadline can be marked done."
   }
 }
 
@@ -66,6 +71,10 @@ pub fn Docket.new(take plan: Plan) -> Docket {
 
   if days.Weekday.all.all(weekday => plan.calendar.closed_weekdays.has(weekday)) {
     fail Problem.never_open
+  }
+
+  for id, _ in plan.marks {
+    if plan.entries.get(id)?.timing is not some(:deadline(_, _)) { fail Problem.stray_mark }
   }
 
   outline = plan.outline()
@@ -120,6 +129,11 @@ pub fn Docket.entry(self, id: EntryId) -> read Entry { @plan.entries[id] }
 
 // Returns none if the entry is undated, or isn't in this docket.
 pub fn Docket.date(self, id: EntryId) -> Day? { (try @places.get(id)).date }
+
+// Returns none unless the entry is a deadline that's done.
+pub fn Docket.mark(self, id: EntryId) -> Mark? { try @plan.marks.get(id) }
+
+pub fn Docket.is_done(self, id: EntryId) -> Bool { @plan.marks.has(id) }
 
 pub fn Docket.row_of(self, id: EntryId) -> Size {
   @outline.find(id) else panic("every entry is in the outline")

@@ -3,7 +3,7 @@ import ./model_notice
 import ./plan { Entry }
 import ./random_changes { Step }
 import ./samples {
-  Offset, answer, brief, counted, event, exhibits, hearing, lawsuit, lead_rule, nearby, on,
+  Offset, answer, brief, counted, done_on, event, exhibits, hearing, lawsuit, lead_rule, nearby, on,
   response_rule, service, trial,
 }
 
@@ -73,6 +73,10 @@ test "a cause names what was done" {
   expect cause(lawsuit(), :put_entry(exhibits, counted("Exhibits", hearing, lead_rule)))
     == `Lifted the order on "Exhibits".`
   expect cause(lawsuit(), :move(answer, hearing)) == `Moved "Answer" under "Hearing".`
+  marking: Change = :put_mark(brief, done_on("2027-05-01"))
+  expect cause(lawsuit(), marking) == `Marked "Brief" done on Sat 2027-05-01.`
+  expect cause(apply(lawsuit(), marking), :remove_mark(brief)) == `Reopened "Brief".`
+  expect cause(lawsuit(), :remove_mark(brief)) == `Left "Brief" open.`
   expect cause(lawsuit(), :toggle_weekday(:saturday)) == "Opened Saturdays."
   expect cause(lawsuit(), :put_entry(hearing, event("Hearing", none)))
     == `Set "Hearing" to UNDATED.`

@@ -18,10 +18,15 @@ pub type Timing = event(date: Day?) | deadline(parent: EntryId, basis: Basis)
 
 pub data Entry { title: Text, timing: Timing }
 
+// Says that a deadline is done, and on what day.
+pub data Mark { day: Day }
+
+// The marks are apart from the entries, so that rewriting an entry can't lose one.
 pub data Plan {
   calendar: Calendar = Calendar {},
   rules: Map<RuleId, NamedRule> = Map(),
   entries: Map<EntryId, Entry> = Map(),
+  marks: Map<EntryId, Mark> = Map(),
 }
 
 pub fn Entry.parent(self) -> EntryId? {

@@ -2,7 +2,7 @@
 import ./changes { Change }
 import ./days { Weekday }
 import ./docket { Docket }
-import ./plan { Entry, NamedRule }
+import ./plan { Entry, Mark, NamedRule }
 import ./samples { Offset, SmallRule, counted, event, nearby }
 
 // Each u8 picks one of the docket's entries or rules.
@@ -12,6 +12,8 @@ pub type Step =
   | set_date(u8, Offset?)
   | move(u8, onto: u8)
   | remove(u8)
+  | mark(u8, Offset)
+  | reopen(u8)
   | add_rule(SmallRule)
   | edit_rule(u8, SmallRule)
   | remove_rule(u8)
@@ -25,6 +27,7 @@ fn pick<T: Copy>(choices: [T], number: u8) -> T? {
 // Returns none if the docket has nothing that the step applies to.
 pub fn Step.change(self, docket: Docket) -> Change? {
   (plan, entries, rules) = (docket.plan, docket.outline, docket.plan.rules.keys())
+  deadlines = entries.filter(id => docket.entry(id).parent() is not none)
   match self {
     :add_event(at) => :put_entry(plan.unused_entry_id(), event("Event", at.map(n => nearby(n))))
     :add_deadline(parent, rule) => :put_entry(
@@ -38,11 +41,10 @@ pub fn Step.change(self, docket: Docket) -> Change? {
       day = date else return :put_entry(id, counted(entry.title, parent, try entry.rule()))
       :put_entry(id, Entry { ..entry, timing: :deadline(parent, :ordered(day, entry.rule())) })
     }
-    :move(which, onto) => {
-      deadlines = entries.filter(id => docket.entry(id).parent() is not none)
-      :move(try pick(deadlines, which), try pick(entries, onto))
-    }
+    :move(which, onto) => :move(try pick(deadlines, which), try pick(entries, onto))
     :remove(which) => :remove_entry(try pick(entries, which))
+    :mark(which, at) => :put_mark(try pick(deadlines, which), Mark { day: nearby(at) })
+    :reopen(which) => :remove_mark(try pick(plan.marks.keys(), which))
     :add_rule(small) =>
       :put_rule(plan.unused_rule_id(), NamedRule { name: "New", rule: small.rule() })
     :edit_rule(which, small) =>

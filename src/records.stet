@@ -7,7 +7,7 @@ import ./counting { Count, Rule, Unit, Way }
 import ./days { Weekday }
 import ./docket { Docket }
 import ./notice { Notice }
-import ./plan { Entry, EntryId, NamedRule, Plan, RuleId, Timing }
+import ./plan { Entry, EntryId, Mark, NamedRule, Plan, RuleId, Timing }
 
 // The notices are in the same file as the docket, so that a crash can't keep a change and lose its
 // notice. The first one is number 1.
@@ -28,7 +28,9 @@ Saved is Json { is_saved = true }
 data SavedRule { id: Int, name: Text, count: Count, unit: Unit, way: Way, roll: Way }
 
 // An entry with no parent is an event. One with a parent and a date is fixed by order.
-data SavedEntry { id: Int, title: Text, parent: Int?, rule: Int?, date: Date? }
+data SavedEntry { id: Int, title: Text, parent: Int?, rule: Int?, date: Date?, done: SavedMark? }
+
+data SavedMark { on: Date }
 
 data SavedNotice { issued: Date, cause: Text, lines: List<Text> }
 
@@ -40,7 +42,7 @@ pub fn Records.encode(self) -> Text {
       plan.calendar.holidays.map((day, name) => (Date.from_day_number(day), name))
     ),
     rules: plan.rules.map((id, named) => saved_rule(id, named)),
-    entries: plan.entries.map((id, entry) => saved_entry(id, entry)),
+    entries: plan.entries.map((id, entry) => saved_entry(id, entry, @docket.mark(id))),
     notices: @notices.map(kept => saved_notice(kept)),
   }
 
@@ -59,7 +61,7 @@ fn saved_rule(id: RuleId, named: NamedRule) -> SavedRule {
   }
 }
 
-fn saved_entry(id: EntryId, entry: Entry) -> SavedEntry {
+fn saved_entry(id: EntryId, entry: Entry, mark: Mark?) -> SavedEntry {
   day = if entry.timing is :event(date) { date } else { entry.ordered_day() }
   SavedEntry {
     id: Int(id),
@@ -67,6 +69,7 @@ fn saved_entry(id: EntryId, entry: Entry) -> SavedEntry {
     parent: entry.parent().map(parent => Int(parent)),
     rule: entry.rule().map(rule => Int(rule)),
     date: day.map(number => Date.from_day_number(number)),
+    done: mark.map(made => SavedMark { on: Date.from_day_number(made.day) }),
   }
 }
 
@@ -95,6 +98,7 @@ pub fn decode(bytes: [u8]) -> Records {
     }
 
     plan.entries[EntryId(row.id)] = Entry { title: row.title, timing: row.timing() }
+    if row.mark() is some(mark) { plan.marks[EntryId(row.id)] = mark }
   }
 
   Records {
@@ -115,8 +119,12 @@ fn SavedEntry.timing(self) -> Timing {
   }
 }
 
-// An entry's row in the file holds its parent, its rule and its order or date, and gives them back.
-pub proof fn an_entry_reads_back(id: EntryId, entry: Entry) {
-  claim saved_entry(id, entry).timing() == entry.timing
-  claim EntryId(saved_entry(id, entry).id) == id and saved_entry(id, entry).title == entry.title
+fn SavedEntry.mark(self) -> Mark? { @done.map(done => Mark { day: done.on.day_number() }) }
+
+// An entry's row in the file holds its parent, its rule, its order or date and its mark, and gives
+// them back.
+pub proof fn an_entry_reads_back(id: EntryId, entry: Entry, mark: Mark?) {
+  spec row = saved_entry(id, entry, mark)
+  claim row.timing() == entry.timing and row.mark() == mark
+  claim EntryId(row.id) == id and row.title == entry.title
 }

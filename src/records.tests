@@ -19,6 +19,10 @@ test "dates are worked out as a file is read" {
   expect decode(sample).docket.date(EntryId(2)) == on("2027-06-01")
 }
 
+test "a file from before there were marks has nothing done" {
+  expect decode(sample).docket.plan.marks.is_empty()
+}
+
 test "whatever is saved reads back the same, in the same order" (steps: List<Step>, cause: Text) {
   var records = Records { docket: lawsuit() }
   for step in steps {
@@ -51,6 +55,8 @@ test "a file that's been spoiled is refused" {
     (`"rule": 1`, `"rule": 2`),
     (`"count": 10`, `"count": -10`),
     (`"date"`, `"dated"`),
+    (`"title": "Service"`, `"title": "Service", "done": {"on": "2027-05-19"}`),
+    (`"title": "Answer"`, `"title": "Answer", "done": {"on": "2027-02-30"}`),
     ("2027-05-19", "2027-02-30"),
     ("2027-05-19", "9999-12-30"),
     (sample, ""),
