@@ -69,7 +69,7 @@ pub fn App.open_form(edit self, take form: Form, starts_at_date: Bool = false) {
 // A form that's refused stays open, so that nothing has to be typed again.
 pub fn App.submit_form(edit self) {
   form = @form else return
-  @make(form.change(@docket().plan)) catch refusal {
+  @make(form.change(@docket().plan, @today)) catch refusal {
     @status = :refused(refusal.reason)
     return
   }
@@ -79,6 +79,15 @@ pub fn App.submit_form(edit self) {
 
 pub fn App.explain(edit self, id: EntryId) {
   @sheet = :why(id, Frozen.of(explanation.explain(@docket(), id)))
+}
+
+pub fn App.start_marking(edit self, id: EntryId) {
+  if @docket().entry(id).parent() is none {
+    @status = :refused("Only a deadline can be marked done, and this is an event.")
+    return
+  }
+
+  @open_form(forms.edit_mark(@docket().plan, id, @today))
 }
 
 pub fn App.start_move(edit self, id: EntryId) {

@@ -2,8 +2,10 @@
 import io
 import extra/term_ui as ui
 import ./app { App }
+import ./briefing { briefing }
 import ./docket { Docket }
 import ./folder { Folder }
+import ./plan { EntryId }
 import ./records { Records }
 import ./samples { motion, on }
 import ./view
@@ -30,6 +32,18 @@ pub fn Clerk.with_motion() -> Clerk {
   var clerk = Clerk(motion())
   clerk.app.today = on("2027-01-07")
   clerk
+}
+
+// A clerk with the sample briefing, on Thu 2027-01-07.
+pub fn Clerk.with_briefing() -> Clerk {
+  var clerk = Clerk(briefing())
+  clerk.app.today = on("2027-01-07")
+  clerk
+}
+
+// Goes to the entry's row of the outline, and then types the keys as `press` does.
+pub fn Clerk.press_on(edit self, id: EntryId, keys: Str) -> Text {
+  @press("1{home}{down.repeat(@app.docket().row_of(id))}{keys}")
 }
 
 // Types the keys, and returns the screen with each run of spaces as one, and no side borders.

@@ -135,6 +135,10 @@ pub fn Docket.mark(self, id: EntryId) -> Mark? { try @plan.marks.get(id) }
 
 pub fn Docket.is_done(self, id: EntryId) -> Bool { @plan.marks.has(id) }
 
+pub fn Docket.was_done_late(self, id: EntryId) -> Bool {
+  @mark(id) is some(mark) and @date(id) is some(due) and due < mark.day
+}
+
 pub fn Docket.row_of(self, id: EntryId) -> Size {
   @outline.find(id) else panic("every entry is in the outline")
 }

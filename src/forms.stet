@@ -3,7 +3,7 @@ import unicode
 import ./changes { Change }
 import ./counting { Count, Rule, Unit, Way }
 import ./days { Day }
-import ./plan { Basis, Entry, EntryId, NamedRule, Plan, RuleId }
+import ./plan { Basis, Entry, EntryId, Mark, NamedRule, Plan, RuleId }
 
 // Why a change wasn't made.
 pub data Refusal { reason: Text }
@@ -31,7 +31,14 @@ pub data RuleForm {
 
 pub data HolidayForm { name: Text = "", date: Text = "" }
 
-pub type Form = event(EventForm) | deadline(DeadlineForm) | rule(RuleForm) | holiday(HolidayForm)
+pub data MarkForm { id: EntryId, date: Text }
+
+pub type Form =
+  | event(EventForm)
+  | deadline(DeadlineForm)
+  | mark(MarkForm)
+  | rule(RuleForm)
+  | holiday(HolidayForm)
 
 pub fn new_event(plan: Plan) -> Form { :event(EventForm { id: plan.unused_entry_id() }) }
 
@@ -53,6 +60,11 @@ pub fn edit_entry(plan: Plan, id: EntryId) -> Form {
   }
 }
 
+pub fn edit_mark(plan: Plan, id: EntryId, today: Day) -> Form {
+  mark = plan.marks.get(id) else return :mark(MarkForm { id, date: days.plain(today) })
+  :mark(MarkForm { id, date: days.plain(mark.day) })
+}
+
 pub fn new_rule(plan: Plan) -> Form { :rule(RuleForm { id: plan.unused_rule_id() }) }
 
 pub fn edit_rule(plan: Plan, id: RuleId) -> Form {
@@ -71,7 +83,14 @@ fn typed(date: Day?) -> Text {
   if date is some(day) { days.plain(day) } else { "" }
 }
 
-pub fn Form.change(self, plan: Plan) -> Change {
+pub fn Form.change(self, plan: Plan, today: Day) -> Change {
+  // Only a deadline's own form for it marks or reopens it, and nothing is done in the future.
+  claim if succeeds and result is :put_mark(id, _) | :remove_mark(id) {
+    self is :mark(form) and form.id == id
+  }
+
+  claim if succeeds and result is :put_mark(_, mark) { mark.day <= today }
+
   match self {
     :event(form) => :put_entry(form.id, Entry {
       title: required_name(form.title),
@@ -81,6 +100,14 @@ pub fn Form.change(self, plan: Plan) -> Change {
       title = required_name(form.title)
       basis = basis_of(plan.rules.keys().get(form.rule_row), optional_date(form.ordered))
       :put_entry(form.id, Entry { title, timing: :deadline(form.parent, basis) })
+    }
+    :mark(form) => {
+      day = optional_date(form.date) else return :remove_mark(form.id)
+      if day > today {
+        fail Refusal { reason: "The day done can't be after today." }
+      }
+
+      :put_mark(form.id, Mark { day })
     }
     :rule(form) => :put_rule(form.id, NamedRule {
       name: required_name(form.name),
@@ -120,15 +147,26 @@ fn required_date(text: Str) -> Day {
 
 // Saving an entry's form without retyping its date or choosing another rule keeps its parent, its
 // rule and its order.
-pub proof fn an_untouched_form_keeps_the_timing(plan: Plan, id: EntryId) {
+pub proof fn an_untouched_form_keeps_the_timing(plan: Plan, id: EntryId, today: Day) {
   require plan.entries.has(id)
   require if plan.entries[id].rule() is some(rule) { plan.rules.has(rule) }
 
-  claim if edit_entry(plan, id).change(plan) returns change {
+  claim if edit_entry(plan, id).change(plan, today) returns change {
     change is :put_entry(put, entry) and put == id and entry.timing == plan.entries[id].timing
   }
 
   if plan.entries[id].timing is :event(some(day)) | :deadline(_, :ordered(day, _)) {
     days.a_day_reads_back(day)
   }
+}
+
+// Saving a done deadline's form as it was opened keeps its mark.
+pub proof fn an_untouched_form_keeps_the_mark(plan: Plan, id: EntryId, today: Day) {
+  require plan.marks.has(id)
+
+  claim if edit_mark(plan, id, today).change(plan, today) returns change {
+    change == :put_mark(id, plan.marks[id])
+  }
+
+  days.a_day_reads_back(plan.marks[id].day)
 }

@@ -121,6 +121,9 @@ table Keys    | typed: Str {
   rename      | "\r again\r"
   move        | "m"
   move_down   | "m\x1b[B\x1b[B\x1b[B\r"
+  mark        | "f"
+  finish      | "f\r"
+  reopen      | "f\x15\r"
   why         | "w"
   remove      | "x"
   confirm     | "xy"
@@ -152,6 +155,7 @@ test "whatever is typed, the screen shows what's saved, and each change has just
     is_undo = key == "u" and before.form is none
     expect_notice(before, clerk.app, is_undo)
     expect_orders_kept(before, clerk.app, is_undo)
+    expect_marks_kept(before, clerk.app, is_undo)
     expect_shown(clerk.app, screen)
 
     // Every screen is drawn again soon, with no key, in case the day has changed.
@@ -210,6 +214,16 @@ fn expect_orders_kept(before: App, after: App, is_undo: Bool) {
   }
 }
 
+// A mark comes, goes or changes only by an undo, or by that deadline's own form for it.
+fn expect_marks_kept(before: App, after: App, is_undo: Bool) {
+  for id in after.docket().outline {
+    is_remarked = before.form is some(:mark(form)) and form.id == id
+    if not is_undo and not is_remarked {
+      expect after.docket().mark(id) == before.docket().mark(id)
+    }
+  }
+}
+
 // The outline has each entry's title and date, and an open notice has its lines, as far as they
 // fit.
 fn expect_shown(app: App, screen: Str) {
@@ -262,6 +276,6 @@ test "a page's keys do nothing while a dialog is open, even outside a text field
 test "every screen can be drawn in a tiny terminal" {
   var clerk = Clerk(lawsuit())
   clerk.session.resize(each((1, 1), (20, 5)))
-  _ = clerk.press(each("", "2a", "3a", "4", "a", "{down}m", "{down}w", "x", "d +1\r"))
+  _ = clerk.press(each("", "2a", "3a", "4", "a", "{down}m", "{down}w", "{down}f", "x", "d +1\r"))
   expect not clerk.session.has_quit()
 }

@@ -3,7 +3,7 @@ import extra/term_ui as ui
 import /src/app { App }
 import /src/counting { Unit, Way }
 import /src/days
-import /src/forms { DeadlineForm, EventForm, HolidayForm, RuleForm }
+import /src/forms { DeadlineForm, EventForm, HolidayForm, MarkForm, RuleForm }
 import /src/plan { Plan }
 import ./styles
 
@@ -28,6 +28,7 @@ fn heading(app: App) -> Text {
   match app.form else panic("a dialog has a form") {
     :event(_) => "Event"
     :deadline(form) => "Deadline under \"{app.docket().entry(form.parent).title}\""
+    :mark(form) => "Mark \"{app.docket().entry(form.id).title}\" done"
     :rule(_) => "Counting rule"
     :holiday(_) => "Holiday"
   }
@@ -40,6 +41,7 @@ fn fields(edit app: App) -> Bool {
   match edit open {
     :event(form) => event_fields(edit form)
     :deadline(form) => deadline_fields(edit form, plan)
+    :mark(form) => mark_fields(edit form)
     :rule(form) => rule_fields(edit form)
     :holiday(form) => holiday_fields(edit form)
   }
@@ -66,6 +68,10 @@ fn rule_choice(plan: Plan, selected: Size) -> Size {
     named = rules.get(row) else return ui.label("{mark} No rule, only an order")
     ui.label("{mark} {named.name}")
   })
+}
+
+fn mark_fields(edit form: MarkForm) -> Bool {
+  date_field("Done on", edit form.date, "Leave it blank to reopen the deadline.")
 }
 
 fn rule_fields(edit form: RuleForm) -> Bool {

@@ -1,7 +1,8 @@
 import system { FakeDisk }
+import /src/briefing
 import /src/clerk { Clerk, clear, down, escape, saved_docket }
 import /src/plan { Entry }
-import /src/samples { brief, exhibits, hearing, lawsuit, on, service }
+import /src/samples { brief, done_on, exhibits, hearing, lawsuit, on, service }
 
 with Fs, Disk, FileInfo, FileControl = FakeDisk.new()
 
@@ -98,4 +99,33 @@ test "the warning about a new deadline isn't repeated when it's renamed or undon
   _ = clerk.press("aAnswer\t\t2027-01-06\r")
   expect status_line(clerk.press("\r again\r")) == `Edited "Answer again".`
   expect clerk.press("uu").contains(`Undid this change: Added "Answer".`)
+}
+
+test "the day done starts as today, and then as the day that's recorded" {
+  var clerk = Clerk.with_briefing()
+  expect clerk.press_on(briefing.opposition, "f").contains("Done on 2027-01-07")
+  expect status_line(clerk.press(" -5\r")) == `Marked "Opposition" done on Sat 2027-01-02.`
+  expect clerk.press("f").contains("Done on 2027-01-02")
+  _ = clerk.press("\r")
+  expect saved_docket().mark(briefing.opposition) == done_on("2027-01-02")
+  expect clerk.app.notices().is_empty()
+}
+
+test "a blank day done reopens a deadline, and an undo marks it again" {
+  var clerk = Clerk.with_briefing()
+  expect status_line(clerk.press_on(briefing.brief, "f -1\rf{clear}\r")) == `Reopened "Brief".`
+  expect saved_docket().plan == briefing.briefing().plan
+  _ = clerk.press("u")
+  expect saved_docket().mark(briefing.brief) == done_on("2027-01-06")
+}
+
+test "an event can't be marked done, and nor can a deadline on a day to come or a mistyped one" {
+  (id, keys, reason) = each(
+    (briefing.hearing, "f", "Only a deadline can be marked done"),
+    (briefing.brief, "f{clear}2027-01-08\r", "The day done can't be after today."),
+    (briefing.brief, "f{clear}2026-12-32\r", "That isn't a date."),
+  )
+  var clerk = Clerk.with_briefing()
+  expect clerk.press_on(id, keys).contains(reason) and saved_docket().plan.marks.is_empty()
+  expect (clerk.app.form is none) == (id == briefing.hearing)
 }

@@ -47,6 +47,7 @@ pub fn show(edit app: App) {
   if app.selected_entry() is some(id) { entry_keys(edit app, id) }
 }
 
+// With these, the help fills its line at 80 columns. Any more would take a row from the outline.
 fn entry_keys(edit app: App, id: EntryId) {
   if ui.is_pressed(:char('a'), help: "add") {
     app.open_form(forms.new_deadline(app.docket().plan, id))
@@ -57,9 +58,10 @@ fn entry_keys(edit app: App, id: EntryId) {
     app.open_form(forms.edit_entry(app.docket().plan, id), starts_at_date: true)
   }
 
+  if ui.is_pressed(:char('f'), help: "done") { app.start_marking(id) }
   if ui.is_pressed(:char('m'), help: "move") { app.start_move(id) }
   if ui.is_pressed(:char('w'), help: "why") { app.explain(id) }
-  if ui.is_pressed(:char('x'), help: "remove") { app.start_removal(id) }
+  if ui.is_pressed(:char('x'), help: "del") { app.start_removal(id) }
 }
 
 // Draws the outline, and returns the row that's selected now, and whether its name is cut.
@@ -104,6 +106,11 @@ fn date_style(docket: Docket, id: EntryId) -> Style {
 }
 
 fn basis_cell(docket: Docket, id: EntryId) {
+  if docket.mark(id) is some(mark) {
+    word = if docket.was_done_late(id) { "DONE LATE" } else { "DONE" }
+    return ui.label("{word} {days.plain(mark.day)}")
+  }
+
   match docket.entry(id).timing {
     :event(_) => ui.label("")
     :deadline(_, :ordered(_, _)) => ui.label("FIXED BY ORDER", style: styles.ordered)

@@ -1,6 +1,7 @@
 import system { FakeDisk }
+import /src/briefing
 import /src/cautions
-import /src/clerk { Clerk, down, end, home, run_together, up }
+import /src/clerk { Clerk, clear, down, end, home, run_together, up }
 import /src/counting { Rule }
 import /src/plan { Entry, NamedRule }
 import /src/samples {
@@ -8,6 +9,20 @@ import /src/samples {
 }
 
 with Fs, Disk, FileInfo, FileControl = FakeDisk.new()
+
+test "a done deadline keeps its date, and is late while that's before the day done" {
+  var clerk = Clerk.with_briefing()
+  expect clerk.press_on(briefing.brief, "f\r").contains("Brief Tue 2027-01-05 DONE LATE 2027-01-07")
+  expect clerk.press("d +2\r\r").contains("Brief Thu 2027-01-07 DONE 2027-01-07")
+  expect clerk.press_on(briefing.reply, "f\r").contains("Reply Mon 2027-01-18 DONE 2027-01-07")
+  expect clerk.press_on(briefing.served, "d{clear}\r\r").contains("Reply UNDATED DONE 2027-01-07")
+}
+
+test "the outline's keys all fit on the screen" {
+  var clerk = Clerk.with_briefing()
+  keys = clerk.press("").lines()[23]
+  expect keys.contains("f done") and keys.ends_with("q quit")
+}
 
 test "selecting either of two names that are cut alike shows it whole" {
   var clerk = Clerk.with_motion()
