@@ -60,6 +60,12 @@ pub fn Clerk.press_exactly(edit self, keys: Str) -> Text {
   @session.render((edit provider) => with ui.View = edit provider { view.show(edit @app) }).text()
 }
 
+// The lines of the notice that's open, with each run of spaces as one.
+pub fn Clerk.notice(self) -> List<Text> {
+  some(:notice(index)) = @app.sheet else panic("no notice is open")
+  @app.notices()[index].lines.map(line => line.words().list().join(" "))
+}
+
 // Leaves out spaces, line breaks, side borders and scroll bars, so that a text may wrap anywhere.
 pub fn run_together(text: Str) -> Text {
   text.replace("│", " ").replace("┃", " ").words().list().join("")

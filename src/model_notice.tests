@@ -28,13 +28,30 @@ pub fn lines(before: Docket, after: Docket, today: Day) -> List<Text> {
   for id, _ in after.plan.entries { _ = ids.push_unique(id) }
   ids.sort_by(id => after.date(id) else before.date(id) else Int.max_value())
 
-  var page = List<Text>()
+  var page = List<Text>(), done = Map<EntryId, List<Text>>()
   for heading in headings {
-    section = ids.filter(id => belongs_under(heading, id, before, after))
+    var section = ids.filter(id => belongs_under(heading, id, before, after))
+    if heading != "ADDED" and heading != "REMOVED" {
+      for id in section {
+        if after.plan.marks.has(id) { done[id] = about(id, heading, before, after, today) }
+      }
+
+      section.retain(id => not done.has(id))
+    }
+
     if section.is_empty() { continue }
     if not page.is_empty() { page.push("") }
     page.push(heading)
     for id in section { page.append(about(id, heading, before, after, today)) }
+  }
+
+  if done.is_empty() { return page }
+  if not page.is_empty() { page.push("") }
+  page.push("ALREADY DONE")
+  for is_undated in [false, true] {
+    for id in ids {
+      if done.has(id) and (after.date(id) is none) == is_undated { page.extend(done[id]) }
+    }
   }
 
   page
@@ -96,8 +113,13 @@ fn warnings(id: EntryId, docket: Docket, today: Day) -> List<Text> {
   var found = List<Text>()
   day = docket.date(id) else return found
   (timing, calendar) = (docket.entry(id).timing, docket.plan.calendar)
-  if timing is :deadline(_, _) and day == today { found.push("This is today.") }
-  if timing is :deadline(_, _) and day < today { found.push("This is already past.") }
+  if docket.plan.marks.get(id) is some(mark) {
+    if day < mark.day { found.push("This was done late.") }
+  } else if timing is :deadline(_, _) {
+    if day == today { found.push("This is today.") }
+    if day < today { found.push("This is already past.") }
+  }
+
   if calendar.holidays.get(day) is some(holiday) {
     found.push("This is a closed day: {holiday}.")
   } else if calendar.closed_weekdays.any(closed => closed.title == weekday(day)) {

@@ -31,9 +31,9 @@ pub fn draft(cause: Str, before: Docket, after: Docket, today: Day) -> Notice? {
   for index, shift in listed {
     invariant lines == laid_out(listed[..index], items)
 
-    if index == 0 or listed[index - 1].effect != shift.effect {
+    if index == 0 or listed[index - 1].heading() != shift.heading() {
       if index > 0 { lines.push("") }
-      lines.push(shift.effect.heading)
+      lines.push(shift.heading())
     }
 
     lines.extend(items[index])
@@ -46,9 +46,9 @@ pub fn draft(cause: Str, before: Docket, after: Docket, today: Day) -> Notice? {
 spec fn laid_out(listed: [Shift], items: [List<Text>]) -> [Text] {
   shift = listed.last() else return []
   (above, own) = (listed[..listed.size - 1], items.get(listed.size - 1) else [])
-  previous = above.last() else return [shift.effect.heading] + own
-  if previous.effect == shift.effect { return laid_out(above, items) + own }
-  laid_out(above, items) + ["", shift.effect.heading] + own
+  previous = above.last() else return [shift.heading()] + own
+  if previous.heading() == shift.heading() { return laid_out(above, items) + own }
+  laid_out(above, items) + ["", shift.heading()] + own
 }
 
 // The lines about one entry.
@@ -67,9 +67,10 @@ fn item(shift: Shift, before: Docket, after: Docket, today: Day) -> List<Text> {
     result[1].starts_with("{indent}was {days.show_or_undated(shift.was)}")
   }
 
-  // No deadline lands on today or in the past without a warning, ahead of any other.
+  // No open deadline lands on today or in the past without a warning, ahead of any other.
   claim if shift.now is some(day)
       and day <= today
+      and not after.is_done(shift.id)
       and after.entry(shift.id).timing is :deadline(_, _) {
     result.get(2)
       == if day == today {
@@ -98,14 +99,27 @@ fn history(shift: Shift) -> Text {
 }
 
 fn warnings(shift: Shift, after: Docket, today: Day) -> List<Text> {
-  // Only a deadline that's today or past gets a warning on top of its cautions.
-  claim if shift.now is some(day) and (day > today or after.entry(shift.id).timing is :event(_)) {
+  // Unless it's done, only a deadline that's today or past gets a warning on top of its cautions.
+  claim if shift.now is some(day)
+      and not after.is_done(shift.id)
+      and (day > today or after.entry(shift.id).timing is :event(_)) {
     result == cautions.all(after, shift.id)
+  }
+
+  // A done one is warned of only as late, and just when its date is before the day done.
+  claim if shift.now is not none and after.mark(shift.id) is some(mark) {
+    if after.date(shift.id) is some(day) and day < mark.day {
+      result.first() == "This was done late." and result[1..] == cautions.all(after, shift.id)
+    } else {
+      result == cautions.all(after, shift.id)
+    }
   }
 
   if shift.now is none { return [] }
   var found = cautions.all(after, shift.id)
-  if cautions.already_due(after.entry(shift.id), shift.now, today) is some(sentence) {
+  if after.is_done(shift.id) {
+    if after.was_done_late(shift.id) { found.insert(0, "This was done late.") }
+  } else if cautions.already_due(after.entry(shift.id), shift.now, today) is some(sentence) {
     found.insert(0, sentence)
   }
 
@@ -120,7 +134,9 @@ fn full_title(docket: Docket, id: EntryId) -> Text {
   if top == id { title } else { "{title} ({docket.entry(top).title})" }
 }
 
-pub fn is_heading(line: Str) -> Bool { Effect.all.any(effect => effect.heading == line) }
+pub fn is_heading(line: Str) -> Bool {
+  line == shifts.done_heading or Effect.all.any(effect => effect.heading == line)
+}
 
 pub fn is_caution(line: Str) -> Bool { line.starts_with(caution_mark) }
 

@@ -17,9 +17,17 @@ pub table Effect | heading: Str {
   held           | "HELD BY ORDER"
 }
 
-pub data Shift { id: EntryId, effect: Effect, was: Day?, now: Day? }
+// This section comes after those of the effects.
+pub const done_heading = "ALREADY DONE"
 
-// Lists the shifts by their effect, and then with the soonest date first.
+// A done deadline `is_set_aside` under `done_heading`, unless it's removed or put back.
+pub data Shift { id: EntryId, effect: Effect, was: Day?, now: Day?, is_set_aside: Bool }
+
+pub fn Shift.heading(self) -> Str {
+  if @is_set_aside { done_heading } else { @effect.heading }
+}
+
+// Lists the shifts by their section, and then with the soonest date first.
 pub fn between(before: Docket, after: Docket) -> List<Shift> {
   // No date changes unannounced.
   claim every id, _ in before.plan.entries {
@@ -51,10 +59,12 @@ pub fn between(before: Docket, after: Docket) -> List<Shift> {
   claim every shift in result { is_true(shift, before, after) }
   claim result.all_distinct(shift => shift.id)
 
-  // The newly earlier dates come first.
+  // The newly earlier dates that aren't done come first.
   claim every i in 0..result.size {
     every j in i..result.size {
-      if is_earlier(result[j]) { is_earlier(result[i]) }
+      if is_earlier(result[j]) and not after.is_done(result[j].id) {
+        is_earlier(result[i]) and not after.is_done(result[i].id)
+      }
     }
   }
 
@@ -69,7 +79,12 @@ pub fn between(before: Docket, after: Docket) -> List<Shift> {
   prove every shift in shifts { is_true(shift, before, after) }
   proof no_shift_repeats(ids, before, after)
   prove shifts.all_distinct(shift => shift.id)
-  shifts.sorted_by(shift => (Int(shift.effect), shift.now else shift.was else Int.max_value()))
+  shifts.sorted_by(shift => (rank(shift), shift.now else shift.was else Int.max_value()))
+}
+
+fn rank(shift: Shift) -> Int {
+  if not shift.is_set_aside { return Int(shift.effect) }
+  if shift.now is none { Effect.all.size + 1 } else { Effect.all.size }
 }
 
 fn shift_of(id: EntryId, before: Docket, after: Docket) -> Shift? {
@@ -84,7 +99,13 @@ fn shift_of(id: EntryId, before: Docket, after: Docket) -> Shift? {
     result is some(shift) and shift.effect is :held
   }
 
-  Shift { id, effect: try effect_on(id, before, after), was: before.date(id), now: after.date(id) }
+  Shift {
+    id,
+    effect: try effect_on(id, before, after),
+    was: before.date(id),
+    now: after.date(id),
+    is_set_aside: before.has(id) and after.is_done(id),
+  }
 }
 
 fn effect_on(id: EntryId, before: Docket, after: Docket) -> Effect? {
@@ -128,6 +149,8 @@ spec fn is_earlier(shift: Shift) -> Bool {
 
 // A shift has the entry's real dates, and is under the right heading.
 spec fn is_true(shift: Shift, before: Docket, after: Docket) -> Bool {
+  is_done = after.plan.marks.has(shift.id)
+  if shift.is_set_aside != (is_done and shift.effect is not :added | :removed) { return false }
   shift.was == before.date(shift.id) and shift.now == after.date(shift.id) and match shift.effect {
     :earlier => is_earlier(shift)
     :closed => day_closes(shift.id, before, after)
@@ -158,15 +181,21 @@ spec fn stays_put(id: EntryId, before: Docket, after: Docket) -> Bool {
 }
 
 // The sections don't mix, and each has its soonest date first. An entry that no longer has a date
-// goes by the one that it had, and one that never had any comes last.
+// goes by the one that it had, and one that never had any comes last. Of the done ones, all that
+// are undated come last.
 spec fn may_precede(first: Shift, second: Shift) -> Bool {
-  if first.effect != second.effect { return section(first.effect) < section(second.effect) }
+  if section(first) != section(second) { return section(first) < section(second) }
+  if first.is_set_aside and (first.now is none) != (second.now is none) {
+    return second.now is none
+  }
+
   second_day = (second.now else second.was) else return true
   (first.now else first.was) is some(first_day) and first_day <= second_day
 }
 
-spec fn section(effect: Effect) -> Int {
-  match effect {
+spec fn section(shift: Shift) -> Int {
+  if shift.is_set_aside { return 9 }
+  match shift.effect {
     :earlier => 1
     :closed => 2
     :dated => 3

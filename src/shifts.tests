@@ -1,7 +1,7 @@
 import ./changes { apply }
 import ./random_changes { Step }
 import ./samples {
-  answer, brief, event, exhibits, hearing, lawsuit, objections, on, reply, service, trial,
+  answer, brief, done_on, event, exhibits, hearing, lawsuit, objections, on, reply, service, trial,
 }
 
 fn effects(before: Docket, after: Docket) -> List<(EntryId, Effect)> {
@@ -49,6 +49,24 @@ test "dates whose day closes follow the newly earlier ones, with the soonest fir
   rehung = apply(before, :move(brief, trial))
   expect effects(rehung, apply(rehung, :toggle_weekday(:thursday)))
     == [(brief, :earlier), (exhibits, :closed), (hearing, :closed), (answer, :later)]
+}
+
+test "done deadlines come last, soonest first whatever befell them, and then the undated" {
+  var before = lawsuit()
+  for id in [answer, brief, exhibits] {
+    before = apply(before, :put_mark(id, done_on("2027-05-01")))
+  }
+
+  hastened = apply(before, :put_entry(hearing, event("Hearing", on("2027-06-02"))))
+  after = apply(hastened, :put_entry(service, event("Service", none)))
+  expect between(before, after).map(shift => (shift.id, shift.heading())) == [
+    (hearing, "NEWLY EARLIER"),
+    (service, "NOW UNDATED"),
+    (reply, "NOW UNDATED"),
+    (exhibits, "ALREADY DONE"),
+    (brief, "ALREADY DONE"),
+    (answer, "ALREADY DONE"),
+  ]
 }
 
 test "no entry is listed twice, or when nothing has changed" (steps: List<Step>) {

@@ -1,5 +1,6 @@
 import io
 import system { FakeDisk }
+import /src/briefing
 import /src/clerk { Clerk, clear, down, end, home, run_together }
 import /src/folder { Folder }
 import /src/samples { crowded_lawsuit, lawsuit, long_name, opposition, other_opposition }
@@ -114,4 +115,39 @@ test "a name that's taller than its preview can be scrolled through" {
   var seen = clerk.press("a{"word ".repeat(120)}middle {"word ".repeat(120)}last\rm{down}\t")
   for _ in 0..20 { seen.add(clerk.press(down)) }
   expect seen.contains("middle") and seen.contains("last (Hearing)")
+}
+
+test "a done deadline that moves is set aside, and is late instead of past" {
+  var clerk = Clerk.with_briefing()
+  _ = clerk.press_on(briefing.opposition, "f{clear}2027-01-06\r")
+  _ = clerk.press_on(briefing.served, "d{clear}2026-12-21\r")
+  expect clerk.notice() == [
+    "NEWLY EARLIER",
+    "Mon 2026-12-21 Served",
+    "was Mon 2026-12-28, so 7 days earlier",
+    "Mon 2027-01-11 Reply (Served)",
+    "was Mon 2027-01-18, so 7 days earlier",
+    "",
+    "ALREADY DONE",
+    "Thu 2026-12-31 Opposition (Served)",
+    "was Thu 2027-01-07, so 7 days earlier",
+    "! This was done late.",
+  ]
+}
+
+test "a done order stays done as its day closes, and as it's renamed, moved, removed and put back" {
+  var clerk = Clerk.with_briefing()
+  expect clerk.press_on(briefing.brief, "f{clear}2027-01-05\r").contains("DONE 2027-01-05")
+  _ = clerk.press("3aStorm\t2027-01-05\r")
+  closed = "! This is a closed day: Storm."
+  expect clerk.notice() == ["ALREADY DONE", "Tue 2027-01-05 Brief (Hearing)", "stays put", closed]
+
+  expect clerk.press("\r1\r two\rm{home}").contains("ALREADY DONE")
+  expect clerk.press("\r\r").contains("└ Brief two Tue 2027-01-05 ! DONE 2027-01-05")
+  _ = clerk.press("xy")
+  expect clerk.notice() == ["REMOVED", "Brief two (Served)", "was Tue 2027-01-05"]
+  _ = clerk.press("\ru")
+  expect clerk.notice()
+    == ["ADDED", "Tue 2027-01-05 Brief two (Served)", "is back on the docket", closed]
+  expect clerk.press("\r").contains("DONE 2027-01-05")
 }
