@@ -20,7 +20,7 @@ pub fn oddities(docket: Docket, id: EntryId) -> List<Text> {
 fn wrong_side(docket: Docket, id: EntryId) -> Text? {
   entry = docket.entry(id)
   (parent, rule) = (try entry.parent(), docket.plan.rules[try entry.rule()].rule)
-  lead = (try docket.date(id) - try docket.date(parent)) * rule.way.step
+  lead = (try docket.date(id) - try docket.trigger_date(parent)) * rule.way.step
   if lead > 0 or (lead == 0 and rule.count == 0) { return none }
   "This isn't {rule.way.relation} \"{docket.entry(parent).title}\", as its rule intends."
 }
@@ -29,7 +29,7 @@ fn wrong_side(docket: Docket, id: EntryId) -> Text? {
 // year.
 pub fn missing_holidays(docket: Docket, id: EntryId) -> Text? {
   :deadline(parent, :counted(rule_id)) = docket.entry(id).timing else return none
-  (rule, trigger) = (docket.plan.rules[rule_id].rule, try docket.date(parent))
+  (rule, trigger) = (docket.plan.rules[rule_id].rule, try docket.trigger_date(parent))
   due = try docket.date(id)
 
   // A count of calendar days can land in one year and roll back to another.

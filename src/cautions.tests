@@ -2,7 +2,8 @@ import ./changes { apply }
 import ./counting { Rule }
 import ./plan { NamedRule }
 import ./samples {
-  answer, brief, event, exhibits, hearing, lawsuit, lead_rule, on, reply, response_rule, service,
+  answer, brief, done_on, event, exhibits, hearing, lawsuit, lead_rule, on, reply, response_rule,
+  service,
 }
 
 test "an ordinary docket has no cautions" {
@@ -46,4 +47,14 @@ test "a count back from such a year says so, and an order doesn't" {
   docket = apply(lawsuit(), :put_entry(hearing, event("Hearing", on("2028-01-04"))))
   expect all(docket, brief) == ["No holidays are entered for 2028."]
   expect all(docket, exhibits).is_empty() and all(docket, hearing).is_empty()
+}
+
+test "cautions go by the day done, if that's what the dependents count from" {
+  docket = apply(lawsuit(), :put_mark(answer, done_on("2026-12-30", :day_done)))
+  expect all(docket, reply) == ["No holidays are entered for 2026."]
+
+  rehung = apply(lawsuit(), :move(exhibits, brief))
+  expect all(apply(rehung, :put_mark(brief, done_on("2027-05-20"))), exhibits).is_empty()
+  expect all(apply(rehung, :put_mark(brief, done_on("2027-05-20", :day_done))), exhibits)
+    == [`This isn't before "Brief", as its rule intends.`]
 }

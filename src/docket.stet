@@ -36,16 +36,21 @@ spec fn belongs_at(entry: Entry, place: Place, places: Map<EntryId, Place>, plan
     :event(date) => place.depth == 0 and place.date == date
     :deadline(parent, basis) => places.get(parent) is some(above)
       and place.depth == above.depth + 1
-      and is_due_on(place.date, basis, above.date, plan)
+      and is_due_on(place.date, basis, starts_on(parent, above.date, plan), plan)
   }
 }
 
-spec fn is_due_on(date: Day?, basis: Basis, parent_date: Day?, plan: Plan) -> Bool {
+// The date that an entry has as a trigger.
+pub spec fn starts_on(id: EntryId, own_date: Day?, plan: Plan) -> Day? {
+  if plan.marks.get(id) is some(mark) and mark.origin is :day_done { mark.day } else { own_date }
+}
+
+spec fn is_due_on(date: Day?, basis: Basis, trigger_date: Day?, plan: Plan) -> Bool {
   match basis {
     :ordered(day, _) => date == some(day)
     :counted(rule) => {
       named = plan.rules.get(rule) else return false
-      trigger = parent_date else return date is none
+      trigger = trigger_date else return date is none
       named.rule.count_from(trigger, plan.calendar) is some(counted) and date == some(counted.due)
     }
   }
@@ -113,7 +118,7 @@ fn place_of(entry: Entry, places: Map<EntryId, Place>, plan: Plan) -> Place {
       match basis {
         :ordered(day, _) => Place { depth, date: day }
         :counted(rule) => {
-          trigger = above.date else return Place { depth, date: none }
+          trigger = plan.done_origin(parent) else above.date else return Place { depth, date: none }
           counted = plan.rules[rule].rule.count_from(trigger, plan.calendar)
             else fail Problem.off_calendar(entry.title)
           Place { depth, date: counted.due }
@@ -129,6 +134,9 @@ pub fn Docket.entry(self, id: EntryId) -> read Entry { @plan.entries[id] }
 
 // Returns none if the entry is undated, or isn't in this docket.
 pub fn Docket.date(self, id: EntryId) -> Day? { (try @places.get(id)).date }
+
+// The date that the entry's dependents count from.
+pub fn Docket.trigger_date(self, id: EntryId) -> Day? { @plan.done_origin(id) else @date(id) }
 
 // Returns none unless the entry is a deadline that's done.
 pub fn Docket.mark(self, id: EntryId) -> Mark? { try @plan.marks.get(id) }
@@ -205,11 +213,11 @@ pub proof fn no_date_misleads(docket: Docket, id: EntryId) {
     :event(date) => docket.date(id) == date
     :deadline(_, :ordered(day, _)) => docket.date(id) == some(day)
     :deadline(parent, :counted(_)) => if docket.date(id) is some(day) {
-      docket.date(parent) is not none
+      (docket.date(parent) is not none or docket.mark(parent)?.origin == :day_done)
         and not calendar.holidays.has(day)
         and not calendar.closed_weekdays.has(days.weekday(day))
     } else {
-      docket.date(parent) is none
+      docket.date(parent) is none and docket.mark(parent)?.origin != :day_done
     }
   }
 }
@@ -222,6 +230,7 @@ pub spec fn keeps_every_date(before: Docket, after: Docket) -> Bool {
 pub proof fn adding_moves_nothing(before: Docket, after: Docket) {
   require identical(after.plan.calendar, before.plan.calendar)
   require identical(after.plan.rules, before.plan.rules)
+  require identical(after.plan.marks, before.plan.marks)
   require every id, entry in before.plan.entries { after.plan.entries.get(id) == some(entry) }
 
   claim keeps_every_date(before, after)
@@ -234,6 +243,7 @@ pub proof fn adding_moves_nothing(before: Docket, after: Docket) {
 proof fn keeps_date(id: EntryId, before: Docket, after: Docket) {
   require identical(after.plan.calendar, before.plan.calendar)
   require identical(after.plan.rules, before.plan.rules)
+  require identical(after.plan.marks, before.plan.marks)
   require every other, entry in before.plan.entries { after.plan.entries.get(other) == some(entry) }
   require before.has(id)
   decreases before.places[id].depth

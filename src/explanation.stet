@@ -3,7 +3,7 @@ import ./calendar { Calendar }
 import ./cautions
 import ./counting { Counted, Rule, Way, distance, is_nth_open_day, open_days, rolls_to }
 import ./days { Day }
-import ./docket { Docket }
+import ./docket { Docket, starts_on }
 import ./plan { EntryId }
 
 pub type Role = trigger | counted(number: Int) | skipped | rolled_to(Way)
@@ -12,22 +12,28 @@ pub data Step { day: Day, role: Role }
 // A count can be long, so a step is only put into words when it's shown.
 pub type Line = heading(Text) | note(Text) | caution(Text) | step(Step)
 
-// Explains each date from the nearest event or order above the entry, down to the entry itself.
+// Explains each date from the nearest event, order or day done that the entry counts from, down to
+// the entry itself.
 pub fn explain(docket: Docket, id: EntryId) -> List<Line> {
   // What the clerk reads last is the date that the outline shows.
   claim if docket.entry(id).timing is :deadline(_, :counted(_)) and docket.date(id) is some(date) {
     result.last() is some(:step(step)) and step.day == date
   }
 
-  var chain: List<EntryId> = [id], top = id
+  var chain: List<EntryId> = [id], top = id, lines = List<Line>()
   while docket.entry(top).timing is :deadline(parent, :counted(_)) {
     invariant chain.first() == id
+
+    if docket.plan.done_origin(parent) is some(day) {
+      lines.push(:heading("{docket.entry(parent).title}: done {days.show(day)}"))
+      lines.push(:note("This is the day done, which its dependents count from."))
+      break
+    }
 
     chain.push(parent)
     top = parent
   }
 
-  var lines = List<Line>()
   for index, link in chain.reversed() {
     invariant if index == chain.size
         and docket.entry(id).timing is :deadline(_, :counted(_))
@@ -59,8 +65,9 @@ pub fn summary(docket: Docket, id: EntryId) -> Text {
     :deadline(parent, :counted(rule_id)) => {
       (name, rule) = (docket.plan.rules[rule_id].name, docket.plan.rules[rule_id].rule)
       start = "{name}: {rule.period()} \"{docket.entry(parent).title}\""
-      if docket.date(parent) is none { return "{start}, which has no date." }
-      "{start}. A closed day rolls {rule.roll.name}."
+      if docket.trigger_date(parent) is none { return "{start}, which has no date." }
+      when = if docket.plan.done_origin(parent) is none { "" } else { " was done" }
+      "{start}{when}. A closed day rolls {rule.roll.name}."
     }
   }
 }
@@ -68,7 +75,7 @@ pub fn summary(docket: Docket, id: EntryId) -> Text {
 // Returns no steps for a date that isn't counted.
 fn steps_to(docket: Docket, id: EntryId) -> List<Step> {
   claim if docket.entry(id).timing is :deadline(parent, :counted(_))
-      and docket.date(parent) is some(start) {
+      and starts_on(parent, docket.date(parent), docket.plan) is some(start) {
     result.size > 0
       and result[0].day == start
       and docket.date(id) == some(result[result.size - 1].day)
@@ -76,14 +83,14 @@ fn steps_to(docket: Docket, id: EntryId) -> List<Step> {
 
   claim skips_no_day(result)
   claim if docket.entry(id).timing is :deadline(parent, :counted(rule))
-      and docket.date(parent) is some(start) {
+      and starts_on(parent, docket.date(parent), docket.plan) is some(start) {
     every step in result {
       has_true_role(step, docket.plan.rules[rule].rule, start, docket.plan.calendar)
     }
   }
 
   :deadline(parent, :counted(rule_id)) = docket.entry(id).timing else return []
-  trigger = docket.date(parent) else return []
+  trigger = docket.trigger_date(parent) else return []
   (rule, calendar) = (docket.plan.rules[rule_id].rule, docket.plan.calendar)
   counted = rule.count_from(trigger, calendar) else panic("a docket has counted this already")
   walk(rule, trigger, counted, calendar)

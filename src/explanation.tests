@@ -1,7 +1,9 @@
 import ./changes { apply }
+import ./model_notice { date_as_trigger }
 import ./random_changes
 import ./samples {
-  Offset, SmallCalendar, SmallRule, answer, brief, lawsuit, nearby, objections, on, reply, trial,
+  Offset, SmallCalendar, SmallRule, answer, brief, done_on, lawsuit, nearby, objections, on, reply,
+  trial,
 }
 
 fn explained(docket: Docket, id: EntryId) -> List<Text> {
@@ -64,6 +66,21 @@ test "each link of a chain is explained in turn, with its cautions" {
   ]
 }
 
+test "a chain begins at a day done, though that deadline is undated" {
+  docket = apply(
+    apply(lawsuit(), :move(answer, trial)),
+    :put_mark(answer, done_on("2027-05-01", :day_done)),
+  )
+  expect explained(docket, reply)[..6] == [
+    "Answer: done Sat 2027-05-01",
+    "This is the day done, which its dependents count from.",
+    "",
+    "Reply: Tue 2027-05-11",
+    `Response: 10 calendar days after "Answer" was done. A closed day rolls later.`,
+    "  Sat 2027-05-01  trigger, not counted  closed: Saturday",
+  ]
+}
+
 test "the days are numbered from 1 to the rule's count" (
   small: SmallRule,
   at: Offset,
@@ -87,7 +104,7 @@ test "the days are numbered from 1 to the rule's count" (
   expect last_number == rule.count
 }
 
-test "every day of a chain is shown, from each parent's date to its deadline's" (
+test "every day of a chain is shown, from each trigger's date to its deadline's" (
   changes: List<random_changes.Step>,
   row: u8,
 ) {
@@ -99,21 +116,22 @@ test "every day of a chain is shown, from each parent's date to its deadline's" 
   if docket.outline.is_empty() { return }
   id = docket.outline[Int(row) % docket.outline.size]
   links = explain(docket, id).split_where(line => line == :note(""))
-  var link = id
+  var link = id, is_day_done = false
   for lines in reverse links {
     shown = lines.filter(line => line is :step(_)).map(line => {
       on(line.text(docket.plan.calendar).words().get(1) else panic("it has a date"))
     })
 
-    :deadline(parent, :counted(_)) = docket.entry(link).timing else {
+    expect lines[1].text(docket.plan.calendar).contains("the day done") == is_day_done
+    (false, :deadline(parent, :counted(_))) = (is_day_done, docket.entry(link).timing) else {
       expect shown.is_empty() and lines == links[0]
       return
     }
 
-    expect shown.first() == docket.date(parent) and shown.last() == docket.date(link)
+    expect shown.first() == date_as_trigger(parent, docket) and shown.last() == docket.date(link)
     for at in 1..shown.size { expect (shown[at] - shown[at - 1]).abs() == 1 }
-    link = parent
+    (link, is_day_done) = (parent, docket.mark(parent)?.origin == :day_done)
   }
 
-  panic("it didn't begin at an event or an order")
+  panic("it didn't begin at an event, an order or a day done")
 }

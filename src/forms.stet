@@ -3,7 +3,7 @@ import unicode
 import ./changes { Change }
 import ./counting { Count, Rule, Unit, Way }
 import ./days { Day }
-import ./plan { Basis, Entry, EntryId, Mark, NamedRule, Plan, RuleId }
+import ./plan { Basis, Entry, EntryId, Mark, NamedRule, Origin, Plan, RuleId }
 
 // Why a change wasn't made.
 pub data Refusal { reason: Text }
@@ -31,7 +31,7 @@ pub data RuleForm {
 
 pub data HolidayForm { name: Text = "", date: Text = "" }
 
-pub data MarkForm { id: EntryId, date: Text }
+pub data MarkForm { id: EntryId, date: Text, origin: Origin = :due_date }
 
 pub type Form =
   | event(EventForm)
@@ -62,7 +62,7 @@ pub fn edit_entry(plan: Plan, id: EntryId) -> Form {
 
 pub fn edit_mark(plan: Plan, id: EntryId, today: Day) -> Form {
   mark = plan.marks.get(id) else return :mark(MarkForm { id, date: days.plain(today) })
-  :mark(MarkForm { id, date: days.plain(mark.day) })
+  :mark(MarkForm { id, date: days.plain(mark.day), origin: mark.origin })
 }
 
 pub fn new_rule(plan: Plan) -> Form { :rule(RuleForm { id: plan.unused_rule_id() }) }
@@ -107,7 +107,7 @@ pub fn Form.change(self, plan: Plan, today: Day) -> Change {
         fail Refusal { reason: "The day done can't be after today." }
       }
 
-      :put_mark(form.id, Mark { day })
+      :put_mark(form.id, Mark { day, origin: form.origin })
     }
     :rule(form) => :put_rule(form.id, NamedRule {
       name: required_name(form.name),

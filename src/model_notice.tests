@@ -86,7 +86,15 @@ fn is_closed(day: Day, docket: Docket) -> Bool {
 
 fn ordered_trigger(id: EntryId, docket: Docket) -> (EntryId, Day?)? {
   :deadline(parent, :ordered(_, _)) = docket.entry(id).timing else return none
-  (parent, docket.date(parent))
+  (parent, date_as_trigger(parent, docket))
+}
+
+pub fn date_as_trigger(id: EntryId, docket: Docket) -> Day? {
+  mark = docket.plan.marks.get(id) else return docket.date(id)
+  match mark.origin {
+    :due_date => docket.date(id)
+    :day_done => mark.day
+  }
 }
 
 fn about(id: EntryId, heading: Str, before: Docket, after: Docket, today: Day) -> List<Text> {
@@ -127,7 +135,7 @@ fn warnings(id: EntryId, docket: Docket, today: Day) -> List<Text> {
   }
 
   :deadline(parent, :counted(rule_id) | :ordered(_, some(rule_id))) = timing else return found
-  trigger = docket.date(parent) else return found
+  trigger = date_as_trigger(parent, docket) else return found
   (rule, title) = (docket.plan.rules[rule_id].rule, docket.entry(parent).title)
   if day != trigger or rule.count > 0 {
     if rule.way is :later and day <= trigger {

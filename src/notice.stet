@@ -171,7 +171,10 @@ pub fn cause(before: Docket, change: Change) -> Text {
     }
     :move(id, onto) => "Moved \"{before.entry(id).title}\" under \"{before.entry(onto).title}\"."
     :remove_entry(id) => "Removed \"{before.entry(id).title}\"."
-    :put_mark(id, mark) => "Marked \"{before.entry(id).title}\" done on {days.show(mark.day)}."
+    :put_mark(id, mark) => {
+      marked = "Marked \"{before.entry(id).title}\" done on {days.show(mark.day)}."
+      if mark.origin is :due_date { marked } else { "{marked} Its dependents count from that day." }
+    }
     :remove_mark(id) if before.is_done(id) => "Reopened \"{before.entry(id).title}\"."
     :remove_mark(id) => "Left \"{before.entry(id).title}\" open."
     :put_rule(_, named) => "Set the rule \"{named.name}\" to {named.rule.text()}."

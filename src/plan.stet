@@ -18,8 +18,11 @@ pub type Timing = event(date: Day?) | deadline(parent: EntryId, basis: Basis)
 
 pub data Entry { title: Text, timing: Timing }
 
+// What a done deadline's dependents count from.
+pub type Origin = due_date | day_done
+
 // Says that a deadline is done, and on what day.
-pub data Mark { day: Day }
+pub data Mark { day: Day, origin: Origin }
 
 // The marks are apart from the entries, so that rewriting an entry can't lose one.
 pub data Plan {
@@ -43,6 +46,12 @@ pub fn Entry.rule(self) -> RuleId? {
     :deadline(_, :counted(rule)) => rule
     :deadline(_, :ordered(_, rule)) => rule
   }
+}
+
+// Returns the day that the entry was done, if its dependents count from that.
+pub fn Plan.done_origin(self, id: EntryId) -> Day? {
+  mark = try @marks.get(id)
+  if mark.origin is :day_done { mark.day } else { none }
 }
 
 // Lists the entries that hang from an event, each one followed by its own deadlines. Siblings are

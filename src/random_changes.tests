@@ -2,7 +2,7 @@
 import ./changes { Change }
 import ./days { Weekday }
 import ./docket { Docket }
-import ./plan { Entry, Mark, NamedRule }
+import ./plan { Entry, Mark, NamedRule, Origin }
 import ./samples { Offset, SmallRule, counted, event, nearby }
 
 // Each u8 picks one of the docket's entries or rules.
@@ -12,7 +12,7 @@ pub type Step =
   | set_date(u8, Offset?)
   | move(u8, onto: u8)
   | remove(u8)
-  | mark(u8, Offset)
+  | mark(u8, Offset, Origin)
   | reopen(u8)
   | add_rule(SmallRule)
   | edit_rule(u8, SmallRule)
@@ -43,7 +43,8 @@ pub fn Step.change(self, docket: Docket) -> Change? {
     }
     :move(which, onto) => :move(try pick(deadlines, which), try pick(entries, onto))
     :remove(which) => :remove_entry(try pick(entries, which))
-    :mark(which, at) => :put_mark(try pick(deadlines, which), Mark { day: nearby(at) })
+    :mark(which, at, origin) =>
+      :put_mark(try pick(deadlines, which), Mark { day: nearby(at), origin })
     :reopen(which) => :remove_mark(try pick(plan.marks.keys(), which))
     :add_rule(small) =>
       :put_rule(plan.unused_rule_id(), NamedRule { name: "New", rule: small.rule() })

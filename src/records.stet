@@ -7,7 +7,7 @@ import ./counting { Count, Rule, Unit, Way }
 import ./days { Weekday }
 import ./docket { Docket }
 import ./notice { Notice }
-import ./plan { Entry, EntryId, Mark, NamedRule, Plan, RuleId, Timing }
+import ./plan { Entry, EntryId, Mark, NamedRule, Origin, Plan, RuleId, Timing }
 
 // The notices are in the same file as the docket, so that a crash can't keep a change and lose its
 // notice. The first one is number 1.
@@ -30,7 +30,7 @@ data SavedRule { id: Int, name: Text, count: Count, unit: Unit, way: Way, roll: 
 // An entry with no parent is an event. One with a parent and a date is fixed by order.
 data SavedEntry { id: Int, title: Text, parent: Int?, rule: Int?, date: Date?, done: SavedMark? }
 
-data SavedMark { on: Date }
+data SavedMark { on: Date, dependents_count_from: Origin }
 
 data SavedNotice { issued: Date, cause: Text, lines: List<Text> }
 
@@ -69,8 +69,12 @@ fn saved_entry(id: EntryId, entry: Entry, mark: Mark?) -> SavedEntry {
     parent: entry.parent().map(parent => Int(parent)),
     rule: entry.rule().map(rule => Int(rule)),
     date: day.map(number => Date.from_day_number(number)),
-    done: mark.map(made => SavedMark { on: Date.from_day_number(made.day) }),
+    done: mark.map(made => saved_mark(made)),
   }
+}
+
+fn saved_mark(mark: Mark) -> SavedMark {
+  SavedMark { on: Date.from_day_number(mark.day), dependents_count_from: mark.origin }
 }
 
 fn saved_notice(kept: Notice) -> SavedNotice {
@@ -119,7 +123,9 @@ fn SavedEntry.timing(self) -> Timing {
   }
 }
 
-fn SavedEntry.mark(self) -> Mark? { @done.map(done => Mark { day: done.on.day_number() }) }
+fn SavedEntry.mark(self) -> Mark? {
+  @done.map(done => Mark { day: done.on.day_number(), origin: done.dependents_count_from })
+}
 
 // An entry's row in the file holds its parent, its rule, its order or date and its mark, and gives
 // them back.

@@ -1,6 +1,6 @@
 import ./changes { apply }
 import ./random_changes { Step }
-import ./samples { lawsuit, on }
+import ./samples { done_on, lawsuit, on }
 
 const sample = `
   {
@@ -21,6 +21,12 @@ test "dates are worked out as a file is read" {
 
 test "a file from before there were marks has nothing done" {
   expect decode(sample).docket.plan.marks.is_empty()
+}
+
+test "a mark is read from its deadline's row" {
+  mark = `"done": {"on": "2027-05-22", "dependents_count_from": "day_done"}`
+  docket = decode(sample.replace(`"parent": 1`, `"parent": 1, ` + mark)).docket
+  expect docket.mark(EntryId(2)) == done_on("2027-05-22", :day_done)
 }
 
 test "whatever is saved reads back the same, in the same order" (steps: List<Step>, cause: Text) {
@@ -55,8 +61,15 @@ test "a file that's been spoiled is refused" {
     (`"rule": 1`, `"rule": 2`),
     (`"count": 10`, `"count": -10`),
     (`"date"`, `"dated"`),
-    (`"title": "Service"`, `"title": "Service", "done": {"on": "2027-05-19"}`),
-    (`"title": "Answer"`, `"title": "Answer", "done": {"on": "2027-02-30"}`),
+    (
+      `"title": "Service"`,
+      `"title": "Service", "done": {"on": "2027-05-19", "dependents_count_from": "due_date"}`,
+    ),
+    (
+      `"title": "Answer"`,
+      `"title": "Answer", "done": {"on": "2027-02-30", "dependents_count_from": "due_date"}`,
+    ),
+    (`"title": "Answer"`, `"title": "Answer", "done": {"on": "2027-05-19"}`),
     ("2027-05-19", "2027-02-30"),
     ("2027-05-19", "9999-12-30"),
     (sample, ""),

@@ -4,7 +4,7 @@ import ./calendar { Calendar }
 import ./counting { Rule, Unit, Way }
 import ./days { Day, Weekday }
 import ./docket { Docket }
-import ./plan { Entry, EntryId, Mark, NamedRule, Plan, RuleId }
+import ./plan { Entry, EntryId, Mark, NamedRule, Origin, Plan, RuleId }
 
 pub fn on(date: Str) -> Day {
   (time.Date.parse(date) else panic("not a date: {date}")).day_number()
@@ -60,7 +60,7 @@ pub fn counted(title: Str, parent: EntryId, rule: RuleId) -> Entry {
 
 pub fn event(title: Str, date: Day?) -> Entry { Entry { title, timing: :event(date) } }
 
-pub fn done_on(date: Str) -> Mark { Mark { day: on(date) } }
+pub fn done_on(date: Str, origin: Origin = :due_date) -> Mark { Mark { day: on(date), origin } }
 
 // Service           Mon 2027-05-03
 //   Answer          Thu 2027-05-13

@@ -1,7 +1,7 @@
 // What a change did to each date.
 import ./changes { Change }
 import ./days { Day }
-import ./docket { Docket }
+import ./docket { Docket, starts_on }
 import ./plan { EntryId }
 
 // These are in the order that a notice lists them. `closed` is a date that stayed put while its day
@@ -126,7 +126,7 @@ fn effect_on(id: EntryId, before: Docket, after: Docket) -> Effect? {
 fn is_held(id: EntryId, before: Docket, after: Docket) -> Bool {
   :deadline(old_parent, :ordered(_, _)) = before.entry(id).timing else return false
   :deadline(new_parent, :ordered(_, _)) = after.entry(id).timing else return false
-  old_parent != new_parent or before.date(old_parent) != after.date(new_parent)
+  old_parent != new_parent or before.trigger_date(old_parent) != after.trigger_date(new_parent)
 }
 
 // The harm that a clerk fears: she closes the day of a hearing or an order, and the date slips, or
@@ -172,12 +172,14 @@ spec fn day_closes(id: EntryId, before: Docket, after: Docket) -> Bool {
 }
 
 // It's fixed by order at the same day as before, while its trigger is another entry, or has moved,
-// gained or lost its date.
+// gained or lost the date that its dependents count from.
 spec fn stays_put(id: EntryId, before: Docket, after: Docket) -> Bool {
   before.plan.entries.get(id)?.timing is some(:deadline(old_trigger, :ordered(was, _)))
     and after.plan.entries.get(id)?.timing is some(:deadline(trigger, :ordered(now, _)))
     and was == now
-    and not (trigger == old_trigger and after.date(trigger) == before.date(trigger))
+    and not (trigger == old_trigger
+      and starts_on(trigger, after.date(trigger), after.plan)
+        == starts_on(trigger, before.date(trigger), before.plan))
 }
 
 // The sections don't mix, and each has its soonest date first. An entry that no longer has a date

@@ -123,6 +123,7 @@ table Keys    | typed: Str {
   move_down   | "m\x1b[B\x1b[B\x1b[B\r"
   mark        | "f"
   finish      | "f\r"
+  restart     | "f -2\t\x1b[C\r"
   reopen      | "f\x15\r"
   why         | "w"
   remove      | "x"

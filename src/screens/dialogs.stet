@@ -4,7 +4,7 @@ import /src/app { App }
 import /src/counting { Unit, Way }
 import /src/days
 import /src/forms { DeadlineForm, EventForm, HolidayForm, MarkForm, RuleForm }
-import /src/plan { Plan }
+import /src/plan { Origin, Plan }
 import ./styles
 
 const width: ui.Length = :at_most(72)
@@ -71,7 +71,13 @@ fn rule_choice(plan: Plan, selected: Size) -> Size {
 }
 
 fn mark_fields(edit form: MarkForm) -> Bool {
-  date_field("Done on", edit form.date, "Leave it blank to reopen the deadline.")
+  on_date = date_field("Done on", edit form.date, "Leave it blank to reopen the deadline.")
+  choice("Dependents count from", edit form.origin, [
+    (Origin.due_date, "its due date"),
+    (Origin.day_done, "the day done"),
+  ])
+  hint("Left and Right choose.")
+  on_date
 }
 
 fn rule_fields(edit form: RuleForm) -> Bool {
@@ -111,7 +117,7 @@ fn choice<T: Equal + Copy>(title: Str, edit value: T, options: [(T, Str)]) {
 
 fn labeled(title: Str, children: fn()) {
   ui.row(() => {
-    ui.label(title, style: styles.strong, width: :fixed(label_width))
+    ui.label(title, style: styles.strong, width: :fixed(max(label_width, title.size + 1)))
     children()
   })
 }

@@ -1,7 +1,7 @@
 import io
 import system { FakeDisk }
 import /src/briefing
-import /src/clerk { Clerk, clear, down, end, home, run_together }
+import /src/clerk { Clerk, clear, down, end, home, right, run_together, up }
 import /src/folder { Folder }
 import /src/samples { crowded_lawsuit, lawsuit, long_name, opposition, other_opposition }
 
@@ -150,4 +150,60 @@ test "a done order stays done as its day closes, and as it's renamed, moved, rem
   expect clerk.notice()
     == ["ADDED", "Tue 2027-01-05 Brief two (Served)", "is back on the docket", closed]
   expect clerk.press("\r").contains("DONE 2027-01-05")
+}
+
+test "dependents move to count from the day done, and back when it's reopened" {
+  var clerk = Clerk.with_briefing()
+  unmoved = clerk.press_on(briefing.opposition, "f{clear}2026-12-30\r")
+  expect unmoved.contains("Reply Mon 2027-01-18") and not unmoved.contains("the day done")
+  expect clerk.app.notices().is_empty()
+
+  expect clerk.press("f").contains("Dependents count from (*) its due date ( ) the day done")
+  expect run_together(clerk.press("\t{right}\r")).contains(
+    run_together(`Marked "Opposition" done on Wed 2026-12-30. Its dependents count from that day.`)
+  )
+  expect clerk.notice()
+    == ["NEWLY EARLIER", "Mon 2027-01-11 Reply (Served)", "was Mon 2027-01-18, so 7 days earlier"]
+  expect run_together(clerk.press("\r")).contains(run_together("count from the day done."))
+
+  why_reply = clerk.press_on(briefing.reply, "w")
+  expect why_reply.contains("Opposition: done Wed 2026-12-30\nThis is the day done")
+  expect why_reply.contains("Wed 2026-12-30 trigger") and not why_reply.contains("Served")
+  expect clerk.press(end).contains("Mon 2027-01-11 rolled later open")
+  why_opposition = clerk.press("\r{up}w")
+  expect why_opposition.contains("Mon 2026-12-28 trigger")
+  expect why_opposition.contains("Thu 2027-01-07 day 10 open")
+
+  expect clerk.press("\rf").contains("( ) its due date (*) the day done")
+  _ = clerk.press("{clear}\r")
+  expect clerk.notice()
+    == ["NOW LATER", "Mon 2027-01-18 Reply (Served)", "was Mon 2027-01-11, so 7 days later"]
+  expect clerk.press("\rf").contains("(*) its due date ( ) the day done")
+}
+
+test "the day done is the trigger's date for an order too, and outlasts the due date" {
+  var clerk = Clerk.with_briefing()
+  _ = clerk.press_on(briefing.opposition, "aSurreply\t{down}\t2027-02-01\r")
+  _ = clerk.press_on(briefing.opposition, "f{clear}2027-01-02\t{right}\r")
+  expect clerk.notice() == [
+    "NEWLY EARLIER",
+    "Tue 2027-01-12 Reply (Served)",
+    "was Mon 2027-01-18, so 6 days earlier",
+    "",
+    "HELD BY ORDER",
+    "Mon 2027-02-01 Surreply (Served)",
+    "stays put",
+  ]
+
+  _ = clerk.press("\r{home}d{clear}\r")
+  expect clerk.notice() == [
+    "NOW UNDATED",
+    "UNDATED Served",
+    "was Mon 2026-12-28",
+    "",
+    "ALREADY DONE",
+    "UNDATED Opposition (Served)",
+    "was Thu 2027-01-07",
+  ]
+  expect clerk.press("\r").contains("Reply Tue 2027-01-12")
 }

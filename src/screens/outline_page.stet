@@ -132,7 +132,12 @@ fn details(docket: Docket, id: EntryId, is_cut: Bool, panel_height: Size) {
       if is_cut { whole_name(docket, id, panel_height) }
       warnings = cautions.all(docket, id)
       if not warnings.is_empty() { ui.text("! {warnings.join(" ")}", style: styles.caution) }
-      ui.text(explanation.summary(docket, id))
+      var summary = explanation.summary(docket, id)
+      if docket.plan.done_origin(id) is not none {
+        summary += " Its dependents count from the day done."
+      }
+
+      ui.text(summary)
     })
   })
 }

@@ -5,7 +5,8 @@ import /src/clerk { Clerk, clear, down, end, home, run_together, up }
 import /src/counting { Rule }
 import /src/plan { Entry, NamedRule }
 import /src/samples {
-  counted, crowded_lawsuit, event, long_name, on, opposition, other_opposition, response_rule,
+  counted, crowded_lawsuit, done_on, event, long_name, on, opposition, other_opposition,
+  response_rule,
 }
 
 with Fs, Disk, FileInfo, FileControl = FakeDisk.new()
@@ -48,7 +49,7 @@ test "a name is repeated beneath the outline just when its row cuts it" {
 }
 
 // Every name that the row's details quote is long, and it's the last of more rows than fit.
-fn long_winded(piece: Str, is_ordered: Bool) -> Clerk {
+fn long_winded(piece: Str, is_ordered: Bool, is_done: Bool) -> Clerk {
   rule = Rule { count: 1, unit: :calendar_days, way: :earlier, roll: :later }
   name = long_name("N", piece)
   last = if is_ordered {
@@ -67,13 +68,16 @@ fn long_winded(piece: Str, is_ordered: Bool) -> Clerk {
   }
 
   plan.entries[samples.trial] = event(long_name("T", piece), on("2028-06-05"))
-  plan.entries[plan.unused_entry_id()] = last
+  id = plan.unused_entry_id()
+  plan.entries[id] = last
+  if is_done { plan.marks[id] = done_on("2027-05-01", :day_done) }
   Clerk(Docket.new(plan))
 }
 
 test "a name of 150 characters is shown whole at 80 by 24, with its row, its cautions and its rule" {
   piece = each("motion to strike ", "x", "{"y".repeat(39)} ", "répliqué ", "答辩")
-  var clerk = long_winded(piece, each(false, true))
+  is_done = each(false, true)
+  var clerk = long_winded(piece, each(false, true), is_done)
   screen = clerk.press(end)
   (docket, id) = (clerk.app.docket(), clerk.app.selected_entry() else panic("there are entries"))
   warnings = cautions.all(docket, id)
@@ -82,6 +86,7 @@ test "a name of 150 characters is shown whole at 80 by 24, with its row, its cau
     expect run_together(screen).contains(run_together(text))
   }
 
+  expect run_together(screen).contains(run_together("count from the day done.")) == is_done
   expect screen.contains("└ N")
   expect run_together(clerk.press("m")).contains(run_together(long_name("T", piece)))
 }
