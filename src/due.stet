@@ -1,0 +1,74 @@
+// What's still to be done or to come, with the soonest first.
+import ./days { Day }
+import ./docket { Docket }
+import ./plan { EntryId }
+
+pub table Section | heading: Str {
+  overdue         | "OVERDUE"
+  today           | "TODAY"
+  soon            | "NEXT 14 DAYS"
+  later           | "LATER"
+  undated         | "UNDATED"
+}
+
+pub data Row { id: EntryId, date: Day?, section: Section }
+
+// Lists each deadline that isn't done, and each event that isn't past. Ties and undated rows are in
+// the outline's order.
+pub fn list(docket: Docket, today: Day) -> List<Row> {
+  claim every id, _ in docket.plan.entries {
+    if is_pending(id, docket, today) {
+      any row in result { row.id == id }
+    }
+  }
+
+  claim every row in result { is_true(row, docket, today) }
+  claim result.all_distinct(row => row.id)
+
+  // The rows are in date order, so no section is split.
+  claim every i in 0..result.size {
+    every j in i..result.size {
+      Int(result[i].section) <= Int(result[j].section)
+        and if result[j].date is some(last) { result[i].date is some(first) and first <= last }
+    }
+  }
+
+  rows = docket.outline.filter_map(id => row_for(id, docket, today))
+  rows.sorted_by(row => row.date else Int.max_value())
+}
+
+fn row_for(id: EntryId, docket: Docket, today: Day) -> Row? {
+  date = docket.date(id)
+  section = section_of(date, today)
+  if docket.is_done(id) or section is :overdue and docket.entry(id).parent() is none { return none }
+  Row { id, date, section }
+}
+
+fn section_of(date: Day?, today: Day) -> Section {
+  day = date else return :undated
+  match day - today {
+    0 => :today
+    1..=14 => :soon
+    else => if day < today { :overdue } else { :later }
+  }
+}
+
+spec fn is_pending(id: EntryId, docket: Docket, today: Day) -> Bool {
+  match docket.plan.entries.get(id)?.timing {
+    some(:deadline(_, _)) => not docket.plan.marks.has(id)
+    some(:event(some(day))) => day >= today
+    some(:event(none)) => true
+    none => false
+  }
+}
+
+// A row belongs on the list, has the outline's date, and is in the right section.
+spec fn is_true(row: Row, docket: Docket, today: Day) -> Bool {
+  is_pending(row.id, docket, today) and row.date == docket.date(row.id) and match row.section {
+    :overdue => row.date is some(day) and day < today
+    :today => row.date == some(today)
+    :soon => row.date is some(day) and today < day <= today + 14
+    :later => row.date is some(day) and day > today + 14
+    :undated => row.date is none
+  }
+}

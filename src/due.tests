@@ -1,0 +1,50 @@
+import ./briefing { brief, briefing, exhibits, hearing, opposition, reply, transcript, trial }
+import ./changes { apply }
+import ./model_due
+import ./random_changes { Step }
+import ./samples { Offset, event, lawsuit, nearby, on }
+
+fn headed(docket: Docket, today: Day) -> List<(Text, EntryId)> {
+  list(docket, today).map(row => ("{row.section.heading}", row.id))
+}
+
+test "the fourteenth day after today is in the next 14, and a past event isn't listed" {
+  expect headed(briefing(), on("2027-01-07")) == [
+    ("OVERDUE", brief),
+    ("TODAY", opposition),
+    ("NEXT 14 DAYS", reply),
+    ("NEXT 14 DAYS", hearing),
+    ("LATER", transcript),
+    ("UNDATED", trial),
+    ("UNDATED", exhibits),
+  ]
+}
+
+test "an event is listed until its day is over" {
+  expect headed(briefing(), on("2027-01-21")).has(("TODAY", hearing))
+  expect list(briefing(), on("2027-01-22")).all(row => row.id != hearing)
+}
+
+test "ties are in the outline's order, and not the order that they were entered" {
+  tied = apply(
+    apply(briefing(), :move(exhibits, opposition)),
+    :put_entry(hearing, event("Hearing", on("2027-01-18"))),
+  )
+  expect list(tied, on("2027-01-07")).map(row => row.id)[2..5] == [reply, exhibits, hearing]
+}
+
+test "the list is right at the calendar's ends, and for an empty docket" {
+  today = on(each("0000-01-01", "9999-12-31"))
+  docket = apply(briefing(), :put_entry(hearing, event("Hearing", on("9999-12-31"))))
+  expect headed(docket, today) == model_due.rows(docket, today)
+  expect list(Docket.empty(), today).is_empty()
+}
+
+test "after any changes, the list is what a plain version gives" (steps: List<Step>, at: Offset) {
+  var docket = apply(lawsuit(), :put_entry(samples.service, event("Service", nearby(3))))
+  docket = apply(docket, :put_entry(samples.hearing, event("Hearing", nearby(28))))
+  for step in steps.first_items(20) {
+    docket = apply(docket, step.change(docket) else continue) catch _ { continue }
+    expect headed(docket, nearby(at)) == model_due.rows(docket, nearby(at))
+  }
+}
