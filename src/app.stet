@@ -4,6 +4,7 @@ import ./cautions
 import ./changes { Change }
 import ./days { Day }
 import ./docket { Docket, adding_moves_nothing, keeps_every_date }
+import ./due
 import ./explanation { Line }
 import ./folder { Folder, InDoubt }
 import ./forms { Form, Refusal }
@@ -16,6 +17,7 @@ pub table Page | title: Str | key: Char {
   rules        | "Rules"    | '2'
   calendar     | "Calendar" | '3'
   notices      | "Notices"  | '4'
+  due          | "Due"      | '5'
 }
 
 // A sheet covers the page until it's closed.
@@ -49,6 +51,9 @@ pub data App {
   holiday_row: Size = 0,
   weekday_row: Size = 0,
   notice_row: Size = 0,
+  due_row: Size = 0,
+  // The Due list as it was last drawn, which is what `due_row` is a row of.
+  due_list: Frozen<List<due.Row>> = Frozen.of([]),
   sheet: Sheet? = none,
   form: Form? = none,
   starts_at_date: Bool = false,
@@ -61,6 +66,20 @@ pub fn App.docket(self) -> read Docket { @folder.records.docket }
 pub fn App.notices(self) -> [Frozen<Notice>] { @folder.records.notices }
 
 pub fn App.selected_entry(self) -> EntryId? { @docket().outline.get(@entry_row) }
+
+pub fn App.refresh_due_list(edit self) {
+  // Whatever was drawn before, nothing of it is left over.
+  claim @due_list == Frozen.of(due.list(@docket(), @today))
+
+  rows = Frozen.of(due.list(@docket(), @today))
+  if @due_list == rows { return }
+  @due_row = due.follow(@due_row, @due_list, rows)
+  @due_list = rows
+}
+
+pub fn App.show_in_outline(edit self, id: EntryId) {
+  (@page, @entry_row) = (:outline, @docket().row_of(id))
+}
 
 pub fn App.open_form(edit self, take form: Form, starts_at_date: Bool = false) {
   (@form, @starts_at_date) = (form, starts_at_date)

@@ -60,6 +60,14 @@ pub fn Clerk.press_exactly(edit self, keys: Str) -> Text {
   @session.render((edit provider) => with ui.View = edit provider { view.show(edit @app) }).text()
 }
 
+// The highlighted row of the page, with each run of spaces as one.
+pub fn Clerk.selection(edit self) -> Text {
+  frame = @session.render((edit provider) => with ui.View = edit provider { view.show(edit @app) })
+
+  // After the page's tab
+  ui.highlighted_text(frame).lines()[1..].join(" ").words().list().join(" ")
+}
+
 // The lines of the notice that's open, with each run of spaces as one.
 pub fn Clerk.notice(self) -> List<Text> {
   some(:notice(index)) = @app.sheet else panic("no notice is open")

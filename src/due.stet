@@ -53,6 +53,19 @@ fn section_of(date: Day?, today: Day) -> Section {
   }
 }
 
+// Returns the row to select once the list has changed. That's the same entry if it's still listed,
+// or else the next one that is, or else the last row.
+pub fn follow(selected: Size, before: [Row], after: [Row]) -> Size {
+  if before.is_empty() or after.is_empty() { return 0 }
+  var positions = Map<EntryId, Size>()
+  for position, row in after { positions[row.id] = position }
+  for row in before[selected..] {
+    if positions.get(row.id) is some(position) { return position }
+  }
+
+  after.size - 1
+}
+
 spec fn is_pending(id: EntryId, docket: Docket, today: Day) -> Bool {
   match docket.plan.entries.get(id)?.timing {
     some(:deadline(_, _)) => not docket.plan.marks.has(id)

@@ -127,7 +127,7 @@ fn warnings(shift: Shift, after: Docket, today: Day) -> List<Text> {
 }
 
 // Many matters have a "Reply", so a deadline is named along with its event.
-fn full_title(docket: Docket, id: EntryId) -> Text {
+pub fn full_title(docket: Docket, id: EntryId) -> Text {
   var top = id
   while docket.entry(top).parent() is some(parent) { top = parent }
   title = docket.entry(id).title

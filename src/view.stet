@@ -5,6 +5,7 @@ import ./app { App, Page }
 import ./days
 import ./screens/calendar_page
 import ./screens/dialogs
+import ./screens/due_page
 import ./screens/notices_page
 import ./screens/outline_page
 import ./screens/proposals
@@ -54,6 +55,7 @@ fn page(edit app: App) {
     :rules => rules_page.show(edit app)
     :calendar => calendar_page.show(edit app)
     :notices => notices_page.show(edit app)
+    :due => due_page.show(edit app)
   }
 
   for tab in Page.all {

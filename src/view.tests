@@ -5,6 +5,7 @@ import ./changes { apply }
 import ./clerk { Clerk, down, end, escape, home, saved_docket, up }
 import ./docket { Docket }
 import ./folder { Folder }
+import ./model_due
 import ./model_notice
 import ./samples { crowded_lawsuit, lawsuit, on, reply }
 
@@ -102,6 +103,7 @@ table Keys    | typed: Str {
   rules       | "2"
   calendar    | "3"
   notices     | "4"
+  due         | "5"
   next        | "\x1b[B"
   previous    | "\x1b[A"
   last        | "\x1b[F"
@@ -225,8 +227,8 @@ fn expect_marks_kept(before: App, after: App, is_undo: Bool) {
   }
 }
 
-// The outline has each entry's title and date, and an open notice has its lines, as far as they
-// fit.
+// The outline and the Due page have each entry's title and date, and an open notice has its lines,
+// as far as they fit.
 fn expect_shown(app: App, screen: Str) {
   if app.form is not none { return }
   if app.sheet is some(:notice(index)) {
@@ -236,6 +238,18 @@ fn expect_shown(app: App, screen: Str) {
     for row, id in app.docket().outline.first_items(40) {
       expect rows[row].contains(squeezed(app.docket().entry(id).title.first_bytes(30)))
       expect rows[row].contains(model_notice.shown(app.docket().date(id)))
+    }
+  } else if app.sheet is none and app.page is :due {
+    var lines = screen.lines()[2..], section = ""
+    for (heading, id) in model_due.rows(app.docket(), app.today).first_items(40) {
+      if heading != section {
+        expect lines[0].starts_with(heading)
+        (lines, section) = (lines[1..], heading)
+      }
+
+      expect lines[0].starts_with(model_notice.shown(app.docket().date(id)))
+      expect lines[0].contains(squeezed(app.docket().entry(id).title.first_bytes(30)))
+      lines = lines[1..]
     }
   }
 }
@@ -277,6 +291,8 @@ test "a page's keys do nothing while a dialog is open, even outside a text field
 test "every screen can be drawn in a tiny terminal" {
   var clerk = Clerk(lawsuit())
   clerk.session.resize(each((1, 1), (20, 5)))
-  _ = clerk.press(each("", "2a", "3a", "4", "a", "{down}m", "{down}w", "{down}f", "x", "d +1\r"))
+  _ = clerk.press(
+    each("", "2a", "3a", "4", "5", "5f\r", "a", "{down}m", "{down}w", "{down}f", "x", "d +1\r")
+  )
   expect not clerk.session.has_quit()
 }

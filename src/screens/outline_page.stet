@@ -91,7 +91,7 @@ fn indented_title(docket: Docket, id: EntryId) -> Text {
   "{"  ".repeat(min(depth, max_indent) - 1)}└{level} {title}"
 }
 
-fn date_cell(docket: Docket, id: EntryId) {
+pub fn date_cell(docket: Docket, id: EntryId) {
   date = days.show_or_undated(docket.date(id))
   if not cautions.oddities(docket, id).is_empty() {
     return ui.label("{date} !", style: styles.caution)

@@ -1,0 +1,98 @@
+// What's overdue, due today and coming.
+import extra/term_ui as ui
+import extra/tui
+import /src/app { App }
+import /src/cautions
+import /src/docket { Docket }
+import /src/due { Row, Section }
+import /src/notice
+import /src/plan { EntryId }
+import ./outline_page
+import ./styles
+
+// What's said beneath the list leaves room for the selected row, its heading and a separator.
+const min_list_height = 3
+
+// Most rows' details fit in this, so the list seldom changes its height.
+const min_details_height = 3
+
+// A line of the list on the screen. Each Size is a position among the rows.
+type Line = heading(Section, first_row: Size) | row(Size)
+
+pub fn show(edit app: App) {
+  // The list is worked out each time that it's drawn, so it follows every change and the date.
+  app.refresh_due_list()
+  rows = app.due_list
+  ui.panel("", height: :fill, () => {
+    if rows.is_empty() { return ui.text("Nothing is due.") }
+    ui.with_size((width, height) => {
+      app.due_row = sections(app.docket(), rows, app.due_row)
+      ui.separator()
+      details(app.docket(), rows[app.due_row].id, width, max(height - min_list_height, 1))
+    })
+  })
+
+  if rows.get(app.due_row) is some(row) { row_keys(edit app, row.id) }
+}
+
+fn row_keys(edit app: App, id: EntryId) {
+  if ui.is_pressed(:enter, help: "go to it") { app.show_in_outline(id) }
+  if ui.is_pressed(:char('f'), help: "done") { app.start_marking(id) }
+  if ui.is_pressed(:char('w'), help: "why") { app.explain(id) }
+}
+
+// Draws the rows under their headings, and returns the row that's selected now.
+fn sections(docket: Docket, rows: [Row], selected: Size) -> Size {
+  var lines = List<Line>()
+  for at, row in rows {
+    if at == 0 or rows[at - 1].section != row.section { lines.push(:heading(row.section, at)) }
+    lines.push(:row(at))
+  }
+
+  current = lines.find(:row(selected)) else panic("a row is selected")
+  chosen = ui.list("due", lines.size, current, at => match lines[at] {
+    :heading(section, _) => heading(section)
+    :row(position) => entry(docket, rows[position].id)
+  })
+
+  // The selection steps over a heading, the way that it was going.
+  match lines[chosen] {
+    :row(position) => position
+    :heading(_, first) => if chosen < current and first > 0 { first - 1 } else { first }
+  }
+}
+
+fn heading(section: Section) {
+  ui.label(section.heading, style: if section is :overdue { styles.urgent } else { styles.strong })
+}
+
+fn entry(docket: Docket, id: EntryId) {
+  ui.row(() => {
+    ui.label("  ")
+    ui.column(width: :fixed(18), () => outline_page.date_cell(docket, id))
+    ui.label(notice.full_title(docket, id), width: :fill)
+  })
+}
+
+// Grows to fit the whole name and the cautions, and scrolls if they're too long even for that.
+fn details(docket: Docket, id: EntryId, width: Size, max_height: Size) {
+  var paragraphs: List<tui.Run> = [
+    tui.Run { text: notice.full_title(docket, id), style: styles.strong },
+  ]
+  warnings = cautions.all(docket, id)
+  if not warnings.is_empty() {
+    paragraphs.push(tui.Run { text: "! {warnings.join(" ")}", style: styles.caution })
+  }
+
+  height = paragraphs.sum(paragraph => tui.wrap([paragraph], width).size)
+  if height <= max_height {
+    return ui.column(height: :fixed(max(height, min_details_height)), () => write(paragraphs))
+  }
+
+  ui.label("Tab to scroll this, and again to go back to the list.", style: styles.muted)
+  ui.scroll("details {Int(id)}", height: :fixed(max_height - 1), () => write(paragraphs))
+}
+
+fn write(paragraphs: [tui.Run]) {
+  for paragraph in paragraphs { ui.text(paragraph.text, style: paragraph.style) }
+}

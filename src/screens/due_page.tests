@@ -1,0 +1,153 @@
+import system { FakeDisk }
+import /src/briefing { brief, exhibits, hearing, opposition, served, transcript }
+import /src/clerk { Clerk, clear, down, end, escape, home, right, run_together, up }
+import /src/plan { Entry }
+import /src/samples { crowded_lawsuit, event, long_name, on }
+
+with Fs, Disk, FileInfo, FileControl = FakeDisk.new()
+
+// The headings and rows on the screen.
+fn listed(screen: Str) -> List<Text> {
+  lines = screen.lines()[2..]
+  end_of_list = lines.find_where(line => line.is_empty() or line.starts_with("─")) else lines.size
+  lines[..end_of_list].map(line => "{line}")
+}
+
+test "the page lists what's due, and follows the date as it turns" {
+  var clerk = Clerk.with_briefing()
+  undated: List<Text> = ["UNDATED", "UNDATED Trial", "UNDATED Exhibits (Trial)"]
+  expect listed(clerk.press("5"))
+    == [
+      "OVERDUE",
+      "Tue 2027-01-05 Brief (Hearing)",
+      "TODAY",
+      "Thu 2027-01-07 Opposition (Served)",
+      "NEXT 14 DAYS",
+      "Mon 2027-01-18 Reply (Served)",
+      "Thu 2027-01-21 Hearing",
+      "LATER",
+      "Fri 2027-01-22 Transcript (Hearing)",
+    ] + undated
+
+  clerk.app.today += 1
+  expect listed(clerk.press(""))
+    == [
+      "OVERDUE",
+      "Tue 2027-01-05 Brief (Hearing)",
+      "Thu 2027-01-07 Opposition (Served)",
+      "NEXT 14 DAYS",
+      "Mon 2027-01-18 Reply (Served)",
+      "Thu 2027-01-21 Hearing",
+      "Fri 2027-01-22 Transcript (Hearing)",
+    ] + undated
+}
+
+test "the selection visits each row both ways, and no heading" {
+  var clerk = Clerk.with_briefing()
+  rows =
+    listed(clerk.press("5")).filter(line => line.contains("2027") or line.starts_with("UNDATED "))
+  for (key, visited) in [(down, rows), (up, rows.reversed())] {
+    for row in visited {
+      expect clerk.selection() == row
+      _ = clerk.press(key)
+    }
+
+    expect clerk.selection() == visited.last()
+  }
+}
+
+test "a row that's marked done leaves, the next is selected, and an undo puts it back" {
+  var clerk = Clerk.with_briefing()
+  expect listed(clerk.press("5f\r"))[0] == "TODAY" and clerk.app.notices().is_empty()
+  expect clerk.selection() == "Thu 2027-01-07 Opposition (Served)"
+  expect clerk.press("1").contains("Brief Tue 2027-01-05 DONE LATE 2027-01-07")
+  expect listed(clerk.press("5u"))[..2] == ["OVERDUE", "Tue 2027-01-05 Brief (Hearing)"]
+  expect clerk.selection() == "Thu 2027-01-07 Opposition (Served)"
+}
+
+test "the next row is selected even if the change puts another in its place" {
+  var clerk = Clerk.with_briefing()
+  _ = clerk.press_on(transcript, "d{clear}2027-01-11\r\r")
+  expect clerk.press("5{down}f{clear}2026-12-20\t{right}\r").contains("NEWLY EARLIER")
+  expect listed(clerk.press("\r"))[1] == "Wed 2026-12-30 Reply (Served)"
+  expect clerk.selection() == "Mon 2027-01-11 Transcript (Hearing)"
+}
+
+test "as events pass, the selection stays on its row, or goes on to the next" {
+  var clerk = Clerk.with_briefing()
+  _ = clerk.press("5{down.repeat(each(3, 4))}")
+  clerk.app.today = on("2027-01-22")
+  expect clerk.selection() == "Fri 2027-01-22 Transcript (Hearing)"
+}
+
+test "an undated deadline that's done leaves, and its new dependent is listed and can be gone to" {
+  var clerk = Clerk.with_briefing()
+  expect not listed(clerk.press("5{end}f\t{right}\r")).has("UNDATED Exhibits (Trial)")
+  expect clerk.selection() == "UNDATED Trial"
+  expect clerk.press_on(exhibits, "").contains("Exhibits UNDATED DONE 2027-01-07")
+  expect listed(clerk.press("aObjections\r{home}5"))[5..7]
+    == ["Mon 2027-01-18 Reply (Served)", "Mon 2027-01-18 Objections (Trial)"]
+  _ = clerk.press("{home}{down.repeat(3)}\r")
+  expect clerk.app.page is :outline and clerk.app.form is none
+  expect clerk.selection() == "└ Objections Mon 2027-01-18 10 calendar days after"
+}
+
+test "an explanation, a cancelled form and a refusal all come back to the same row" {
+  var clerk = Clerk.with_briefing()
+  page = clerk.press("5{down.repeat(2)}")
+  expect clerk.press("w").contains(`Why "Reply" is Mon 2027-01-18`) and clerk.press("\r") == page
+  expect clerk.press("f").contains(`Mark "Reply" done`) and clerk.press(escape) == page
+  expect clerk.press("{down}f").contains("Only a deadline can be marked done")
+  expect clerk.selection() == "Thu 2027-01-21 Hearing"
+}
+
+test "an empty list says so" {
+  var clerk = Clerk.with_motion()
+  clerk.app.today = on("2027-06-04")
+  expect clerk.press("5f\rf\r").contains("Nothing is due.")
+  expect clerk.press("\rfw{down}").contains("Nothing is due.")
+  _ = clerk.press("u")
+  expect clerk.selection() == "Mon 2027-06-14 Reply (Hearing)"
+}
+
+test "a row has the outline's mark, and its cautions are beneath the list" {
+  var clerk = Clerk.with_briefing()
+  screen = clerk.press("3aStorm\t2027-01-05\r\r5")
+  expect clerk.selection() == "Tue 2027-01-05 ! Brief (Hearing)"
+  expect screen.contains("Brief (Hearing)\n! This is a closed day: Storm.")
+}
+
+// The last of more rows than fit is selected, and its name and cautions quote these names.
+fn long_winded(name: Str, trigger: Str, holiday: Str) -> Clerk {
+  var plan = crowded_lawsuit().plan
+  plan.calendar.holidays[on("2028-06-06")] = holiday
+  plan.entries[samples.trial] = event(trigger, on("2028-06-05"))
+  plan.entries[plan.unused_entry_id()] = Entry {
+    title: name,
+    timing: :deadline(samples.trial, :ordered(on("2028-06-06"), samples.lead_rule)),
+  }
+
+  var clerk = Clerk(Docket.new(plan))
+  _ = clerk.press("5{end}")
+  clerk
+}
+
+test "names of 150 characters are shown whole at 80 by 24, with the row and its cautions" {
+  piece = each("motion to strike ", "x", "{"y".repeat(39)} ", "répliqué ", "答辩")
+  (name, trigger) = (long_name("N", piece), long_name("T", piece))
+  var clerk = long_winded(name, trigger, long_name("H", "holiday "))
+  expect run_together(clerk.press("")).contains(
+    run_together(
+      "{name} ({trigger}) ! This is a closed day: {long_name("H", "holiday ")}. This isn't before \"{trigger}\", as its rule intends."
+    )
+  )
+  expect clerk.selection().starts_with("Tue 2028-06-06 ! N")
+}
+
+test "a name that's too long for the screen scrolls, as far as its last caution" {
+  var clerk = long_winded("First {"word ".repeat(500)}", "Trial", "Storm")
+  expect clerk.press("").contains("go back to the list.\nFirst word")
+  expect run_together(clerk.press("\t{end}")).contains(run_together("as its rule intends."))
+  _ = clerk.press("\t{up}")
+  expect clerk.selection() == "Mon 2028-06-05 Trial"
+}
