@@ -266,3 +266,9 @@ pub fn App.print_notice(edit self, index: Size) {
     :refused("Not printed: {e.unquoted()}")
   }
 }
+
+pub fn App.print_due_list(edit self) {
+  @status = :printed(@folder.print_due_list(@today)) catch e {
+    :refused("Not printed: {e.unquoted()}")
+  }
+}

@@ -1,6 +1,9 @@
 // What's still to be done or to come, with the soonest first.
+import printf
+import ./cautions
 import ./days { Day }
 import ./docket { Docket }
+import ./notice
 import ./plan { EntryId }
 
 pub table Section | heading: Str {
@@ -10,6 +13,11 @@ pub table Section | heading: Str {
   later           | "LATER"
   undated         | "UNDATED"
 }
+
+pub const nothing_due = "Nothing is due."
+
+// A row's date and its `!` come before this column, and its name and cautions start there.
+pub const name_column = 20
 
 pub data Row { id: EntryId, date: Day?, section: Section }
 
@@ -64,6 +72,28 @@ pub fn follow(selected: Size, before: [Row], after: [Row]) -> Size {
   }
 
   after.size - 1
+}
+
+// The file may have been edited by hand, so control characters are kept from the printer.
+pub fn printed(docket: Docket, today: Day) -> Text {
+  rows = list(docket, today)
+  var page: List<Text> = ["Due list, {days.show(today)}"]
+  if rows.is_empty() { page.append(["", nothing_due]) }
+  for at, row in rows {
+    if starts_section(rows, at) { page.append(["", row.section.heading]) }
+    flag = if cautions.oddities(docket, row.id).is_empty() { "" } else { " !" }
+    date = "  {days.show_or_undated(row.date)}{flag}"
+    page.push(date.pad_end(name_column) + notice.full_title(docket, row.id))
+    for sentence in cautions.all(docket, row.id) {
+      page.push("{" ".repeat(name_column)}! {sentence}")
+    }
+  }
+
+  page.map(line => "{printf.replace_control_chars(line)}\n").join("")
+}
+
+pub fn starts_section(rows: [Row], at: Size) -> Bool {
+  at == 0 or rows[at - 1].section != rows[at].section
 }
 
 spec fn is_pending(id: EntryId, docket: Docket, today: Day) -> Bool {

@@ -48,3 +48,22 @@ test "after any changes, the list is what a plain version gives" (steps: List<St
     expect headed(docket, nearby(at)) == model_due.rows(docket, nearby(at))
   }
 }
+
+test "a printed row has the outline's mark and its cautions, and no control characters" {
+  stormy = apply(briefing(), :put_holiday(on("2027-01-05"), "Storm\x1b[2J"))
+  page = printed(apply(stormy, :remove_holiday(on("2026-12-25"))), on("2027-01-07"))
+  expect page.lines()[2..9] == [
+    "OVERDUE",
+    "  Tue 2027-01-05 !  Brief (Hearing)",
+    "                    ! This is a closed day: {printf.replace_control_chars("Storm\x1b[2J")}.",
+    "",
+    "TODAY",
+    "  Thu 2027-01-07    Opposition (Served)",
+    "                    ! No holidays are entered for 2026.",
+  ]
+}
+
+test "an empty list is printed too" {
+  expect printed(Docket.empty(), on("2027-01-07"))
+    == "Due list, Thu 2027-01-07\n\nNothing is due.\n"
+}

@@ -1,6 +1,8 @@
 // The folder where a docket is kept.
 import file_changes { Snapshot }
 import io
+import ./days { Day }
+import ./due
 import ./records { Records }
 
 // `records` is always what the file was last known to hold.
@@ -62,15 +64,23 @@ fn Folder.take_back(self, written: List<u8>) {
   }
 }
 
-// Writes a notice as a text file for a printer or an e-mail, and returns where. A docket that was
-// restored from a copy reuses notice numbers, so another notice may already have the name.
+// A docket that was restored from a copy reuses notice numbers, so another notice may already have
+// the name.
 pub fn Folder.print_notice(self, index: Size) -> Text {
-  page = @records.notices[index].printed(index + 1)
+  @print("notice-{index + 1}", @records.notices[index].printed(index + 1))
+}
+
+pub fn Folder.print_due_list(self, today: Day) -> Text {
+  @print("due-{days.plain(today)}", due.printed(@records.docket, today))
+}
+
+// Writes a page as a text file for a printer or an e-mail, and returns where.
+fn Folder.print(self, name: Str, page: Str) -> Text {
   var attempt = 0
   loop {
     attempt += 1
     suffix: Text = if attempt == 1 { "" } else { "-{attempt}" }
-    file: Path = "{@path}/notice-{index + 1}{suffix}.txt"
+    file: Path = "{@path}/{name}{suffix}.txt"
     if not has_text(file, page) {
       io.save_new(file, page) catch io.Error { reason: :exists, .. } { continue }
     }

@@ -24,7 +24,7 @@ pub fn show(edit app: App) {
   app.refresh_due_list()
   rows = app.due_list
   ui.panel("", height: :fill, () => {
-    if rows.is_empty() { return ui.text("Nothing is due.") }
+    if rows.is_empty() { return ui.text(due.nothing_due) }
     ui.with_size((width, height) => {
       app.due_row = sections(app.docket(), rows, app.due_row)
       ui.separator()
@@ -33,6 +33,7 @@ pub fn show(edit app: App) {
   })
 
   if rows.get(app.due_row) is some(row) { row_keys(edit app, row.id) }
+  if ui.is_pressed(:char('p'), help: "print to a file") { app.print_due_list() }
 }
 
 fn row_keys(edit app: App, id: EntryId) {
@@ -45,7 +46,7 @@ fn row_keys(edit app: App, id: EntryId) {
 fn sections(docket: Docket, rows: [Row], selected: Size) -> Size {
   var lines = List<Line>()
   for at, row in rows {
-    if at == 0 or rows[at - 1].section != row.section { lines.push(:heading(row.section, at)) }
+    if due.starts_section(rows, at) { lines.push(:heading(row.section, at)) }
     lines.push(:row(at))
   }
 
@@ -68,8 +69,11 @@ fn heading(section: Section) {
 
 fn entry(docket: Docket, id: EntryId) {
   ui.row(() => {
-    ui.label("  ")
-    ui.column(width: :fixed(18), () => outline_page.date_cell(docket, id))
+    ui.row(width: :fixed(due.name_column), () => {
+      ui.label("  ")
+      outline_page.date_cell(docket, id)
+    })
+
     ui.label(notice.full_title(docket, id), width: :fill)
   })
 }

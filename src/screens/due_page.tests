@@ -1,3 +1,4 @@
+import io
 import system { FakeDisk }
 import /src/briefing { brief, exhibits, hearing, opposition, served, transcript }
 import /src/clerk { Clerk, clear, down, end, escape, home, right, run_together, up }
@@ -115,6 +116,53 @@ test "a row has the outline's mark, and its cautions are beneath the list" {
   screen = clerk.press("3aStorm\t2027-01-05\r\r5")
   expect clerk.selection() == "Tue 2027-01-05 ! Brief (Hearing)"
   expect screen.contains("Brief (Hearing)\n! This is a closed day: Storm.")
+}
+
+test "a print is named for today, and leaves an earlier one with other text as it was" {
+  page = """
+    Due list, Thu 2027-01-07
+
+    OVERDUE
+      Tue 2027-01-05    Brief (Hearing)
+
+    TODAY
+      Thu 2027-01-07    Opposition (Served)
+
+    NEXT 14 DAYS
+      Mon 2027-01-18    Reply (Served)
+      Thu 2027-01-21    Hearing
+
+    LATER
+      Fri 2027-01-22    Transcript (Hearing)
+
+    UNDATED
+      UNDATED           Trial
+      UNDATED           Exhibits (Trial)
+
+    """
+  var clerk = Clerk.with_briefing()
+  for _ in 0..2 {
+    expect clerk.press("5p").contains("Printed to firm/due-2027-01-07.txt")
+  }
+
+  expect io.list_names("firm") == ["docket.json", "due-2027-01-07.txt"]
+
+  expect clerk.press("f\rp").contains("Printed to firm/due-2027-01-07-2.txt")
+  expect io.read_text("firm/due-2027-01-07-2.txt")
+    == page.replace("OVERDUE\n  Tue 2027-01-05    Brief (Hearing)\n\n", "")
+  expect io.read_text("firm/due-2027-01-07.txt") == page
+
+  clerk.app.today += 1
+  expect clerk.press("p").contains("Printed to firm/due-2027-01-08.txt")
+}
+
+test "a print has the rows that aren't on the screen, or says that it failed" {
+  var clerk = Clerk(crowded_lawsuit())
+  Fs.free_bytes = 0
+  expect clerk.press("5p").contains("Not printed")
+  Fs.free_bytes = 1 << 30
+  _ = clerk.press("p")
+  expect io.read_text("firm/due-2027-05-01.txt").count("Task") == 100
 }
 
 // The last of more rows than fit is selected, and its name and cautions quote these names.
