@@ -61,6 +61,15 @@ pub data App {
   undo_steps: List<UndoStep> = [],
 }
 
+pub fn App.start(take folder: Folder, today: Day) -> App {
+  var app = App { folder, today }
+  if due.alert(app.docket(), today) is some(sentence) {
+    app.status = :warned("! {sentence} Press {Page.due.key}.")
+  }
+
+  app
+}
+
 pub fn App.docket(self) -> read Docket { @folder.records.docket }
 
 pub fn App.notices(self) -> [Frozen<Notice>] { @folder.records.notices }

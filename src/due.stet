@@ -61,6 +61,24 @@ fn section_of(date: Day?, today: Day) -> Section {
   }
 }
 
+// Says how many deadlines are overdue or due today, unless there are none.
+pub fn alert(docket: Docket, today: Day) -> Text? {
+  // No open deadline is today or past without an alert.
+  claim every id, entry in docket.plan.entries {
+    if entry.timing is :deadline(_, _)
+        and not docket.is_done(id)
+        and docket.date(id) is some(day)
+        and day <= today {
+      result is not none
+    }
+  }
+
+  deadlines = list(docket, today).filter(row => docket.entry(row.id).parent() is not none)
+  overdue = deadlines.count(row => row.section is :overdue)
+  due_today = deadlines.count(row => row.section is :today)
+  if overdue + due_today == 0 { none } else { "{overdue} overdue, {due_today} due today." }
+}
+
 // Returns the row to select once the list has changed. That's the same entry if it's still listed,
 // or else the next one that is, or else the last row.
 pub fn follow(selected: Size, before: [Row], after: [Row]) -> Size {

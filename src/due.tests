@@ -67,3 +67,14 @@ test "an empty list is printed too" {
   expect printed(Docket.empty(), on("2027-01-07"))
     == "Due list, Thu 2027-01-07\n\nNothing is due.\n"
 }
+
+test "an alert counts the deadlines that are overdue or due today, and no event" {
+  (today, expected) = each(
+    ("2027-01-04", none),
+    ("2027-01-05", some("0 overdue, 1 due today.")),
+    ("2027-01-06", some("1 overdue, 0 due today.")),
+    ("2027-01-21", some("3 overdue, 0 due today.")),
+    ("2026-12-28", none),
+  )
+  expect alert(briefing(), on(today)) == expected
+}

@@ -71,7 +71,7 @@ fn run(path: Path) -> ui.Ending {
     fail Failure { message }
   }
 
-  var app = App { folder: opened, today: today(local) }
+  var app = App.start(opened, today(local))
   old_notices = app.notices().size
   ending = run_on_screen(edit app, local) catch e {
     fail Failure { message: "can't use the terminal: {e}" }

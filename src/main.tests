@@ -3,7 +3,8 @@ import extra/tui
 import server/scenarios {
   HostProcess, becomes_true, move_clock, read_file, run_command, start_command, write_file,
 }
-import ./clerk { clear, down }
+import ./briefing
+import ./clerk { clear, down, home }
 import ./records { Records }
 import ./samples { lawsuit, motion }
 
@@ -97,6 +98,31 @@ test "a change that's on the screen survives a kill" with scenarios {
     program.signal(:kill)
     _ = program.wait_for_exit(1s)
     press(start("firm"), "", "Tue 2027-05-25")
+  })
+}
+
+test "starting says what's overdue and due today, and leaves out what's been done" with scenarios {
+  scenarios.run(main, autostart: false, files: [("firm/docket.json", briefing.old_file)], () => {
+    move_clock(-53 * 24h)
+    first_run = start("firm")
+    press(first_run, "", "Today is Thu 2027-01-07")
+    press(first_run, "", "! 1 overdue, 1 due today. Press 5.")
+    press(first_run, "5f\ru", "Undid this change")
+    press(first_run, "{home}f\r", "\nMarked \"Brief\" done")  // The undo's message quotes this.
+    first_run.signal(:kill)
+    _ = first_run.wait_for_exit(1s)
+
+    second_run = start("firm")
+    press(second_run, "", "! 0 overdue, 1 due today. Press 5.")
+    press(second_run, "", "DONE LATE 2027-01-07")
+    press(second_run, "5f\r", `Marked "Opposition" done`)
+    move_clock(12 * 24h)
+    press(second_run, "", "OVERDUE")
+    second_run.type_text("q")
+    expect second_run.wait_for_exit(1s) == 0
+
+    move_clock(-12 * 24h)
+    expect not screen(start("firm")).contains("overdue")
   })
 }
 
