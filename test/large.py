@@ -1,8 +1,9 @@
 #!/usr/bin/env python3
-"""Types into the built program with large dockets, and checks the notices that it prints against
-dates worked out by Python's own calendar."""
+"""Types into the built program with large dockets, and checks the notices and Due lists that it
+prints against dates worked out by Python's own calendar."""
 import datetime
 import fcntl
+import glob
 import itertools
 import json
 import os
@@ -21,7 +22,7 @@ HOLIDAYS = {datetime.date(year, month, 1) for year in range(2020, 2200) for mont
 END = b"\x1b[F"
 WEEKEND = {5, 6}
 HEADINGS = ["NEWLY EARLIER", "NOW ON A CLOSED DAY", "NEWLY DATED", "ADDED", "NOW UNDATED",
-            "NOW LATER", "REMOVED", "HELD BY ORDER"]
+            "NOW LATER", "REMOVED", "HELD BY ORDER", "ALREADY DONE"]
 MARGIN = " " * 18
 
 
@@ -40,6 +41,12 @@ def due(rule, date, closed):
     return date
 
 
+def trigger_date(parent, dates):
+    if parent.get("done", {}).get("dependents_count_from") == "day_done":
+        return datetime.date.fromisoformat(parent["done"]["on"])
+    return dates[parent["id"]]
+
+
 def version(rules, entries, start, closed=WEEKEND):
     """Returns each entry's date, and the closed days of the week."""
     dates = {0: start}
@@ -47,7 +54,7 @@ def version(rules, entries, start, closed=WEEKEND):
         if "date" in entry:
             dates[entry["id"]] = datetime.date.fromisoformat(entry["date"])
         else:
-            trigger = dates[entry["parent"]]
+            trigger = trigger_date(entries[entry["parent"]], dates)
             dates[entry["id"]] = trigger and due(rules[entry["rule"]], trigger, closed)
     return dates, closed
 
@@ -56,7 +63,11 @@ def show(date):
     return f"{date:%a %Y-%m-%d}" if date else "UNDATED"
 
 
-def effect(entry, before, after):
+def name(id):
+    return f"Entry {id} (Entry 0)" if id else "Entry 0"
+
+
+def effect(entry, parent, before, after):
     """Returns an entry's heading and the line below its name, or None if it isn't listed."""
     id, (was, closed_before), (now, closed_after) = entry["id"], before, after
     if id not in was:
@@ -68,7 +79,7 @@ def effect(entry, before, after):
         day = "date" in entry and now[id]
         if day and is_open(day, closed_before) and not is_open(day, closed_after):
             return "NOW ON A CLOSED DAY", "stays put"
-        is_held = id != 0 and "date" in entry and was[entry["parent"]] != now[entry["parent"]]
+        is_held = day and parent and trigger_date(parent, was) != trigger_date(parent, now)
         return ("HELD BY ORDER", "stays put") if is_held else None
     if not (was[id] and now[id]):
         return ("NEWLY DATED" if now[id] else "NOW UNDATED"), old
@@ -83,12 +94,13 @@ def expected_notice(entries, before, after):
     """Returns a notice's lines, apart from its title, its cause, its warnings and blank ones."""
     (was, _), (now, _) = before, after
     sections = {heading: [] for heading in HEADINGS}
-    for entry in sorted(entries, key=lambda e: now.get(e["id"]) or was.get(e["id"])):
+    for entry in sorted(entries, key=lambda e: (not now.get(e["id"]),
+                                                now.get(e["id"]) or was.get(e["id"]))):
         id = entry["id"]
-        if listed := effect(entry, before, after):
-            name = f"Entry {id} (Entry 0)" if id else "Entry 0"
-            sections[listed[0]] += [f"  {show(now[id]) if id in now else '':16}{name}",
-                                    MARGIN + listed[1]]
+        if listed := effect(entry, entries[entry["parent"]] if id else None, before, after):
+            is_set_aside = "done" in entry and id in was and id in now
+            sections["ALREADY DONE" if is_set_aside else listed[0]] += [
+                f"  {show(now[id]) if id in now else '':16}{name(id)}", MARGIN + listed[1]]
     return [line for heading, lines in sections.items() if lines for line in [heading] + lines]
 
 
@@ -158,6 +170,37 @@ def check_every_section(folder, rules, entries):
     assert all(heading in printed for heading in HEADINGS)
 
 
+def check_due_list(folder, rules, entries):
+    """Marks the first row of the Due page done, goes to its end, and prints it."""
+    run(folder, rules, entries, [(b"5", b"file"), (b"f\r", b"Marked"), (END + b"w", b"Why"),
+                                 (b"\rp", b"Printed")])
+    [path] = glob.glob(f"{folder}/due-*.txt")
+    today = datetime.date.fromisoformat(path[-14:-4])
+    dates, _ = version(rules, entries, datetime.date.fromisoformat(entries[0]["date"]))
+
+    children, outline, waiting = {}, [], [0]
+    for entry in entries[1:]:
+        children.setdefault(entry["parent"], []).append(entry["id"])
+    while waiting:
+        outline.append(waiting.pop())
+        waiting += reversed(children.get(outline[-1], []))
+
+    pending = [id for id in outline if "done" not in entries[id] and (id or dates[id] >= today)]
+    expected, section = [], None
+    for id in sorted(pending, key=dates.get)[1:]:
+        days = (dates[id] - today).days
+        heading = ("OVERDUE" if days < 0 else "TODAY" if days == 0
+                   else "NEXT 14 DAYS" if days <= 14 else "LATER")
+        expected += [heading] * (heading != section) + [f"  {show(dates[id]):18}{name(id)}"]
+        section = heading
+
+    with open(path) as file:
+        found = [line.replace(" ! ", "   ") for line in file.read().splitlines()[1:]
+                 if line and not line.startswith(MARGIN)]
+    for line, wanted in itertools.zip_longest(found, expected):
+        assert line == wanted, f"{folder}: the Due list has {line!r} for {wanted!r}"
+
+
 def rule(id, count, unit="working_days", way="later", roll="later"):
     return {"id": id, "name": f"Rule {id}", "count": count, "unit": unit, "way": way, "roll": roll}
 
@@ -176,10 +219,17 @@ def main():
     for entry in wide[50::50]:
         entry["date"] = str(START + choose.randrange(300) * DAY)
     check_bringing_forward("wide", rules, [event] + wide)
+
+    for entry in wide[7::7]:
+        entry["done"] = {"on": str(START + choose.randrange(-30, 30) * DAY),
+                         "dependents_count_from": choose.choice(["due_date", "day_done"])}
     check_every_section("sections", rules, [event] + wide)
+    recent = {**event, "date": str(datetime.date.today() - 5 * DAY)}
+    check_due_list("due", rules, [recent] + wide)
 
     deep = [deadline(id, id - 1, 0) for id in range(1, 20_000)]
     check_bringing_forward("deep", [rule(0, 1)], [event] + deep)
+    check_due_list("deep-due", [rule(0, 1)], [recent] + deep)
 
     # The longest count that the calendar has room for, explained to its last day.
     run("long", [rule(0, 3_652_424, "calendar_days")],
