@@ -38,8 +38,10 @@ pub fn show(edit app: App) {
     ui.with_size((_, height) => {
       (row, is_cut) = tree(app.docket(), app.entry_row)
       app.entry_row = row
-      ui.separator()
-      if app.selected_entry() is some(id) { details(app.docket(), id, is_cut, height) }
+      if app.selected_entry() is some(id) {
+        separator(app.docket(), id)
+        details(app.docket(), id, is_cut, height)
+      }
     })
   })
 
@@ -124,6 +126,16 @@ pub fn whole_name(docket: Docket, id: EntryId, panel_height: Size) {
   ui.column(height: :at_most(panel_height / 2), () => ui.text(title, style: styles.strong))
 }
 
+// Long names can fill every line of the details, so this is said in the line above them.
+fn separator(docket: Docket, id: EntryId) {
+  if docket.plan.done_origin(id) is none { return ui.separator() }
+  ui.row(() => {
+    ui.label("── ", style: styles.muted)
+    ui.label("Its dependents count from the day done. ")
+    ui.column(width: :fill, () => ui.separator())
+  })
+}
+
 // The cautions and the rule may quote long names too, so this grows to fit them.
 fn details(docket: Docket, id: EntryId, is_cut: Bool, panel_height: Size) {
   ui.row(height: :at_most(max(panel_height - min_tree_height, min_details_height)), () => {
@@ -132,12 +144,7 @@ fn details(docket: Docket, id: EntryId, is_cut: Bool, panel_height: Size) {
       if is_cut { whole_name(docket, id, panel_height) }
       warnings = cautions.all(docket, id)
       if not warnings.is_empty() { ui.text("! {warnings.join(" ")}", style: styles.caution) }
-      var summary = explanation.summary(docket, id)
-      if docket.plan.done_origin(id) is not none {
-        summary += " Its dependents count from the day done."
-      }
-
-      ui.text(summary)
+      ui.text(explanation.summary(docket, id))
     })
   })
 }

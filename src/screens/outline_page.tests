@@ -48,7 +48,8 @@ test "a name is repeated beneath the outline just when its row cuts it" {
   }
 }
 
-// Every name that the row's details quote is long, and it's the last of more rows than fit.
+// Every name that the row's details quote is long, and it's the last of more rows than fit. If
+// it's done, so is its trigger, which adds the most words.
 fn long_winded(piece: Str, is_ordered: Bool, is_done: Bool) -> Clerk {
   rule = Rule { count: 1, unit: :calendar_days, way: :earlier, roll: :later }
   name = long_name("N", piece)
@@ -70,7 +71,12 @@ fn long_winded(piece: Str, is_ordered: Bool, is_done: Bool) -> Clerk {
   plan.entries[samples.trial] = event(long_name("T", piece), on("2028-06-05"))
   id = plan.unused_entry_id()
   plan.entries[id] = last
-  if is_done { plan.marks[id] = done_on("2027-05-01", :day_done) }
+  if is_done {
+    plan.entries[samples.trial].timing = :deadline(samples.hearing, :counted(response_rule))
+    plan.marks[samples.trial] = done_on("2028-06-05", :day_done)
+    plan.marks[id] = done_on("2027-05-01", :day_done)
+  }
+
   Clerk(Docket.new(plan))
 }
 
