@@ -18,6 +18,7 @@
 - Deadlines under one parent are listed in the order that they were first entered, even after a move.
 - A deadline counts from its parent's final date, after any roll or order. If the parent's dependents count from the day done, that day is the trigger's date for counts, cautions and held orders, whatever becomes of the parent's due date. Their explanation starts at that day, and says that it's the day done.
 - Any deadline can be marked done, even an undated one, and an event can't. The day done can't be after today. It may be a closed day, and never rolls. The form starts with the day that's recorded, or else today, and a blank reopens the deadline as if it had never been marked.
+- Saving a blank for a deadline that isn't done says that it was left open, and can be undone like an edit that changes nothing.
 - A done deadline keeps its due date. Its Counted column reads `DONE` and the day done, or `DONE LATE` while that day is after its due date. If its dependents count from the day done, that's said beneath the outline.
 - A count of 0 is the trigger's own day, which rolls if it's closed.
 - Events and ordered dates never roll. One that's on a closed day is marked `!`, as is a deadline that isn't on the side of its trigger that its rule intends.
@@ -34,7 +35,7 @@
 - Notices are numbered, and kept for good. An undo issues its own, and withdraws none.
 - A notice is printed to the first of notice-N.txt, notice-N-2.txt, notice-N-3.txt and so on that is free or already holds exactly its text, and the screen names that file. A name that's taken by a folder, or by a file that may not be read, is passed over.
 - The Due page lists each deadline that isn't done and each event that isn't past, under OVERDUE, TODAY, NEXT 14 DAYS (up to and including the fourteenth day after today), LATER and UNDATED. An empty section is left out, and an empty list says "Nothing is due." Rows are in date order, with ties and undated rows in the outline's order. The page follows every change, and the date as it turns.
-- A row of the Due page has its date, the outline's `!`, and its name as a notice gives it. The selected row's whole name and cautions are beneath the list.
+- A row of the Due page has its date, the outline's `!`, and its name as a notice gives it. The selected row's whole name and cautions are beneath the list, and can be scrolled after Tab if they don't fit.
 - The Due page's selection stays on its entry as rows come, go and move, even at an undo. When that entry leaves, the next one that was below it is selected, or else the last row.
 - The Due list is printed with today's date and each row's cautions, even if it's empty. Its file is named for today, as in due-2027-01-07.txt, and a name that's taken is handled as for a notice.
 - If a deadline is overdue or due today at the start, the message is like `! 2 overdue, 0 due today. Press 5.` Events and done deadlines aren't counted.

@@ -1,6 +1,6 @@
 # Deadline Chain Outline
 
-A full-screen terminal program for a docket clerk. Enter the firm's counting rules and holidays, and nest each deadline under its trigger. Moving a branch or postponing a hearing recounts the chain, leaves ordered dates where they are, and issues a change notice with the newly earlier deadlines first. Closing the day of a hearing or an order issues one too.
+A full-screen terminal program for a docket clerk. Enter the firm's counting rules and holidays, and nest each deadline under its trigger. Moving a branch or postponing a hearing recounts the chain, leaves ordered dates where they are, and issues a change notice with the newly earlier deadlines first. Closing the day of a hearing or an order issues one too. Mark a deadline done when it's met, and the Due page lists what's left, soonest first.
 
     stet build
     tmp/main my-docket
@@ -26,18 +26,24 @@ You get this notice, which `p` prints to my-docket/notice-1.txt:
 
 If notice-1.txt already holds other text, it's left alone, and the notice goes to notice-1-2.txt, notice-1-3.txt and so on.
 
+Press Enter to close the notice, and `5` to see what's due. `f` marks the selected deadline done, and lets you count its dependents from the day done instead of its due date. If anything is overdue or due today, the program says so when it starts.
+
 ## Keys
 | Page | Key | What it does |
 |-|-|-|
-| Any | `1` to `4`, `u`, `q` | Go to a page, undo, quit |
+| Any | `1` to `5`, `u`, `q` | Go to a page, undo, quit |
 | 1 Outline | `e`, `a`, Enter | Add an event, add a deadline under this row, edit this row |
 | | `d` | Set an event's date, or fix a deadline by order. Type ` +14` after a date to postpone it. A blank undates the event, or lifts the order |
+| | `f` | Mark this deadline done, and choose what its dependents count from. A blank day reopens it |
 | | `m`, `x` | Move or remove this branch, after seeing each date that would be affected |
 | | `w` | Explain this date day by day |
 | 2 Rules | `a`, Enter, `x` | Add, edit or remove a rule |
 | 3 Calendar | `a`, `x` | Add or remove a holiday |
 | | Tab, then Space | Open or close a day of the week |
 | 4 Notices | Enter, `p` | Read a past notice, or print it to a file |
+| 5 Due | Enter | Go to this row in the outline |
+| | `f`, `w` | Mark it done, or explain its date |
+| | `p` | Print the whole list to a file named for today, such as due-2027-01-07.txt |
 
 ## Limits
 - The trigger's own day is never counted. Day 1 is the day after it, or the day before it when counting back.
@@ -45,6 +51,7 @@ If notice-1.txt already holds other text, it's left alone, and the notice goes t
 - Rules count only days, not months or years, and a docket has one calendar.
 - Matters have no names of their own, so put the matter in its event's name.
 - Restoring or editing docket.json issues no notice. An older copy also reuses notice numbers.
+- Versions from before `f` refuse to open a docket that has a done deadline.
 
 ## What's proved
 The proofs are about calls that return. They don't rule out a panic.
@@ -52,40 +59,50 @@ The proofs are about calls that return. They don't rule out a panic.
 **Dates**
 - A rule gives exactly the day that it describes. Calendar days and working days are counted from the day next to the trigger, and a closed day rolls the rule's own way to the first open one. It gives no date only if that would be outside the years 0 to 9999.
 - Under any rule and holidays, a later trigger never gives an earlier deadline.
-- In every docket, each deadline hangs from an event. An ordered one has its order's date. Any other has the date that its rule gives from its parent's, is undated exactly when its parent is, and is never on a holiday or a closed day of the week.
+- In every docket, each deadline hangs from an event. An ordered one has its order's date. Any other has the date that its rule gives from its trigger's, is undated exactly when its trigger is, and is never on a holiday or a closed day of the week. A trigger's date is the parent's own, or the day that the parent was done if its dependents count from that.
 - The days of the week are the standard library's, and a date that's written into a form reads back as the same day.
 - The outline lists every entry once, after its parent, with nothing from another branch between them.
 
 **Changes**
-- A change that's accepted does just what was asked, and leaves every other entry, rule, holiday and day of the week as it was. A move changes one parent, and a removal takes exactly its branch.
+- A change that's accepted does just what was asked, and leaves every other entry, mark, rule, holiday and day of the week as it was. A move changes one parent, and a removal takes exactly its branch.
 - No change moves an ordered date, except one to that very deadline. If an entry's form is saved as it was opened, its parent, rule and date stay the same.
+- Only a deadline can be done. No change makes, alters or drops a mark but marking or reopening that very deadline, or removing it. A new entry is never done, even if it reuses the id of one that was.
+- The only form that asks to mark or reopen a deadline is its own `f` form, and never for a day after today. If that's saved as it was opened, a done deadline's mark stays the same.
 - A change that's refused leaves the open docket and its notices as they were. An accepted one puts the docket before it on the undo list, and an undo either restores the last one there or changes nothing.
 - A new deadline that's today or past is added with a warning. Its words, and that no other entry gets one, are only tested.
-- The open docket takes a change only after the call that writes its file has succeeded. An entry's row in the file gives back its title, parent, rule and entered date.
+- The open docket takes a change only after the call that writes its file has succeeded. An entry's row in the file gives back its title, parent, rule, entered date and mark.
 
 **Notices**
 - Every change or undo that alters a date, removes an entry, or closes the day of an event or an order is saved together with its notice, and leaves the earlier notices alone. Adding an entry alters no other date. Every save goes through the one function that this is proved of.
 - A notice lists each entry whose date changed once, under the right heading. An event or an ordered date is listed once under NOW ON A CLOSED DAY exactly when it stayed put while its day went from open to closed. Any other ordered date is under HELD BY ORDER exactly when it stayed put while its trigger was swapped for another, moved, or gained or lost its date. Nothing else is listed but entries that were removed or put back.
+- A done deadline that would be under any of those headings but REMOVED or ADDED is under ALREADY DONE instead, and nothing else is.
 - A new holiday, or closing a day of the week, leaves an event or an order on that day where it is.
-- The sections are in order, with the newly earlier dates first, and each has its soonest date first.
-- A notice's lines are those entries and their headings. An entry whose date changed is shown with its real new and old dates. A listed deadline that's today or past has that warning.
+- The sections are in order, with the newly earlier dates that aren't done first, and each has its soonest date first. ALREADY DONE is last, and ends with its undated ones.
+- A notice's lines are those entries and their headings. An entry whose date changed is shown with its real new and old dates. A listed deadline that's today or past, and isn't done, has that warning.
+- The warnings that are chosen for a done deadline are just its cautions, after "This was done late." if its date is before the day done. Putting them in the notice is only tested.
 - Printing creates a file only by the library's call that refuses a name that's taken. Nothing but a save of the docket replaces or removes a file.
 
 **Explanations**
-- The days that explain a counted date start at its parent's date and skip none, and the explanation ends on the date itself. Each numbered day is that day of the count, and only a closed day is skipped or rolled off.
+- The days that explain a counted date start at its trigger's date and skip none, and the explanation ends on the date itself. Each numbered day is that day of the count, and only a closed day is skipped or rolled off.
+
+**The Due list**
+- It has each deadline that isn't done and each event that isn't past exactly once, and nothing else. Each row has the outline's date and is in the right section, and the rows are in date order with the undated ones last. Drawing and printing that list are only tested.
+- If a deadline that isn't done is today or past, there's an alert for the start. Its numbers, that it's shown, and that there's none otherwise are only tested.
 
 ## What's only tested
+- The order of ties on the Due list, which is compared with a plain version, and the page's selection, keys, `!` and cautions. That it follows changes and the date, and that a long name can be read whole.
+- The Counted column's `DONE` and `DONE LATE`, and that cautions go by the day done when dependents count from it.
 - That a fair change or an undo is accepted, the order of siblings, and undo's limit of 100.
 - The rest of a notice's words: how headings, dates and names are spelled, the number of days moved, the cause, the `!` cautions, that no warning is false, and the printed page. All but the cause are compared with a plain version, on generated changes.
 - The words of an explanation, and that it shows all of those days for each link of its chain.
 - The screens and forms: that a key asks for the right change, that a preview matches its notice, and that what's drawn is what's saved. These are also tried with generated keys.
 - That a cut name is shown whole with its cautions and rule, and that long names and warnings wrap in their column.
-- Which name a notice is printed under, and that an earlier printout survives it, even with crashes and disk faults.
+- Which name a notice or the Due list is printed under, and that an earlier printout survives it, even with crashes and disk faults.
 - That today is the local date, and that the screen and its preview follow it in a window that's been left open.
 - The file as a whole, and what the disk does with it, including crashes, power cuts, a full disk and a second window. That includes that a change that's "Not saved" isn't in the file, which is tried with a fault at each step of a save.
 - That the terminal is put back and the notices are printed after `q`, Ctrl-C, SIGTERM, SIGINT and SIGHUP.
-- Dockets of 20,000 entries, with every section of their notices checked against dates worked out in Python. Recounting and saving one takes about 0.2 s, or 4 s if it's all one chain.
+- Dockets of 20,000 entries, with every section of their notices, and their printed Due lists, checked against dates worked out in Python. Recounting and saving one, or printing its Due list, takes about 0.2 s, or 4 s if it's all one chain.
 
 ## What's checked as it runs
-- A docket.json that's read in has to have no repeated id, loop, missing parent or missing rule, and has to leave a day of the week open. Each change is checked for the last four too.
+- A docket.json that's read in has to have no repeated id, loop, missing parent, missing rule or done event, and has to leave a day of the week open. Each change is checked for the last five too.
 - A save is refused if the file is no longer the one that was read.
