@@ -1,5 +1,8 @@
 # Notes
 
+## Open question
+- Should the copy of a done deadline be done too? The ticket for `c` says that each is copied "just as it stands", but rule 11 says that a deadline is done only if I marked that very one. Rule 11 is kept, since a done copy would be missing from the new matter's Due list. So a copy is open, and its dependents count from its due date.
+
 ## Rules that must always hold
 1. Every counted date is what my rule and my holidays give from its trigger's date, and is never left over from before a change. A trigger's date is its own, or the day that it was done if I chose to count from that.
 2. A counted deadline never falls on a closed day. It rolls the way that its own rule says, and no further than it has to.
@@ -12,6 +15,8 @@
 9. When a change closes the day of an event or an order, that date stays put, and its notice lists it once.
 10. Every deadline that isn't done is on the Due list exactly once, in the right section, with the outline's date.
 11. A deadline is done only if I marked that very deadline, and its mark stays until I change it.
+12. A copy of an event has each of the original's deadlines exactly once, nested and listed in the same way.
+13. Copying changes nothing that was already in the docket.
 
 ## Other rules
 - An event is always at the top of the outline, and can't be moved. A deadline needs a rule, an order or both.
@@ -27,8 +32,12 @@
 - Dates are typed as 2027-03-01, and "today" is the computer's local date.
 - A change is refused whole if it would hang a branch under itself, remove a rule that's in use, put a date outside the years 0 to 9999, or can't be saved.
 - A save that fails leaves docket.json as it was. If the disk fails again while that's being checked or put right, the clerk is told that the change may or may not be saved, and to restart.
-- Adding an entry issues no notice, and nor does a change that puts nothing in any of a notice's sections.
+- Adding an entry or copying an event issues no notice, and nor does a change that puts nothing in any of a notice's sections.
 - The message for a new deadline, counted or ordered, begins `! This is already past.` or `! This is today.` if that's so. An event or an undated deadline gets no such warning.
+- Only an event can be copied. The copy's name and date start blank, and are refused as any new event's are. It's added at the end of the outline and selected, as one change. Its deadlines count as entered then, in the outline's order.
+- The copy of an ordered deadline is counted by its rule. If it has no rule, it keeps the ordered date, even under an undated event.
+- A copy's message is like `Copied "Served" as "Lee served".` Before it, after a single `!`, come `1 overdue, 0 due today.` if any new deadline is either, and then `2 still fixed by order.` if any kept an ordered date. Each counts only the new deadlines.
+- The outline's help has `c copy` on an event, in the place of a deadline's `m move`.
 - A notice's sections are: newly earlier, now on a closed day, newly dated, added (by an undo), now undated, now later, removed, held by order (an ordered date whose trigger is now another entry, or has moved, gained or lost its date), and already done. Each has its soonest date first, and warns of a deadline that's today or past and isn't done.
 - "Already done" has each done deadline that would be in another section, unless it's removed or put back. It keeps its usual lines, and the undated ones come last, in the order of the dates that they lost. A mark itself is never listed. A listed deadline whose date is before its day done is warned of with `! This was done late.`
 - "Now on a closed day" has each event and ordered deadline that keeps its date while that day goes from open to closed, by a holiday, a day of the week or an undo. One that's also held by order is listed only here.
