@@ -1,4 +1,5 @@
 // The ways that a docket can be changed.
+import ./copies { EventCopy }
 import ./days { Day, Weekday }
 import ./docket { Docket }
 import ./plan { Entry, EntryId, Mark, NamedRule, Plan, RuleId }
@@ -7,6 +8,7 @@ import ./plan { Entry, EntryId, Mark, NamedRule, Plan, RuleId }
 // branch.
 pub type Change =
   | put_entry(EntryId, Entry)
+  | copy_event(EventCopy)
   | move(EntryId, onto: EntryId)
   | remove_entry(EntryId)
   | put_mark(EntryId, Mark)
@@ -88,6 +90,7 @@ pub fn apply(before: Docket, change: Change) -> Docket {
     every id: EntryId {
       match change {
         :put_entry(put, entry) if put == id => result.plan.entries.get(id) == some(entry)
+        :copy_event(_) if not before.has(id) => true
         :move(moved, _) if moved == id => before.has(id)  // The claim above says what it becomes.
         :remove_entry(_) if not result.has(id) => true
         else => result.plan.entries.get(id) == before.plan.entries.get(id)
@@ -115,6 +118,7 @@ pub fn apply(before: Docket, change: Change) -> Docket {
   var plan = before.plan
   match change {
     :put_entry(id, entry) => plan.entries[id] = entry
+    :copy_event(wanted) => plan = wanted.added_to(before)
     :move(id, onto) => {
       :deadline(_, basis) = before.entry(id).timing else panic("only a deadline is moved")
       plan.entries[id].timing = :deadline(onto, basis)

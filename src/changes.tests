@@ -147,6 +147,10 @@ test "only an unfair change is refused, and siblings stay in the order that they
 
     docket = apply(docket, change)
     if change is :put_entry(id, _) { _ = entered.push_unique(id) }
+    if change is :copy_event(_) {
+      entered.append(docket.outline.filter(id => not entered.has(id)))
+    }
+
     entered.retain(id => docket.has(id))
     expect docket.outline == listed_under(none, entered, docket.plan)
   }

@@ -169,6 +169,7 @@ pub fn cause(before: Docket, change: Change) -> Text {
       day = entry.ordered_day() else return "Lifted the order on \"{entry.title}\"."
       "Fixed \"{entry.title}\" by order at {days.show(day)}."
     }
+    :copy_event(made) => "Copied \"{before.entry(made.original).title}\" as \"{made.title}\"."
     :move(id, onto) => "Moved \"{before.entry(id).title}\" under \"{before.entry(onto).title}\"."
     :remove_entry(id) => "Removed \"{before.entry(id).title}\"."
     :put_mark(id, mark) => {

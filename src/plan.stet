@@ -133,6 +133,16 @@ pub fn Plan.unused_entry_id(self) -> EntryId {
   EntryId(number)
 }
 
+pub fn Plan.unused_entry_ids(self, count: Size) -> List<EntryId> {
+  var ids = List<EntryId>(), number = @entries.size
+  while ids.size < count {
+    number += 1
+    if not @entries.has(EntryId(number)) { ids.push(EntryId(number)) }
+  }
+
+  ids
+}
+
 pub fn Plan.unused_rule_id(self) -> RuleId {
   claim not @rules.has(result)
 

@@ -1,5 +1,6 @@
 // Generated changes, for tests that try long runs of them on the sample lawsuit.
 import ./changes { Change }
+import ./copies { EventCopy }
 import ./days { Weekday }
 import ./docket { Docket }
 import ./plan { Entry, Mark, NamedRule, Origin }
@@ -9,6 +10,7 @@ import ./samples { Offset, SmallRule, counted, event, nearby }
 pub type Step =
   | add_event(Offset?)
   | add_deadline(parent: u8, rule: u8)
+  | copy_event(u8, Offset?)
   | set_date(u8, Offset?)
   | move(u8, onto: u8)
   | remove(u8)
@@ -34,6 +36,11 @@ pub fn Step.change(self, docket: Docket) -> Change? {
       plan.unused_entry_id(),
       counted("Task", try pick(entries, parent), try pick(rules, rule)),
     )
+    :copy_event(which, at) => :copy_event(EventCopy {
+      original: try pick(entries.filter(id => docket.entry(id).parent() is none), which),
+      title: "Copy",
+      date: at.map(n => nearby(n)),
+    })
     :set_date(which, at) => {
       id = try pick(entries, which)
       (entry, date) = (docket.entry(id), at.map(n => nearby(n)))
