@@ -7,7 +7,7 @@ import ./docket { Docket, adding_moves_nothing, keeps_every_date }
 import ./due
 import ./explanation { Line }
 import ./folder { Folder, InDoubt }
-import ./forms { Form, Refusal }
+import ./forms { CopyForm, Form, Refusal }
 import ./notice { Notice }
 import ./plan { EntryId }
 import ./records { Records }
@@ -109,6 +109,15 @@ pub fn App.explain(edit self, id: EntryId) {
   @sheet = :why(id, Frozen.of(explanation.explain(@docket(), id)))
 }
 
+pub fn App.start_copy(edit self, id: EntryId) {
+  if @docket().entry(id).parent() is not none {
+    @status = :refused("Only an event can be copied, and this is a deadline.")
+    return
+  }
+
+  @open_form(:copy_event(CopyForm { original: id }))
+}
+
 pub fn App.start_marking(edit self, id: EntryId) {
   if @docket().entry(id).parent() is none {
     @status = :refused("Only a deadline can be marked done, and this is an event.")
@@ -174,27 +183,28 @@ fn App.make(edit self, change: Change) {
   step = UndoStep { cause, before: Frozen.of(copy @docket()) }
 
   // A new entry has no earlier date that anyone could be relying on.
-  is_new_entry = change is :put_entry(id, _) and not @docket().has(id)
-  prove if is_new_entry { keeps_every_date(@docket(), after) } by {
+  only_adds = change is :copy_event(_) or change is :put_entry(id, _) and not @docket().has(id)
+  prove if only_adds { keeps_every_date(@docket(), after) } by {
     adding_moves_nothing(@docket(), after)
   }
 
   @commit(
     after,
     cause,
-    if is_new_entry { none } else { notice.draft(cause, @docket(), after, @today) },
+    if only_adds { none } else { notice.draft(cause, @docket(), after, @today) },
   )
   @undo_steps.push(step)
   if @undo_steps.size > max_undo_steps { @undo_steps.remove(0) }
 
   // There's no notice to warn of a new deadline, so the status line does.
-  if is_new_entry
+  if only_adds
       and change is :put_entry(id, entry)
       and cautions.already_due(entry, after.date(id), @today) is some(sentence) {
     @status = :warned("! {sentence} {cause}")
   }
 
   if change is :put_entry(id, _) | :move(id, _) { @entry_row = after.row_of(id) }
+  if change is :copy_event(_) { @entry_row = step.before.outline.size }
   if change is :put_rule(id, _) {
     @rule_row = after.plan.rules.keys().find(id) else panic("it was just put")
   }

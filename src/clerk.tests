@@ -5,6 +5,7 @@ import ./app { App }
 import ./briefing { briefing }
 import ./docket { Docket }
 import ./folder { Folder }
+import ./matters { matters }
 import ./plan { EntryId }
 import ./records { Records }
 import ./samples { motion, on }
@@ -37,6 +38,13 @@ pub fn Clerk.with_motion() -> Clerk {
 // A clerk with the sample briefing, on Thu 2027-01-07.
 pub fn Clerk.with_briefing() -> Clerk {
   var clerk = Clerk(briefing())
+  clerk.app.today = on("2027-01-07")
+  clerk
+}
+
+// A clerk with the sample matters, on Thu 2027-01-07.
+pub fn Clerk.with_matters() -> Clerk {
+  var clerk = Clerk(matters())
   clerk.app.today = on("2027-01-07")
   clerk
 }

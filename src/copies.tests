@@ -1,7 +1,13 @@
+import system { FakeDisk }
+import ./app { App }
 import ./changes { apply }
+import ./clerk { Clerk, down, escape, saved_docket }
+import ./folder { Folder }
 import ./matters { brief, errata, hearing, matters, opposition, reply, rows, served, transcript }
 import ./random_changes { Step }
 import ./samples { Offset, counted, done_on, event, lawsuit, nearby, on }
+
+with Fs, Disk, FileInfo, FileControl = FakeDisk.new()
 
 fn copied(docket: Docket, original: EntryId, date: Day?) -> Docket {
   apply(docket, :copy_event(EventCopy { original, title: "Lee", date }))
@@ -99,4 +105,113 @@ test "after any changes, a copy of any event is what typing it again gives" (
   for id in docket.outline.filter(id => docket.entry(id).parent() is none) {
     expect_plain_copy(docket, id, at.map(offset => nearby(offset)))
   }
+}
+
+// The tests below copy by the keys.
+
+fn message(screen: Str) -> Text { screen.lines()[22] }
+
+test "c opens a blank form that names the original" {
+  var clerk = Clerk.with_matters()
+  screen = clerk.press_on(hearing, "c")
+  expect screen.contains(`Copy of "Hearing"`) and screen.contains("Date YYYY-MM-DD")
+  _ = clerk.press("L")
+  expect clerk.app.form is some(:copy_event(form)) and form.title == "L" and form.date == ""
+}
+
+test "a copy is saved and selected, with no notice, and is on the Due page after a restart" {
+  var clerk = Clerk.with_matters()
+  expect message(clerk.press("cLee served\t2027-02-03\r")) == `Copied "Served" as "Lee served".`
+  expect clerk.selection() == "Lee served Wed 2027-02-03" and clerk.app.notices().is_empty()
+  expect rows(saved_docket())
+    == rows(matters())
+      + ["Lee served Wed 2027-02-03", "  Opposition Mon 2027-02-15", "    Reply Thu 2027-02-25"]
+
+  clerk.app = App.start(Folder.open("firm"), on("2027-01-07"))
+  some(later) = clerk.press("5").cut_text("LATER").1 else panic("there's no such section")
+  expect later.contains("Opposition (Lee served)") and later.contains("Reply (Lee served)")
+}
+
+test "an undated copy is dated later, and edited, apart from its original" {
+  var clerk = Clerk.with_matters()
+  expect clerk.press("cLee served\r").count("UNDATED") == 3
+  _ = clerk.press("d2027-02-03\r")
+  expect clerk.notice() == [
+    "NEWLY DATED",
+    "Wed 2027-02-03 Lee served",
+    "was UNDATED",
+    "Mon 2027-02-15 Opposition (Lee served)",
+    "was UNDATED",
+    "Thu 2027-02-25 Reply (Lee served)",
+    "was UNDATED",
+  ]
+
+  _ = clerk.press("\r{down}{down}\r brief\r")
+  expect rows(saved_docket())[9] == "    Reply brief Thu 2027-02-25"
+  expect rows(saved_docket())[..7] == rows(matters())
+}
+
+test "a branch that was moved is copied where it is now, and one undo takes the whole copy back" {
+  var clerk = Clerk.with_matters()
+  _ = clerk.press_on(opposition, "m{down.repeat(5)}\r\r")
+  before = saved_docket()
+  _ = clerk.press_on(hearing, "cLee hearing\t2027-03-04\r")
+  expect rows(saved_docket())
+    == rows(before) + [
+      "Lee hearing Thu 2027-03-04",
+      "  Brief Thu 2027-02-25",
+      "    Errata Mon 2027-03-08",
+      "      Opposition Thu 2027-03-18",
+      "        Reply Mon 2027-03-29",
+      "  Transcript Fri 2027-01-22 by order",
+    ]
+
+  expect clerk.press("u").contains(`Undid this change: Copied "Hearing" as "Lee hearing".`)
+  expect saved_docket().plan == before.plan
+  expect clerk.notice().filter(line => not line.starts_with("was ")) == [
+    "REMOVED",
+    "Transcript (Lee hearing)",
+    "Brief (Lee hearing)",
+    "Lee hearing",
+    "Errata (Lee hearing)",
+    "Opposition (Lee hearing)",
+    "Reply (Lee hearing)",
+  ]
+}
+
+test "a deadline can't be copied" {
+  var clerk = Clerk.with_matters()
+  expect message(clerk.press_on(brief, "c")).starts_with("Only an event can be copied")
+  expect clerk.app.form is none
+}
+
+test "a copy that's refused adds nothing, and its form stays open until Esc" {
+  (keys, reason) = each(
+    ("c \t2027-02-03", "It needs a name."),
+    ("cLee\t2027-02-30", "That isn't a date."),
+    ("cLee\t9999-12-15", `"Reply" would fall outside the years`),
+  )
+  var clerk = Clerk.with_matters()
+  _ = clerk.press(keys)
+  typed = clerk.app.form
+  expect clerk.press("\r").contains(reason) and clerk.app.form == typed
+  _ = clerk.press(escape)
+  expect clerk.app.form is none and clerk.app.undo_steps.is_empty()
+  expect saved_docket().plan == matters().plan and clerk.app.docket().plan == matters().plan
+}
+
+test "a copy that can't be saved adds nothing, and can be tried again" {
+  var clerk = Clerk.with_matters()
+  Fs.free_bytes = 0
+  expect clerk.press("cLee\r").contains("Not saved") and clerk.app.docket().plan == matters().plan
+  Fs.free_bytes = 1 << 30
+  _ = clerk.press("\r")
+  expect saved_docket().outline.size == 10
+}
+
+test "an event with no deadlines is copied alone, and with no warning though it's past" {
+  var clerk = Clerk.with_matters()
+  screen = clerk.press("eTrial\rcLee trial\t2027-01-04\r")
+  expect message(screen) == `Copied "Trial" as "Lee trial".`
+  expect rows(saved_docket()) == rows(matters()) + ["Trial UNDATED", "Lee trial Mon 2027-01-04"]
 }

@@ -1,6 +1,7 @@
 // What's been typed into a dialog, and the change that it asks for.
 import unicode
 import ./changes { Change }
+import ./copies { EventCopy }
 import ./counting { Count, Rule, Unit, Way }
 import ./days { Day }
 import ./plan { Basis, Entry, EntryId, Mark, NamedRule, Origin, Plan, RuleId }
@@ -10,6 +11,8 @@ pub data Refusal { reason: Text }
 
 // The same form adds an entry or edits one, depending on whether its id is new.
 pub data EventForm { id: EntryId, title: Text = "", date: Text = "" }
+
+pub data CopyForm { original: EntryId, title: Text = "", date: Text = "" }
 
 // `rule_row` is a position among the plan's rules. The row after the last is for no rule.
 pub data DeadlineForm {
@@ -35,6 +38,7 @@ pub data MarkForm { id: EntryId, date: Text, origin: Origin = :due_date }
 
 pub type Form =
   | event(EventForm)
+  | copy_event(CopyForm)
   | deadline(DeadlineForm)
   | mark(MarkForm)
   | rule(RuleForm)
@@ -95,6 +99,11 @@ pub fn Form.change(self, plan: Plan, today: Day) -> Change {
     :event(form) => :put_entry(form.id, Entry {
       title: required_name(form.title),
       timing: :event(optional_date(form.date)),
+    })
+    :copy_event(form) => :copy_event(EventCopy {
+      original: form.original,
+      title: required_name(form.title),
+      date: optional_date(form.date),
     })
     :deadline(form) => {
       title = required_name(form.title)

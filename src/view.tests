@@ -112,6 +112,8 @@ table Keys    | typed: Str {
   cancel      | "\x1b"
   space       | " "
   event       | "eEvent\t2027-05-14\r"
+  start_copy  | "c"
+  copy_event  | "cCopy\t2027-05-03\r"
   add         | "aTask\r"
   add_holiday | "3aStorm\t2027-05-13\r"
   add_rule    | "2aShort\t3\r"
@@ -282,7 +284,7 @@ test "a page's keys do nothing while a dialog is open, even outside a text field
   var clerk = Clerk(lawsuit())
   _ = clerk.press("d +1\r\raTask\t")
   saved = saved_docket()
-  _ = clerk.press(each("q", "u", "x", "m", "e", "2"))
+  _ = clerk.press(each("q", "u", "x", "m", "e", "c", "2"))
   expect clerk.app.form is some(:deadline(form)) and form.title == "Task"
   expect clerk.app.sheet is none and clerk.app.page is :outline
   expect saved_docket().plan == saved.plan and not clerk.session.has_quit()
@@ -292,7 +294,7 @@ test "every screen can be drawn in a tiny terminal" {
   var clerk = Clerk(lawsuit())
   clerk.session.resize(each((1, 1), (20, 5)))
   _ = clerk.press(
-    each("", "2a", "3a", "4", "5", "5f\r", "a", "{down}m", "{down}w", "{down}f", "x", "d +1\r")
+    each("", "2a", "3a", "4", "5", "5f\r", "a", "c", "{down}m", "{down}w", "{down}f", "x", "d +1\r")
   )
   expect not clerk.session.has_quit()
 }

@@ -3,7 +3,7 @@ import extra/term_ui as ui
 import /src/app { App }
 import /src/counting { Unit, Way }
 import /src/days
-import /src/forms { DeadlineForm, EventForm, HolidayForm, MarkForm, RuleForm }
+import /src/forms { DeadlineForm, HolidayForm, MarkForm, RuleForm }
 import /src/plan { Origin, Plan }
 import ./styles
 
@@ -27,6 +27,7 @@ pub fn show(edit app: App) {
 fn heading(app: App) -> Text {
   match app.form else panic("a dialog has a form") {
     :event(_) => "Event"
+    :copy_event(form) => "Copy of \"{app.docket().entry(form.original).title}\""
     :deadline(form) => "Deadline under \"{app.docket().entry(form.parent).title}\""
     :mark(form) => "Mark \"{app.docket().entry(form.id).title}\" done"
     :rule(_) => "Counting rule"
@@ -39,7 +40,8 @@ fn fields(edit app: App) -> Bool {
   plan = app.folder.records.docket.plan
   edit open = app.form else return false
   match edit open {
-    :event(form) => event_fields(edit form)
+    :event(form) => event_fields(edit form.title, edit form.date)
+    :copy_event(form) => event_fields(edit form.title, edit form.date)
     :deadline(form) => deadline_fields(edit form, plan)
     :mark(form) => mark_fields(edit form)
     :rule(form) => rule_fields(edit form)
@@ -47,9 +49,9 @@ fn fields(edit app: App) -> Bool {
   }
 }
 
-fn event_fields(edit form: EventForm) -> Bool {
-  on_title = text_field("title", "Name", edit form.title, "Hearing on the motion")
-  on_date = date_field("Date", edit form.date, "Leave it blank if it isn't known yet.")
+fn event_fields(edit title: Text, edit date: Text) -> Bool {
+  on_title = text_field("title", "Name", edit title, "Hearing on the motion")
+  on_date = date_field("Date", edit date, "Leave it blank if it isn't known yet.")
   on_title or on_date
 }
 

@@ -49,7 +49,8 @@ pub fn show(edit app: App) {
   if app.selected_entry() is some(id) { entry_keys(edit app, id) }
 }
 
-// With these, the help fills its line at 80 columns. Any more would take a row from the outline.
+// With these, the help fills its line at 80 columns. Any more would take a row from the outline, so
+// `c` and `m` are each listed only on the rows that they work on.
 fn entry_keys(edit app: App, id: EntryId) {
   if ui.is_pressed(:char('a'), help: "add") {
     app.open_form(forms.new_deadline(app.docket().plan, id))
@@ -61,7 +62,9 @@ fn entry_keys(edit app: App, id: EntryId) {
   }
 
   if ui.is_pressed(:char('f'), help: "done") { app.start_marking(id) }
-  if ui.is_pressed(:char('m'), help: "move") { app.start_move(id) }
+  is_event = app.docket().entry(id).parent() is none
+  if ui.is_pressed(:char('c'), help: if is_event { "copy" } else { "" }) { app.start_copy(id) }
+  if ui.is_pressed(:char('m'), help: if is_event { "" } else { "move" }) { app.start_move(id) }
   if ui.is_pressed(:char('w'), help: "why") { app.explain(id) }
   if ui.is_pressed(:char('x'), help: "del") { app.start_removal(id) }
 }

@@ -25,6 +25,13 @@ test "the outline's keys all fit on the screen" {
   expect keys.contains("f done") and keys.ends_with("q quit")
 }
 
+test "the help has c on an event and m on a deadline, in one line" {
+  (id, key) = each((briefing.served, "c copy"), (briefing.reply, "m move"))
+  var clerk = Clerk.with_briefing()
+  expect clerk.press_on(id, "").lines()[23]
+    == "e event a add enter edit d date f done {key} w why x del u undo q quit"
+}
+
 test "selecting either of two names that are cut alike shows it whole" {
   var clerk = Clerk.with_motion()
   second = clerk.press("a{opposition}\r{home}a{other_opposition}\r")
