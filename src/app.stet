@@ -2,6 +2,7 @@
 import io
 import ./cautions
 import ./changes { Change }
+import ./copies
 import ./days { Day }
 import ./docket { Docket, adding_moves_nothing, keeps_every_date }
 import ./due
@@ -203,8 +204,13 @@ fn App.make(edit self, change: Change) {
     @status = :warned("! {sentence} {cause}")
   }
 
+  if change is :copy_event(_) {
+    warnings = copies.warnings(step.before, after, @today)
+    if not warnings.is_empty() { @status = :warned("! {warnings.join(" ")} {cause}") }
+    @entry_row = step.before.outline.size
+  }
+
   if change is :put_entry(id, _) | :move(id, _) { @entry_row = after.row_of(id) }
-  if change is :copy_event(_) { @entry_row = step.before.outline.size }
   if change is :put_rule(id, _) {
     @rule_row = after.plan.rules.keys().find(id) else panic("it was just put")
   }

@@ -1,6 +1,7 @@
 // Copying an event with its deadlines, to start a new matter from an old one.
 import ./days { Day }
 import ./docket { Docket }
+import ./due
 import ./plan { Basis, Entry, EntryId, Plan }
 
 // The event to copy, and the new event's name and date.
@@ -33,4 +34,14 @@ pub fn EventCopy.added_to(self, before: Docket) -> Plan {
 // An order belongs to its own matter, so it's only kept where there's no rule to count by.
 fn copied_basis(basis: Basis) -> Basis {
   if basis is :ordered(_, some(rule)) { :counted(rule) } else { basis }
+}
+
+// Returns a sentence for each thing that the clerk should know about the entries that a copy added.
+pub fn warnings(before: Docket, after: Docket, today: Day) -> List<Text> {
+  added = after.outline.filter(id => not before.has(id))
+  var found = List<Text>()
+  if due.alert_among(added, after, today) is some(sentence) { found.push(sentence) }
+  ordered = added.count(id => after.entry(id).ordered_day() is not none)
+  if ordered > 0 { found.push("{ordered} still fixed by order.") }
+  found
 }

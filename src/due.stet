@@ -73,7 +73,14 @@ pub fn alert(docket: Docket, today: Day) -> Text? {
     }
   }
 
-  deadlines = list(docket, today).filter(row => docket.entry(row.id).parent() is not none)
+  alert_among(docket.outline, docket, today)
+}
+
+// The same, counting only these entries.
+pub fn alert_among(ids: [EntryId], docket: Docket, today: Day) -> Text? {
+  deadlines = ids
+    .filter(id => docket.entry(id).parent() is not none)
+    .filter_map(id => row_for(id, docket, today))
   overdue = deadlines.count(row => row.section is :overdue)
   due_today = deadlines.count(row => row.section is :today)
   if overdue + due_today == 0 { none } else { "{overdue} overdue, {due_today} due today." }
