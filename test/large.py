@@ -90,13 +90,12 @@ def effect(entry, parent, before, after):
     return "NOW LATER", f"{span} later"
 
 
-def expected_notice(entries, before, after):
+def expected_notice(entries, before, after, entered):
     """Returns a notice's lines, apart from its title, its cause, its warnings and blank ones."""
     (was, _), (now, _) = before, after
     sections = {heading: [] for heading in HEADINGS}
-    for entry in sorted(entries, key=lambda e: (not now.get(e["id"]),
-                                                now.get(e["id"]) or was.get(e["id"]))):
-        id = entry["id"]
+    for id in sorted(entered, key=lambda id: (not now.get(id), now.get(id) or was.get(id))):
+        entry = entries[id]
         if listed := effect(entry, entries[entry["parent"]] if id else None, before, after):
             is_set_aside = "done" in entry and id in was and id in now
             sections["ALREADY DONE" if is_set_aside else listed[0]] += [
@@ -104,13 +103,15 @@ def expected_notice(entries, before, after):
     return [line for heading, lines in sections.items() if lines for line in [heading] + lines]
 
 
-def check_notices(folder, printed, entries, versions):
-    """Checks that there's a notice for each step from one version of the dates to the next."""
+def check_notices(folder, printed, entries, versions, entered=None):
+    """Checks that there's a notice for each step from one version of the dates to the next. Ties
+    are in the order `entered`, or else by id."""
     notices = re.split(r"Change notice \d+, .*\n.*\n", printed.rpartition("\x1b[?1049l")[2])[1:]
     assert len(notices) == len(versions) - 1, f"{folder}: {len(notices)} notices"
     for number, (text, was, now) in enumerate(zip(notices, versions, versions[1:]), 1):
         found = [line for line in text.splitlines() if line and not line.startswith(f"{MARGIN}! ")]
-        for line, expected in itertools.zip_longest(found, expected_notice(entries, was, now)):
+        lines = expected_notice(entries, was, now, entered or range(len(entries)))
+        for line, expected in itertools.zip_longest(found, lines):
             assert line == expected, f"{folder}: notice {number} has {line!r} for {expected!r}"
 
 
@@ -170,6 +171,16 @@ def check_every_section(folder, rules, entries):
     assert all(heading in printed for heading in HEADINGS)
 
 
+def outline_of(entries):
+    children, outline, waiting = {}, [], [0]
+    for entry in entries[1:]:
+        children.setdefault(entry["parent"], []).append(entry["id"])
+    while waiting:
+        outline.append(waiting.pop())
+        waiting += reversed(children.get(outline[-1], []))
+    return outline
+
+
 def check_due_list(folder, rules, entries):
     """Marks the first row of the Due page done, goes to its end, and prints it."""
     run(folder, rules, entries, [(b"5", b"file"), (b"f\r", b"Marked"), (END + b"w", b"Why"),
@@ -178,14 +189,8 @@ def check_due_list(folder, rules, entries):
     today = datetime.date.fromisoformat(path[-14:-4])
     dates, _ = version(rules, entries, datetime.date.fromisoformat(entries[0]["date"]))
 
-    children, outline, waiting = {}, [], [0]
-    for entry in entries[1:]:
-        children.setdefault(entry["parent"], []).append(entry["id"])
-    while waiting:
-        outline.append(waiting.pop())
-        waiting += reversed(children.get(outline[-1], []))
-
-    pending = [id for id in outline if "done" not in entries[id] and (id or dates[id] >= today)]
+    pending = [id for id in outline_of(entries)
+               if "done" not in entries[id] and (id or dates[id] >= today)]
     expected, section = [], None
     for id in sorted(pending, key=dates.get)[1:]:
         days = (dates[id] - today).days
@@ -199,6 +204,27 @@ def check_due_list(folder, rules, entries):
                  if line and not line.startswith(MARGIN)]
     for line, wanted in itertools.zip_longest(found, expected):
         assert line == wanted, f"{folder}: the Due list has {line!r} for {wanted!r}"
+
+
+def check_copy(folder, rules, entries):
+    """Copies the event, and checks what's saved. The notice of undating it gives the new dates."""
+    start = START + 40 * DAY
+    printed = run(folder, rules, entries, [(f"cEntry 0\t{start}\r".encode(), b"Copied"),
+                                           (b"d\x15\r", b"NOW UNDATED")])
+    with open(f"{folder}/docket.json") as file:
+        saved = json.load(file)["entries"]
+    assert saved[:len(entries)] == entries, f"{folder}: the original has changed"
+
+    copies = [{key: value for key, value in entry.items()
+               if key != "done" and (key != "date" or "rule" not in entry)} for entry in entries]
+    outline, added = outline_of(entries), saved[len(entries):]
+    original_of = {row["id"]: id for row, id in zip(added, outline)}
+    assert len(added) == len(original_of) == len(entries)
+    for row, id in zip(added[1:], outline[1:]):
+        assert {**row, "id": id, "parent": original_of[row["parent"]]} == copies[id], row
+
+    versions = [version(rules, copies, start), version(rules, copies, None)]
+    check_notices(folder, printed, copies, versions, outline)
 
 
 def rule(id, count, unit="working_days", way="later", roll="later"):
@@ -227,9 +253,14 @@ def main():
     recent = {**event, "date": str(datetime.date.today() - 5 * DAY)}
     check_due_list("due", rules, [recent] + wide)
 
+    for entry in wide[100::100]:
+        del entry["rule"]
+    check_copy("copy", rules, [event] + wide)
+
     deep = [deadline(id, id - 1, 0) for id in range(1, 20_000)]
     check_bringing_forward("deep", [rule(0, 1)], [event] + deep)
     check_due_list("deep-due", [rule(0, 1)], [recent] + deep)
+    check_copy("deep-copy", [rule(0, 1)], [event] + deep)
 
     # The longest count that the calendar has room for, explained to its last day.
     run("long", [rule(0, 3_652_424, "calendar_days")],
