@@ -176,6 +176,17 @@ fn App.make(edit self, change: Change) {
     @status is :warned(_)
   }
 
+  // Nor is a copy that has such a deadline, or that kept an order.
+  claim if succeeds and change is :copy_event(_) {
+    every id, _ in @docket().plan.entries {
+      if not (old self).docket().has(id) and copies.needs_warning(id, @docket(), @today) {
+        @status is :warned(_)
+      }
+    }
+  }
+
+  claim if succeeds and change is :copy_event(_) { @notices() == (old self).notices() }
+
   after = changes.apply(@docket(), change) catch problem {
     fail Refusal { reason: problem.message() }
   }

@@ -1,7 +1,7 @@
 // The ways that a docket can be changed.
-import ./copies { EventCopy }
+import ./copies { EventCopy, is_entered_last }
 import ./days { Day, Weekday }
-import ./docket { Docket }
+import ./docket { Docket, adding_moves_nothing, keeps_every_date }
 import ./plan { Entry, EntryId, Mark, NamedRule, Plan, RuleId }
 
 // A `put` adds something, or replaces what has that id or day. Removing an entry removes its
@@ -54,6 +54,16 @@ pub fn apply(before: Docket, change: Change) -> Docket {
             entry
           }
       }
+  }
+
+  // A copy has each entry of the original's branch once, nested in the same way.
+  claim if succeeds and change is :copy_event(wanted) {
+    is_entered_last(wanted, before.branch(wanted.original), before.plan, result.plan)
+  }
+
+  // Starting a new matter never makes a date in an old one slip.
+  claim if succeeds and change is :copy_event(_) { keeps_every_date(before, result) } by {
+    adding_moves_nothing(before, result)
   }
 
   // Each change does just what was asked, and leaves the rest of what was entered alone. There's a
@@ -110,9 +120,9 @@ pub fn apply(before: Docket, change: Change) -> Docket {
     }
   }
 
-  // A new entry is never born done, whatever had its id before.
-  claim if succeeds and change is :put_entry(id, _) and not before.has(id) {
-    not result.is_done(id)
+  // A new entry is never born done, whatever had its id before, and whatever it's a copy of.
+  claim if succeeds {
+    every id, _ in result.plan.entries { before.has(id) or not result.is_done(id) }
   }
 
   var plan = before.plan

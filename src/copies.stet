@@ -12,10 +12,27 @@ pub data EventCopy { original: EntryId, title: Text, date: Day? }
 pub fn EventCopy.added_to(self, before: Docket) -> Plan {
   require before.entry(@original).parent() is none
 
+  claim identical(result, Plan { ..before.plan, entries: result.entries })
+  claim every id, entry in before.plan.entries { result.entries.get(id) == some(entry) }
+  claim is_entered_last(self, before.branch(@original), before.plan, result)
+
   originals = before.branch(@original)
   ids = before.plan.unused_entry_ids(originals.size)
   var plan = before.plan, copy_of = Map<EntryId, EntryId>()
   for row, original in originals {
+    invariant identical(plan, Plan { ..before.plan, entries: plan.entries })
+    invariant plan.entries.keys() == before.plan.entries.keys() + ids[..row]
+    invariant every id, entry in before.plan.entries { plan.entries.get(id) == some(entry) }
+    invariant every id, new in copy_of {
+      any top in 0..row { originals[top] == id and ids[top] == new }
+    }
+
+    invariant if row > 0 {
+      plan.entries.get(ids[0]) == Entry { title: @title, timing: :event(@date) }
+    }
+
+    invariant every done in 1..row { is_copied(done, originals, ids, before.plan, plan) }
+
     entry = before.entry(original)
     plan.entries[ids[row]] = match entry.timing {
       :event(_) => Entry { title: @title, timing: :event(@date) }
@@ -38,10 +55,59 @@ fn copied_basis(basis: Basis) -> Basis {
 
 // Returns a sentence for each thing that the clerk should know about the entries that a copy added.
 pub fn warnings(before: Docket, after: Docket, today: Day) -> List<Text> {
+  // No new deadline is today or past, or has another matter's order, without a warning.
+  claim every id, _ in after.plan.entries {
+    if not before.has(id) and needs_warning(id, after, today) { result.size > 0 }
+  }
+
   added = after.outline.filter(id => not before.has(id))
   var found = List<Text>()
   if due.alert_among(added, after, today) is some(sentence) { found.push(sentence) }
   ordered = added.count(id => after.entry(id).ordered_day() is not none)
   if ordered > 0 { found.push("{ordered} still fixed by order.") }
   found
+}
+
+// What follows says what a copy is, for the claims.
+
+// The new entries are the new event, and then a copy of each of the other originals in turn.
+pub spec fn is_entered_last(
+  wanted: EventCopy,
+  originals: [EntryId],
+  before: Plan,
+  after: Plan,
+) -> Bool {
+  if after.entries.size != before.entries.size + originals.size { return false }
+  added = after.entries.keys()[before.entries.size..]
+  (every id in added { not before.entries.has(id) })
+    and added.first() is some(event)
+    and after.entries.get(event) == Entry { title: wanted.title, timing: :event(wanted.date) }
+    and every row in 1..added.size { is_copied(row, originals, added, before, after) }
+}
+
+// The copy has its original's name and rule, or else its order, and is under its parent's copy.
+spec fn is_copied(
+  row: Int,
+  originals: [EntryId],
+  added: [EntryId],
+  before: Plan,
+  after: Plan,
+) -> Bool {
+  if not (0 <= row < originals.size and row < added.size) { return false }
+  was = before.entries.get(originals[row]) else return false
+  now = after.entries.get(added[row]) else return false
+  :deadline(old_parent, old_basis) = was.timing else return false
+  :deadline(parent, basis) = now.timing else return false
+  now.title == was.title
+    and (if was.rule() is some(rule) { basis == :counted(rule) } else { basis == old_basis })
+    and any top in 0..row { originals[top] == old_parent and added[top] == parent }
+}
+
+pub spec fn needs_warning(id: EntryId, docket: Docket, today: Day) -> Bool {
+  match docket.plan.entries.get(id)?.timing {
+    some(:deadline(_, :ordered(_, _))) => true
+    some(:deadline(_, _)) =>
+      not docket.is_done(id) and docket.date(id) is some(day) and day <= today
+    else => false
+  }
 }

@@ -153,6 +153,7 @@ pub fn Docket.row_of(self, id: EntryId) -> Size {
 
 // Returns an entry and everything below it, in outline order.
 pub fn Docket.branch(self, id: EntryId) -> [EntryId] {
+  claim result.first() == id and has_no_repeats(result)
   claim every other: EntryId {
     result.has(other)
       == (other == id or parent_of(other, @plan) is some(parent) and result.has(parent))

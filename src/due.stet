@@ -78,6 +78,15 @@ pub fn alert(docket: Docket, today: Day) -> Text? {
 
 // The same, counting only these entries.
 pub fn alert_among(ids: [EntryId], docket: Docket, today: Day) -> Text? {
+  claim every id in ids {
+    if docket.plan.entries.get(id)?.timing is some(:deadline(_, _))
+        and not docket.is_done(id)
+        and docket.date(id) is some(day)
+        and day <= today {
+      result is not none
+    }
+  }
+
   deadlines = ids
     .filter(id => docket.entry(id).parent() is not none)
     .filter_map(id => row_for(id, docket, today))

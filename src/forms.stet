@@ -167,6 +167,7 @@ pub proof fn an_untouched_form_keeps_the_timing(plan: Plan, id: EntryId, today: 
   // The form holds the date as text, so this rests on that text reading back as the same day.
   if plan.entries[id].timing is :event(some(day)) | :deadline(_, :ordered(day, _)) {
     days.a_day_reads_back(day)
+    prove optional_date(typed(day)) == some(day)
   }
 }
 

@@ -134,8 +134,14 @@ pub fn Plan.unused_entry_id(self) -> EntryId {
 }
 
 pub fn Plan.unused_entry_ids(self, count: Size) -> List<EntryId> {
+  claim result.size == count and has_no_repeats(result)
+  claim every id in result { not @entries.has(id) }
+
   var ids = List<EntryId>(), number = @entries.size
   while ids.size < count {
+    invariant ids.size <= count and has_no_repeats(ids)
+    invariant every id in ids { Int(id) <= number and not @entries.has(id) }
+
     number += 1
     if not @entries.has(EntryId(number)) { ids.push(EntryId(number)) }
   }
