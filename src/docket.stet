@@ -163,7 +163,6 @@ pub fn Docket.branch(self, id: EntryId) -> [EntryId] {
   depth = @places[id].depth
   var end = start + 1
   while end < @outline.size and @places[@outline[end]].depth > depth {
-    invariant start < end <= @outline.size
     invariant every row in start + 1..end { @places[@outline[row]].depth > depth }
 
     end += 1

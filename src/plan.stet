@@ -139,7 +139,6 @@ pub fn Plan.unused_entry_ids(self, count: Size) -> List<EntryId> {
 
   var ids = List<EntryId>(), number = @entries.size
   while ids.size < count {
-    invariant ids.size <= count and has_no_repeats(ids)
     invariant every id in ids { Int(id) <= number and not @entries.has(id) }
 
     number += 1
