@@ -1,6 +1,6 @@
 # Deadline Chain Outline
 
-A full-screen terminal program for a docket clerk. Enter the firm's counting rules and holidays, and nest each deadline under its trigger. Moving a branch or postponing a hearing recounts the chain, leaves ordered dates where they are, and issues a change notice with the newly earlier deadlines first. Closing the day of a hearing or an order issues one too. Mark a deadline done when it's met, and the Due page lists what's left, soonest first.
+A full-screen terminal program for a docket clerk. Enter the firm's counting rules and holidays, and nest each deadline under its trigger. Moving a branch or postponing a hearing recounts the chain, leaves ordered dates where they are, and issues a change notice with the newly earlier deadlines first. Closing the day of a hearing or an order issues one too. Mark a deadline done when it's met, and the Due page lists what's left, soonest first. Start a new matter by copying an event with its deadlines.
 
     stet build
     tmp/main my-docket
@@ -28,11 +28,14 @@ If notice-1.txt already holds other text, it's left alone, and the notice goes t
 
 Press Enter to close the notice, and `5` to see what's due. `f` marks the selected deadline done, and lets you count its dependents from the day done instead of its due date. If anything is overdue or due today, the program says so when it starts.
 
+To reuse a chain, press `1`, select its event, and press `c`. Give the new event a name, and a date if you know it, and each deadline is copied under it. The copies aren't done, and one whose original was ordered is counted by its rule. If it has no rule it keeps the ordered date, and the message says how many did.
+
 ## Keys
 | Page | Key | What it does |
 |-|-|-|
 | Any | `1` to `5`, `u`, `q` | Go to a page, undo, quit |
 | 1 Outline | `e`, `a`, Enter | Add an event, add a deadline under this row, edit this row |
+| | `c` | Copy this event, with all its deadlines, under a new name and date |
 | | `d` | Set an event's date, or fix a deadline by order. Type ` +14` after a date to postpone it. A blank undates the event, or lifts the order |
 | | `f` | Mark this deadline done, and choose what its dependents count from. A blank day reopens it |
 | | `m`, `x` | Move or remove this branch, after seeing each date that would be affected |
@@ -66,10 +69,12 @@ The proofs are about calls that return. They don't rule out a panic.
 **Changes**
 - A change that's accepted does just what was asked, and leaves every other entry, mark, rule, holiday and day of the week as it was. A move changes one parent, and a removal takes exactly its branch.
 - No change moves an ordered date, except one to that very deadline. If an entry's form is saved as it was opened, its parent, rule and date stay the same.
-- Only a deadline can be done. No change makes, alters or drops a mark but marking or reopening that very deadline, or removing it. A new entry is never done, even if it reuses the id of one that was.
+- Only a deadline can be done. No change makes, alters or drops a mark but marking or reopening that very deadline, or removing it. A new entry is never done, even if it's a copy of one that is, or reuses the id of one that was.
 - The only form that asks to mark or reopen a deadline is its own `f` form, and never for a day after today. If that's saved as it was opened, a done deadline's mark stays the same.
 - A change that's refused leaves the open docket and its notices as they were. An accepted one puts the docket before it on the undo list, and an undo either restores the last one there or changes nothing.
 - A new deadline that's today or past is added with a warning. Its words, and that no other entry gets one, are only tested.
+- A copy adds the new event and each of the original's deadlines exactly once, and nothing else. Each has its original's name, and hangs under the copy of its original's parent. It's counted by its original's rule, or keeps the ordered date if there's none. They're entered in the outline's order. That the outline then lists them in that order, at its end, is only tested.
+- A copy leaves every entry, date and mark that was there as it was, and issues no notice. It comes with a warning if a new deadline is today or past, or kept an order. The warning's words and numbers, and that there's none otherwise, are only tested.
 - The open docket takes a change only after the call that writes its file has succeeded. An entry's row in the file gives back its title, parent, rule, entered date and mark.
 
 **Notices**
@@ -95,13 +100,14 @@ The proofs are about calls that return. They don't rule out a panic.
 - That a fair change or an undo is accepted, the order of siblings, and undo's limit of 100.
 - The rest of a notice's words: how headings, dates and names are spelled, the number of days moved, the cause, the `!` cautions, that no warning is false, and the printed page. All but the cause are compared with a plain version, on generated changes.
 - The words of an explanation, and that it shows all of those days for each link of its chain.
+- A copy is compared with typing its chain in again, after generated changes.
 - The screens and forms: that a key asks for the right change, that a preview matches its notice, and that what's drawn is what's saved. These are also tried with generated keys.
 - That a cut name is shown whole with its cautions and rule, and that long names and warnings wrap in their column.
 - Which name a notice or the Due list is printed under, and that an earlier printout survives it, even with crashes and disk faults.
 - That today is the local date, and that the screen and its preview follow it in a window that's been left open.
 - The file as a whole, and what the disk does with it, including crashes, power cuts, a full disk and a second window. That includes that a change that's "Not saved" isn't in the file, which is tried with a fault at each step of a save.
 - That the terminal is put back and the notices are printed after `q`, Ctrl-C, SIGTERM, SIGINT and SIGHUP.
-- Dockets of 20,000 entries, with every section of their notices, and their printed Due lists, checked against dates worked out in Python. Recounting and saving one, or printing its Due list, takes about 0.2 s, or 4 s if it's all one chain.
+- Dockets of 20,000 entries, with every section of their notices, their printed Due lists and their copies, checked against dates worked out in Python. Recounting and saving one, or printing its Due list, takes about 0.2 s, or 4 s if it's all one chain. Copying one takes about 0.1 s.
 
 ## What's checked as it runs
 - A docket.json that's read in has to have no repeated id, loop, missing parent, missing rule or done event, and has to leave a day of the week open. Each change is checked for the last five too.
