@@ -57,42 +57,42 @@ To reuse a chain, press `1`, select its event, and press `c`. Give the new event
 - Versions from before `f` refuse to open a docket that has a done deadline.
 
 ## What's proved
-The proofs are about calls that return. They don't rule out a panic.
+These rules are proved of what the program works out. How it reads your keys, draws the screen and lays out its files is only tested. The proofs don't rule out a crash, or the refusal of a valid change.
 
 **Dates**
 - A rule gives exactly the day that it describes. Calendar days and working days are counted from the day next to the trigger, and a closed day rolls the rule's own way to the first open one. It gives no date only if that would be outside the years 0 to 9999.
 - Under any rule and holidays, a later trigger never gives an earlier deadline.
 - In every docket, each deadline hangs from an event. An ordered one has its order's date. Any other has the date that its rule gives from its trigger's, is undated exactly when its trigger is, and is never on a holiday or a closed day of the week. A trigger's date is the parent's own, or the day that the parent was done if its dependents count from that.
-- The days of the week are the standard library's, and a date that's written into a form reads back as the same day.
+- Each date has the right day of the week, and a date like 2027-03-01 is read as that very day. Shifting it, as with `+14`, is only tested.
 - The outline lists every entry once, after its parent, with nothing from another branch between them.
 
 **Changes**
 - A change that's accepted does just what was asked, and leaves every other entry, mark, rule, holiday and day of the week as it was. A move changes one parent, and a removal takes exactly its branch.
 - No change moves an ordered date, except one to that very deadline. If an entry's form is saved as it was opened, its parent, rule and date stay the same.
-- Only a deadline can be done. No change makes, alters or drops a mark but marking or reopening that very deadline, or removing it. A new entry is never done, even if it's a copy of one that is, or reuses the id of one that was.
-- The only form that asks to mark or reopen a deadline is its own `f` form, and never for a day after today. If that's saved as it was opened, a done deadline's mark stays the same.
-- A change that's refused leaves the open docket and its notices as they were. An accepted one puts the docket before it on the undo list, and an undo either restores the last one there or changes nothing.
+- Only a deadline can be done. No change makes, alters or drops a mark but marking or reopening that very deadline, or removing it. A new entry is never done, even if it's a copy of one that is.
+- No form marks or reopens a deadline but its own `f` form, which refuses a day after today. If that form is saved as it was opened, a done deadline's mark stays the same.
+- A change that's refused leaves the open docket and its notices as they were. Undoing the latest change puts the docket back exactly as it was, or else changes nothing. Going further back is only tested.
 - A new deadline that's today or past is added with a warning. Its words, and that no other entry gets one, are only tested.
-- A copy adds the new event and each of the original's deadlines exactly once, and nothing else. Each has its original's name, and hangs under the copy of its original's parent. It's counted by its original's rule, or keeps the ordered date if there's none. They're entered in the outline's order. That the outline then lists them in that order, at its end, is only tested.
+- A copy adds the new event and each of the original's deadlines exactly once, and nothing else. Each has its original's name, and hangs under the copy of its original's parent. It's counted by its original's rule, or keeps the ordered date if there's none. That the copies are in the same order as the originals, at the end of the outline, is only tested.
 - A copy leaves every entry, date and mark that was there as it was, and issues no notice. It comes with a warning if a new deadline is today or past, or kept an order. The warning's words and numbers, and that there's none otherwise, are only tested.
-- The open docket takes a change only after the call that writes its file has succeeded. An entry's row in the file gives back its title, parent, rule, entered date and mark.
+- A change takes effect only after its save has succeeded. The record that's made of an entry for saving keeps its name, parent, rule, entered date and mark. That the whole docket comes back after a restart is only tested.
 
 **Notices**
-- Every change or undo that alters a date, removes an entry, or closes the day of an event or an order is saved together with its notice, and leaves the earlier notices alone. Adding an entry alters no other date. Every save goes through the one function that this is proved of.
+- Every change or undo that alters a date, removes an entry, or closes the day of an event or an order is saved together with its notice, and leaves the earlier notices alone. Adding an entry alters no other date. That a notice is also issued when no date changes, but an order is held or an undo puts entries back, is only tested.
 - A notice lists each entry whose date changed once, under the right heading. An event or an ordered date is listed once under NOW ON A CLOSED DAY exactly when it stayed put while its day went from open to closed. Any other ordered date is under HELD BY ORDER exactly when it stayed put while its trigger was swapped for another, moved, or gained or lost its date. Nothing else is listed but entries that were removed or put back.
 - A done deadline that would be under any of those headings but REMOVED or ADDED is under ALREADY DONE instead, and nothing else is.
 - A new holiday, or closing a day of the week, leaves an event or an order on that day where it is.
 - The sections are in order, with the newly earlier dates that aren't done first, and each has its soonest date first. ALREADY DONE is last, and ends with its undated ones.
-- A notice's lines are those entries and their headings. An entry whose date changed is shown with its real new and old dates. A listed deadline that's today or past, and isn't done, has that warning.
-- The warnings that are chosen for a done deadline are just its cautions, after "This was done late." if its date is before the day done. Putting them in the notice is only tested.
-- Printing creates a file only by the library's call that refuses a name that's taken. Nothing but a save of the docket replaces or removes a file.
+- An entry whose date changed is listed with its real new and old dates. A listed deadline that's today or past has a warning, unless it's done or removed.
+- A done deadline's warnings start with "This was done late." if it was due before the day done. That they reach the notice is only tested.
+- Printing never replaces or removes a file. Only saving the docket does that.
 
 **Explanations**
 - The days that explain a counted date start at its trigger's date and skip none, and the explanation ends on the date itself. Each numbered day is that day of the count, and only a closed day is skipped or rolled off.
 
 **The Due list**
-- It has each deadline that isn't done and each event that isn't past exactly once, and nothing else. Each row has the outline's date and is in the right section, and the rows are in date order with the undated ones last. Drawing and printing that list are only tested.
-- If a deadline that isn't done is today or past, there's an alert for the start. Its numbers, that it's shown, and that there's none otherwise are only tested.
+- It has each deadline that isn't done and each event that isn't past exactly once, and nothing else. Each row has the outline's date and is in the right section, and the rows are in date order with the undated ones last.
+- If a deadline that isn't done is today or past, the program has an alert to show when it starts. Its numbers, that it's shown, and that there's none otherwise are only tested.
 
 ## What's only tested
 - The order of ties on the Due list, which is compared with a plain version, and the page's selection, keys, `!` and cautions. That it follows changes and the date, and that a long name can be read whole.
