@@ -19,6 +19,9 @@ pub const end = "\x1b[F"
 pub const escape = "\x1b"
 pub const clear = "\x15"
 
+// What a terminal sends when this text is pasted.
+pub fn pasted(text: Str) -> Text { "\x1b[200~{text}\x1b[201~" }
+
 pub data Clerk { app: App, session: ui.Session }
 
 pub fn Clerk.new(docket: Docket) -> Clerk {

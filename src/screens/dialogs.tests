@@ -1,6 +1,7 @@
 import system { FakeDisk }
 import /src/briefing
-import /src/clerk { Clerk, clear, down, escape, saved_docket }
+import /src/clerk { Clerk, clear, down, escape, pasted, saved_docket }
+import /src/matters
 import /src/plan { Entry }
 import /src/samples { brief, done_on, exhibits, hearing, lawsuit, on, service }
 
@@ -50,6 +51,31 @@ test "an order with no rule can be renamed, and can't be lifted" {
   expect saved_docket().entry(id) == renamed
   expect clerk.press("d{clear}\r").contains("A deadline needs a rule, or a date fixed by order.")
   expect saved_docket().entry(id) == renamed
+}
+
+test "a date that's typed or pasted at the list of rules is the deadline's order" {
+  var clerk = Clerk.with_matters()
+  date = each("2027-02-19", pasted("2027-02-19"), "\t2027-02-19")
+  expect clerk.press_on(matters.hearing, "aExhibits\t{date}\r")
+    .contains("└ Exhibits Fri 2027-02-19 FIXED BY ORDER")
+}
+
+test "what's typed at the list of rules of a saved deadline is refused, or else is its order" {
+  var clerk = Clerk.with_matters()
+  expect clerk.press_on(matters.opposition, "\r\tLead\r").contains("That isn't a date.")
+  _ = clerk.press(escape)
+  expect saved_docket().plan == matters.matters().plan
+
+  _ = clerk.press("\r\t2027-01-12\r")
+  expect saved_docket().entry(matters.opposition).timing
+    == :deadline(matters.served, :ordered(on("2027-01-12"), samples.response_rule))
+  expect clerk.notice() == [
+    "NOW LATER",
+    "Tue 2027-01-12 Opposition (Served)",
+    "was Thu 2027-01-07, so 5 days later",
+    "Fri 2027-01-22 Reply (Served)",
+    "was Mon 2027-01-18, so 4 days later",
+  ]
 }
 
 test "a mistake is explained, and what was typed is kept until Esc" {
