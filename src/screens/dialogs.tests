@@ -1,6 +1,6 @@
 import system { FakeDisk }
 import /src/briefing
-import /src/clerk { Clerk, clear, down, escape, pasted, saved_docket }
+import /src/clerk { Clerk, clear, down, end, escape, home, pasted, right, saved_docket, up }
 import /src/matters
 import /src/plan { Entry }
 import /src/samples { brief, done_on, exhibits, hearing, lawsuit, on, service }
@@ -76,6 +76,42 @@ test "what's typed at the list of rules of a saved deadline is refused, or else 
     "Fri 2027-01-22 Reply (Served)",
     "was Mon 2027-01-18, so 4 days later",
   ]
+}
+
+// The keys that go between a form's fields, or within one.
+table Motion | typed: Str {
+  next_field | "\t"
+  last_field | "\x1b[Z"
+  up         | up
+  down       | down
+  right      | right
+  home       | home
+  end        | end
+}
+
+fn typed(motions: [Motion]) -> Text { motions.first_items(6).map(motion => motion.typed).join("") }
+
+test "wherever a date is typed in one of a deadline's forms, it's saved or refused" (
+  before: List<Motion>,
+  after: List<Motion>,
+) {
+  set_time_limit(120s)
+  date = "2027-01-05"
+  var clerk = Clerk.with_matters()
+  _ = clerk.press_on(each(matters.opposition, matters.brief), each("aTask", "\r", "d", "f{clear}"))
+  _ = clerk.press(typed(before) + each(date, pasted(date)) + typed(after))
+  is_marking = clerk.app.form is some(:mark(_))
+  expect clerk.press("").contains(date)
+
+  _ = clerk.press("\r")
+  if clerk.app.form is not none {
+    expect clerk.app.status is :refused(_) and saved_docket().plan == matters.matters().plan
+  } else {
+    id = clerk.app.selected_entry() else panic("it was just saved")
+    entry = saved_docket().entry(id)
+    day = if is_marking { saved_docket().mark(id)?.day } else { entry.ordered_day() }
+    expect day == on(date) or entry.title.contains(date)
+  }
 }
 
 test "a mistake is explained, and what was typed is kept until Esc" {
