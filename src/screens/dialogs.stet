@@ -9,6 +9,7 @@ import ./styles
 
 const width: ui.Length = :at_most(72)
 const label_width = 16
+const line_breaks = ascii_set("\r\n")
 
 pub fn show(edit app: App) {
   if app.form is none { return }
@@ -60,6 +61,7 @@ fn deadline_fields(edit form: DeadlineForm, plan: Plan) -> Bool {
   labeled("Rule", () => form.rule_row = rule_choice(plan, form.rule_row))
   hint(plan.rules.values().get(form.rule_row).map(named => named.rule.text()) else "")
   on_date = date_field("Fixed by order", edit form.ordered, "Leave it blank to count by the rule.")
+  catch_stray_text(edit form.ordered)
   on_title or on_date
 }
 
@@ -79,6 +81,7 @@ fn mark_fields(edit form: MarkForm) -> Bool {
     (Origin.day_done, "the day done"),
   ])
   hint("Left and Right choose.")
+  catch_stray_text(edit form.date)
   on_date
 }
 
@@ -143,4 +146,19 @@ fn date_field(title: Str, edit value: Text, if_blank: Str) -> Bool {
 
   hint(reading)
   is_entered
+}
+
+// A list or a choice has no use for text, so what's typed or pasted there goes on to the date. The
+// focus only moves in time for the next key, so this one is added here, on one line.
+fn catch_stray_text(edit date: Text) {
+  ui.on_event(event => {
+    match event {
+      :key(:char(typed), :plain) => date.push_char(typed)
+      :paste(text) => date.add(text.split_in(line_breaks).filter(line => line != "").join(" "))
+      else => return false
+    }
+
+    ui.focus("date")
+    true
+  })
 }

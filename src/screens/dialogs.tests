@@ -78,6 +78,17 @@ test "what's typed at the list of rules of a saved deadline is refused, or else 
   ]
 }
 
+test "text at a list or a choice does what it would after another Tab" {
+  text = each(" +7", "-2", "é j", pasted("2027-01-05\r\n"), pasted("2027-01-05\r+1"), "2{clear}3")
+  (id, form) = each((matters.hearing, "aTask"), (matters.brief, "\r"), (matters.brief, "f"))
+  var clerk = Clerk.with_matters()
+  screen = clerk.press_on(id, "{form}\t\t{text}")
+  after_tab = clerk.app.form
+  _ = clerk.press(escape)
+  expect clerk.press("{form}\t{text}") == screen and clerk.app.form == after_tab
+  expect clerk.session.focused_name() == "date"
+}
+
 // The keys that go between a form's fields, or within one.
 table Motion | typed: Str {
   next_field | "\t"
