@@ -7,6 +7,11 @@ import /src/samples { brief, done_on, exhibits, hearing, lawsuit, on, service }
 
 with Fs, Disk, FileInfo, FileControl = FakeDisk.new()
 
+// The selected entry, as it was saved.
+fn selected(clerk: Clerk) -> Entry {
+  saved_docket().entry(clerk.app.selected_entry() else panic("the docket is empty"))
+}
+
 test "an event is added, and a deadline under it" {
   var clerk = Clerk(lawsuit())
   expect clerk.press("eMediation\t2027-07-01").contains("Thu 2027-07-01")
@@ -58,6 +63,44 @@ test "a date that's typed or pasted at the list of rules is the deadline's order
   date = each("2027-02-19", pasted("2027-02-19"), "\t2027-02-19")
   expect clerk.press_on(matters.hearing, "aExhibits\t{date}\r")
     .contains("└ Exhibits Fri 2027-02-19 FIXED BY ORDER")
+}
+
+test "a new order has no rule unless one is picked, so its copy keeps the date and is warned of" {
+  var clerk = Clerk.with_matters()
+  date = each("\t2027-02-19", "2027-02-19", pasted("2027-02-19"))
+  _ = clerk.press_on(matters.hearing, "aExhibits\t{date}\r")
+  expect selected(clerk).timing == :deadline(matters.hearing, :ordered(on("2027-02-19"), none))
+  expect status_line(clerk.press_on(matters.hearing, "cLee hearing\t2027-03-04\r"))
+    == `! 2 still fixed by order. Copied "Hearing" as "Lee hearing".`
+  expect matters.rows(saved_docket()).last() == "  Exhibits Fri 2027-02-19 by order"
+}
+
+test "a new deadline starts with no rule, which is listed first, and is refused until it has one" {
+  var clerk = Clerk.with_matters()
+  screen = clerk.press_on(matters.hearing, "aExhibits\r")
+  expect screen.contains("A deadline needs a rule, or a date fixed by order.")
+  expect saved_docket().plan == matters.matters().plan
+  top = screen.lines().find_where(line => line.contains("(*) No rule, only an order"))
+    else panic("no rule isn't chosen")
+  expect screen.lines()[top + 1].contains("( ) Response")
+  expect screen.lines()[top + 2].contains("( ) Lead")
+  expect clerk.press("\t{down}{down}\r").contains("└ Exhibits Thu 2027-01-14 5 working days before")
+}
+
+test "the arrows pick a rule for an order, which counts it once the order is lifted" {
+  var clerk = Clerk.with_matters()
+  _ = clerk.press_on(matters.hearing, "aExhibits\t{down}2027-02-19\r")
+  expect selected(clerk).timing
+    == :deadline(matters.hearing, :ordered(on("2027-02-19"), samples.response_rule))
+  expect clerk.press("d{clear}\r\r").contains("└ Exhibits Mon 2027-02-01 10 calendar days after")
+}
+
+test "an order that's saved untouched keeps its rule, or its lack of one" {
+  var clerk = Clerk.with_matters()
+  (id, rule) = each((matters.brief, "Lead"), (matters.transcript, "No rule"))
+  expect clerk.press_on(id, "\r").contains("(*) {rule}")
+  _ = clerk.press("\r")
+  expect saved_docket().plan == matters.matters().plan and clerk.app.form is none
 }
 
 test "what's typed at the list of rules of a saved deadline is refused, or else is its order" {
