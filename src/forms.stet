@@ -171,6 +171,25 @@ pub proof fn an_untouched_form_keeps_the_timing(plan: Plan, id: EntryId, today: 
   }
 }
 
+// Whatever name and date are typed for a new deadline, it gets no rule unless one is picked. So
+// it's fixed by order on that date, or else it's refused.
+pub proof fn a_new_deadline_has_no_rule_until_one_is_picked(
+  plan: Plan,
+  parent: EntryId,
+  title: Text,
+  ordered: Text,
+  today: Day,
+) {
+  claim new_deadline(plan, parent) is :deadline(opened) and {
+    form: Form = :deadline(DeadlineForm { ..opened, title, ordered })
+    if form.change(plan, today) returns change {
+      change is :put_entry(_, entry)
+        and days.parse(ordered) is some(day)
+        and entry.timing == :deadline(parent, :ordered(day, none))
+    }
+  }
+}
+
 // Saving a done deadline's form as it was opened keeps its mark.
 pub proof fn an_untouched_form_keeps_the_mark(plan: Plan, id: EntryId, today: Day) {
   require plan.marks.has(id)
