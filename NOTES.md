@@ -17,10 +17,11 @@
 11. A deadline is done only if I marked that very deadline, and its mark stays until I change it.
 12. A copy of an event has each of the original's deadlines exactly once, nested and listed in the same way.
 13. Copying changes nothing that was already in the docket.
-14. A date that I type in a deadline's form is saved or refused, never dropped.
+14. A deadline has only a rule that I picked, and a date that I type in its form is saved or refused, never dropped.
 
 ## Other rules
 - An event is always at the top of the outline, and can't be moved. A deadline needs a rule, an order or both.
+- A deadline's list of rules begins with "No rule, only an order". A new deadline's form starts on that, however many rules there are, and a saved one's starts on its own rule.
 - Text that's typed or pasted at a deadline's list of rules goes on the end of "Fixed by order", which takes the focus. In the `f` form, text at the choice goes to "Done on" in the same way.
 - Deadlines under one parent are listed in the order that they were first entered, even after a move.
 - A deadline counts from its parent's final date, after any roll or order. If the parent's dependents count from the day done, that day is the trigger's date for counts, cautions and held orders, whatever becomes of the parent's due date. Their explanation starts at that day, and says that it's the day done.

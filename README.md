@@ -10,7 +10,7 @@ The docket is kept in that folder, which is made if it's new. Each change is sav
 ## Try it
 1. Press `2` and `a` to add a rule. Type `Response`, Tab, `10`, Enter.
 2. Press `1` and `e` to add an event. Type `Hearing`, Tab, `2027-06-03`, Enter.
-3. Press `a` to hang a deadline under it. Type `Reply`, Enter.
+3. Press `a` to hang a deadline under it. Type `Reply`, Tab, Down to pick Response, Enter.
 4. Press `w` to see why it's due on Monday the 14th, and then Enter.
 5. Press `e` and type `Service`, Tab, `2027-05-03`, Enter.
 6. Press Up to select Reply, `m` to pick it up, Down twice to reach Service, and Enter.

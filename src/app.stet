@@ -98,7 +98,7 @@ pub fn App.open_form(edit self, take form: Form, starts_at_date: Bool = false) {
 // A form that's refused stays open, so that nothing has to be typed again.
 pub fn App.submit_form(edit self) {
   form = @form else return
-  @make(form.change(@docket().plan, @today)) catch refusal {
+  @make(form.change(@today)) catch refusal {
     @status = :refused(refusal.reason)
     return
   }

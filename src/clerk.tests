@@ -19,6 +19,9 @@ pub const end = "\x1b[F"
 pub const escape = "\x1b"
 pub const clear = "\x15"
 
+// Goes from a new deadline's name to the list of rules, and picks the first.
+pub const first_rule = "\t{down}"
+
 // What a terminal sends when this text is pasted.
 pub fn pasted(text: Str) -> Text { "\x1b[200~{text}\x1b[201~" }
 

@@ -14,12 +14,11 @@ pub data EventForm { id: EntryId, title: Text = "", date: Text = "" }
 
 pub data CopyForm { original: EntryId, title: Text = "", date: Text = "" }
 
-// `rule_row` is a position among the plan's rules. The row after the last is for no rule.
 pub data DeadlineForm {
   id: EntryId,
   parent: EntryId,
   title: Text = "",
-  rule_row: Size = 0,
+  rule: RuleId? = none,
   ordered: Text = "",
 }
 
@@ -58,7 +57,7 @@ pub fn edit_entry(plan: Plan, id: EntryId) -> Form {
       id,
       parent,
       title: entry.title,
-      rule_row: plan.rules.keys().find_where(rule => entry.rule() == rule) else plan.rules.size,
+      rule: entry.rule(),
       ordered: typed(entry.ordered_day()),
     })
   }
@@ -87,13 +86,24 @@ fn typed(date: Day?) -> Text {
   if date is some(day) { days.plain(day) } else { "" }
 }
 
-pub fn Form.change(self, plan: Plan, today: Day) -> Change {
+pub fn Form.change(self, today: Day) -> Change {
   // Only a deadline's own form for it marks or reopens it, and nothing is done in the future.
   claim if succeeds and result is :put_mark(id, _) | :remove_mark(id) {
     self is :mark(form) and form.id == id
   }
 
   claim if succeeds and result is :put_mark(_, mark) { mark.day <= today }
+
+  // A deadline gets just the rule that's picked, and what's in its date field is never dropped.
+  claim if succeeds and self is :deadline(form) {
+    result is :put_entry(_, entry)
+      and entry.rule() == form.rule
+      and if entry.ordered_day() is some(day) {
+        days.parse(form.ordered) == some(day)
+      } else {
+        form.ordered.is_blank()
+      }
+  }
 
   match self {
     :event(form) => :put_entry(form.id, Entry {
@@ -107,7 +117,7 @@ pub fn Form.change(self, plan: Plan, today: Day) -> Change {
     })
     :deadline(form) => {
       title = required_name(form.title)
-      basis = basis_of(plan.rules.keys().get(form.rule_row), optional_date(form.ordered))
+      basis = basis_of(form.rule, optional_date(form.ordered))
       :put_entry(form.id, Entry { title, timing: :deadline(form.parent, basis) })
     }
     :mark(form) => {
@@ -158,9 +168,8 @@ fn required_date(text: Str) -> Day {
 // rule and its order.
 pub proof fn an_untouched_form_keeps_the_timing(plan: Plan, id: EntryId, today: Day) {
   require plan.entries.has(id)
-  require if plan.entries[id].rule() is some(rule) { plan.rules.has(rule) }
 
-  claim if edit_entry(plan, id).change(plan, today) returns change {
+  claim if edit_entry(plan, id).change(today) returns change {
     change is :put_entry(put, entry) and put == id and entry.timing == plan.entries[id].timing
   }
 
@@ -182,7 +191,7 @@ pub proof fn a_new_deadline_has_no_rule_until_one_is_picked(
 ) {
   claim new_deadline(plan, parent) is :deadline(opened) and {
     form: Form = :deadline(DeadlineForm { ..opened, title, ordered })
-    if form.change(plan, today) returns change {
+    if form.change(today) returns change {
       change is :put_entry(_, entry)
         and days.parse(ordered) is some(day)
         and entry.timing == :deadline(parent, :ordered(day, none))
@@ -194,7 +203,7 @@ pub proof fn a_new_deadline_has_no_rule_until_one_is_picked(
 pub proof fn an_untouched_form_keeps_the_mark(plan: Plan, id: EntryId, today: Day) {
   require plan.marks.has(id)
 
-  claim if edit_mark(plan, id, today).change(plan, today) returns change {
+  claim if edit_mark(plan, id, today).change(today) returns change {
     change == :put_mark(id, plan.marks[id])
   }
 

@@ -4,7 +4,7 @@ import server/scenarios {
   HostProcess, becomes_true, move_clock, read_file, run_command, start_command, write_file,
 }
 import ./briefing
-import ./clerk { clear, down, home }
+import ./clerk { clear, down, home, up }
 import ./records { Records }
 import ./samples { lawsuit, motion }
 
@@ -38,6 +38,28 @@ test "a new folder starts empty, and q quits" with scenarios {
     press(program, "", "no events yet")
     program.type_text("q")
     expect program.wait_for_exit(1s) == 0
+  })
+}
+
+test "README.md's walk-through runs as shown" with scenarios {
+  with_lawsuit(() => {
+    program = start("my-docket")
+    press(program, "2aResponse\t10\r", "10 calendar days after")
+    press(program, "1eHearing\t2027-06-03\r", `Added "Hearing".`)
+    press(program, "aReply\t{down}\r", `Added "Reply".`)
+    press(program, "w", `Why "Reply" is Mon 2027-06-14`)
+    press(program, "\reService\t2027-05-03\r", `Added "Service".`)
+    press(program, "{up}m{down}{down}\rp", "Printed to my-docket/notice-1.txt")
+    expect read_file("my-docket/notice-1.txt") == """
+      Change notice 1, Mon 2027-03-01
+      Moved "Reply" under "Service".
+
+      NEWLY EARLIER
+        Thu 2027-05-13  Reply (Service)
+                        was Mon 2027-06-14, so 32 days earlier
+                        ! No holidays are entered for 2027.
+
+      """
   })
 }
 

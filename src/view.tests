@@ -114,7 +114,8 @@ table Keys    | typed: Str {
   event       | "eEvent\t2027-05-14\r"
   start_copy  | "c"
   copy_event  | "cCopy\t2027-05-03\r"
-  add         | "aTask\r"
+  add         | "aTask\t\x1b[B\r"
+  add_order   | "aOrder\t2027-05-17\r"
   add_holiday | "3aStorm\t2027-05-13\r"
   add_rule    | "2aShort\t3\r"
   date        | "d"

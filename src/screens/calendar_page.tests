@@ -83,7 +83,7 @@ test "a holiday on the day of a hearing and an order issues a notice, and so doe
 
 test "an order whose day closes while its trigger moves is listed once, ahead of the later dates" {
   var clerk = Clerk.with_motion()
-  _ = clerk.press("{down}aSurreply\t{down}\t2027-06-14\r3aStorm\t2027-06-14\r")
+  _ = clerk.press("{down}aSurreply\t\t2027-06-14\r3aStorm\t2027-06-14\r")
   expect clerk.notice_lines() == [
     [
       "NOW ON A CLOSED DAY",

@@ -4,7 +4,7 @@ import /src/app { App }
 import /src/counting { Unit, Way }
 import /src/days
 import /src/forms { DeadlineForm, HolidayForm, MarkForm, RuleForm }
-import /src/plan { Origin, Plan }
+import /src/plan { Origin, Plan, RuleId }
 import ./styles
 
 const width: ui.Length = :at_most(72)
@@ -58,20 +58,24 @@ fn event_fields(edit title: Text, edit date: Text) -> Bool {
 
 fn deadline_fields(edit form: DeadlineForm, plan: Plan) -> Bool {
   on_title = text_field("title", "Name", edit form.title, "Reply brief")
-  labeled("Rule", () => form.rule_row = rule_choice(plan, form.rule_row))
-  hint(plan.rules.values().get(form.rule_row).map(named => named.rule.text()) else "")
+  labeled("Rule", () => form.rule = rule_choice(plan, form.rule))
+  hint(form.rule.map(id => plan.rules[id].rule.text()) else "")
   on_date = date_field("Fixed by order", edit form.ordered, "Leave it blank to count by the rule.")
   catch_stray_text(edit form.ordered)
   on_title or on_date
 }
 
-fn rule_choice(plan: Plan, selected: Size) -> Size {
-  rules = plan.rules.values()
-  ui.list("rule", rules.size + 1, selected, height: :fixed(min(rules.size + 1, 8)), row => {
+fn rule_choice(plan: Plan, picked: RuleId?) -> RuleId? {
+  var options: List<RuleId?> = [none]
+  for id, _ in plan.rules { options.push(id) }
+  selected = options.find(picked) else panic("no rule is removed while a form is open")
+  chosen = ui.list("rule", options.size, selected, height: :fixed(min(options.size, 8)), row => {
     mark = if row == selected { "(*)" } else { "( )" }
-    named = rules.get(row) else return ui.label("{mark} No rule, only an order")
-    ui.label("{mark} {named.name}")
+    id = options[row] else return ui.label("{mark} No rule, only an order")
+    ui.label("{mark} {plan.rules[id].name}")
   })
+
+  options[chosen]
 }
 
 fn mark_fields(edit form: MarkForm) -> Bool {

@@ -1,9 +1,14 @@
 import system { FakeDisk }
 import /src/briefing
-import /src/clerk { Clerk, clear, down, end, escape, home, pasted, right, saved_docket, up }
+import /src/clerk {
+  Clerk, clear, down, end, escape, first_rule, home, pasted, right, saved_docket, up,
+}
+import /src/docket { Docket }
 import /src/matters
-import /src/plan { Entry }
-import /src/samples { brief, done_on, exhibits, hearing, lawsuit, on, service }
+import /src/plan { Entry, NamedRule, Plan, RuleId }
+import /src/samples {
+  brief, done_on, event, exhibits, hearing, lawsuit, on, service, ten_days_after,
+}
 
 with Fs, Disk, FileInfo, FileControl = FakeDisk.new()
 
@@ -15,7 +20,7 @@ fn selected(clerk: Clerk) -> Entry {
 test "an event is added, and a deadline under it" {
   var clerk = Clerk(lawsuit())
   expect clerk.press("eMediation\t2027-07-01").contains("Thu 2027-07-01")
-  expect clerk.press("\raStatement\t{down}\r")
+  expect clerk.press("\raStatement\t{down}{down}\r")
     .contains("└ Statement Thu 2027-06-24 5 working days before")
 }
 
@@ -46,7 +51,7 @@ test "opening an entry and saving it changes nothing" {
 
 test "an order with no rule can be renamed, and can't be lifted" {
   var clerk = Clerk(lawsuit())
-  _ = clerk.press("aStay\t{down}{down}\t2027-05-29\r\r lifted\r")
+  _ = clerk.press("aStay\t\t2027-05-29\r\r lifted\r")
   id = clerk.app.selected_entry() else panic("it was just added")
   renamed = Entry {
     title: "Stay lifted",
@@ -93,6 +98,22 @@ test "the arrows pick a rule for an order, which counts it once the order is lif
   expect selected(clerk).timing
     == :deadline(matters.hearing, :ordered(on("2027-02-19"), samples.response_rule))
   expect clerk.press("d{clear}\r\r").contains("└ Exhibits Mon 2027-02-01 10 calendar days after")
+}
+
+test "however many rules there are, a new form starts on none, and an old one on its own" {
+  var plan = Plan { entries: Map.of_pairs([(hearing, event("Hearing", on("2027-06-03")))]) }
+  count = each(0, 1, 7, 8, 14)
+  for number in 1..=count {
+    plan.rules[RuleId(100 - number)] = NamedRule { name: "No. {number}", rule: ten_days_after }
+  }
+
+  var clerk = Clerk(Docket.new(plan))
+  expect clerk.press("aTask\r").contains("(*) No rule") and saved_docket().plan == plan
+  _ = clerk.press("\t{end}2027-06-04\r")
+  expect selected(clerk).rule() == plan.rules.keys().last()
+  expect clerk.press("\r").contains(if count == 0 { "(*) No rule" } else { "(*) No. {count}" })
+  _ = clerk.press(escape)
+  expect clerk.press("a").contains("(*) No rule")
 }
 
 test "an order that's saved untouched keeps its rule, or its lack of one" {
@@ -172,7 +193,7 @@ test "a mistake is explained, and what was typed is kept until Esc" {
   (keys, reason) = each(
     ("e \t2027-07-01", "It needs a name."),
     ("eMediation\t2027-06-31", "That isn't a date."),
-    ("aSurreply\t{down}{down}", "A deadline needs a rule, or a date fixed by order."),
+    ("aSurreply\t{down}{up}", "A deadline needs a rule, or a date fixed by order."),
     ("d{clear}9999-12-30", "would fall outside the years"),
   )
   var clerk = Clerk(lawsuit())
@@ -193,7 +214,7 @@ test "a new deadline that's today or past is added with a warning, and its event
   )
   var clerk = Clerk.with_motion()
   expect status_line(clerk.press("eService\t{served}\r")) == `Added "Service".`
-  expect status_line(clerk.press("aAnswer\r")) == message
+  expect status_line(clerk.press("aAnswer{first_rule}\r")) == message
   expect saved_docket().date(clerk.app.selected_entry() else panic("it was just added")) == on(due)
   expect clerk.app.notices().is_empty()
 }
@@ -206,13 +227,13 @@ test "a new order is warned of by its own date, and an undated deadline isn't" {
     ("", `Added "Answer".`),
   )
   var clerk = Clerk.with_motion()
-  expect status_line(clerk.press("eTrial\raAnswer\t\t{ordered}\r")) == message
+  expect status_line(clerk.press("eTrial\raAnswer{first_rule}\t{ordered}\r")) == message
   expect clerk.app.notices().is_empty()
 }
 
 test "the warning about a new deadline isn't repeated when it's renamed or undone" {
   var clerk = Clerk.with_motion()
-  _ = clerk.press("aAnswer\t\t2027-01-06\r")
+  _ = clerk.press("aAnswer{first_rule}\t2027-01-06\r")
   expect status_line(clerk.press("\r again\r")) == `Edited "Answer again".`
   expect clerk.press("uu").contains(`Undid this change: Added "Answer".`)
 }

@@ -1,7 +1,7 @@
 import io
 import system { FakeDisk }
 import /src/briefing { brief, exhibits, hearing, opposition, served, transcript }
-import /src/clerk { Clerk, clear, down, end, escape, home, right, run_together, up }
+import /src/clerk { Clerk, clear, down, end, escape, first_rule, home, right, run_together, up }
 import /src/plan { Entry }
 import /src/samples { crowded_lawsuit, event, long_name, on }
 
@@ -86,7 +86,7 @@ test "an undated deadline that's done leaves, and its new dependent is listed an
   expect not listed(clerk.press("5{end}f\t{right}\r")).has("UNDATED Exhibits (Trial)")
   expect clerk.selection() == "UNDATED Trial"
   expect clerk.press_on(exhibits, "").contains("Exhibits UNDATED DONE 2027-01-07")
-  expect listed(clerk.press("aObjections\r{home}5"))[5..7]
+  expect listed(clerk.press("aObjections{first_rule}\r{home}5"))[5..7]
     == ["Mon 2027-01-18 Reply (Served)", "Mon 2027-01-18 Objections (Trial)"]
   _ = clerk.press("{home}{down.repeat(3)}\r")
   expect clerk.app.page is :outline and clerk.app.form is none

@@ -1,7 +1,7 @@
 import io
 import system { FakeDisk }
 import /src/briefing
-import /src/clerk { Clerk, clear, down, end, home, right, run_together, up }
+import /src/clerk { Clerk, clear, down, end, first_rule, home, right, run_together, up }
 import /src/folder { Folder }
 import /src/samples { crowded_lawsuit, lawsuit, long_name, opposition, other_opposition }
 
@@ -17,7 +17,7 @@ test "a change that affects dates shows its notice at once" {
 
 test "entering something new, or renaming it, needs no notice" {
   var clerk = Clerk(lawsuit())
-  expect clerk.press("aMotion\r\r to dismiss\r4").contains("There are no notices yet.")
+  expect clerk.press("aMotion{first_rule}\r\r to dismiss\r4").contains("There are no notices yet.")
 }
 
 test "an older notice can be read again and printed" {
@@ -58,7 +58,7 @@ test "it says so if a notice can't be printed" {
 
 test "long names wrap in the column of names, and are printed on one line" {
   var clerk = Clerk.with_motion()
-  _ = clerk.press("a{opposition}\r{home}a{other_opposition}\r{home}")
+  _ = clerk.press("a{opposition}{first_rule}\r{home}a{other_opposition}{first_rule}\r{home}")
   rows = clerk.press_exactly("d{clear}2027-05-27\rp")
     .lines()
     .map(row => row.replace("│", "").trim_end() + "")
@@ -100,7 +100,7 @@ test "in a notice or a preview, each line of a long name or warning starts in th
   piece = each("motion to strike ", "x", "two  spaces.  ", "répliqué ", "答辩")
   (name, holiday) = (long_name("N", piece), long_name("C", piece))
   var clerk = Clerk.with_motion()
-  _ = clerk.press("a{name}\r")
+  _ = clerk.press("a{name}{first_rule}\r")
   (keys, text) = each(
     ("x", "{name} (Hearing)"),
     ("m{down}", "{name} (Hearing)"),
@@ -112,7 +112,8 @@ test "in a notice or a preview, each line of a long name or warning starts in th
 
 test "a name that's taller than its preview can be scrolled through" {
   var clerk = Clerk.with_motion()
-  var seen = clerk.press("a{"word ".repeat(120)}middle {"word ".repeat(120)}last\rm{down}\t")
+  var seen =
+    clerk.press("a{"word ".repeat(120)}middle {"word ".repeat(120)}last{first_rule}\rm{down}\t")
   for _ in 0..20 { seen.add(clerk.press(down)) }
   expect seen.contains("middle") and seen.contains("last (Hearing)")
 }
@@ -183,7 +184,7 @@ test "dependents move to count from the day done, and back when it's reopened" {
 
 test "the day done is the trigger's date for an order too, and outlasts the due date" {
   var clerk = Clerk.with_briefing()
-  _ = clerk.press_on(briefing.opposition, "aSurreply\t{down}\t2027-02-01\r")
+  _ = clerk.press_on(briefing.opposition, "aSurreply\t\t2027-02-01\r")
   _ = clerk.press_on(briefing.opposition, "f{clear}2027-01-02\t{right}\r")
   expect clerk.notice() == [
     "NEWLY EARLIER",

@@ -1,7 +1,7 @@
 import system { FakeDisk }
 import /src/briefing
 import /src/cautions
-import /src/clerk { Clerk, clear, down, end, home, run_together, up }
+import /src/clerk { Clerk, clear, down, end, first_rule, home, run_together, up }
 import /src/counting { Rule }
 import /src/plan { Entry, NamedRule }
 import /src/samples {
@@ -34,7 +34,7 @@ test "the help has c on an event and m on a deadline, in one line" {
 
 test "selecting either of two names that are cut alike shows it whole" {
   var clerk = Clerk.with_motion()
-  second = clerk.press("a{opposition}\r{home}a{other_opposition}\r")
+  second = clerk.press("a{opposition}{first_rule}\r{home}a{other_opposition}{first_rule}\r")
   expect second.count("Plaintiff's opposition to defend…") == 2
   expect second.contains(other_opposition) and not second.contains(opposition)
   first = clerk.press(up)
@@ -106,7 +106,7 @@ test "a name of 150 characters is shown whole at 80 by 24, with its row, its cau
 
 test "a name that fills the screen leaves its row and its rule in view" {
   var clerk = Clerk.with_motion()
-  screen = clerk.press("a{"word ".repeat(500)}\r")
+  screen = clerk.press("a{"word ".repeat(500)}{first_rule}\r")
   expect screen.contains("└ word word") and screen.contains("A closed day rolls later.")
-  expect clerk.press("aAnswer\r").contains("└ Answer Thu 2027-06-24")
+  expect clerk.press("aAnswer{first_rule}\r").contains("└ Answer Thu 2027-06-24")
 }
