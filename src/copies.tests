@@ -2,7 +2,7 @@ import system { FakeDisk }
 import ./app { App }
 import ./briefing
 import ./changes { apply }
-import ./clerk { Clerk, down, escape, saved_docket }
+import ./clerk { Clerk, down, escape, message, saved_docket }
 import ./folder { Folder }
 import ./matters { brief, errata, hearing, matters, opposition, reply, rows, served, transcript }
 import ./random_changes { Step }
@@ -109,8 +109,6 @@ test "after any changes, a copy of any event is what typing it again gives" (
 }
 
 // The tests below copy by the keys.
-
-fn message(screen: Str) -> Text { screen.lines()[22] }
 
 test "c opens a blank form that names the original" {
   var clerk = Clerk.with_matters()

@@ -5,6 +5,7 @@ import server/scenarios {
 }
 import ./briefing
 import ./clerk { clear, down, home, up }
+import ./matters { matters }
 import ./records { Records }
 import ./samples { lawsuit, motion }
 
@@ -100,6 +101,18 @@ test "a window that's left open shows the new day before any key is pressed" wit
     program = start("firm")
     move_clock(24h)
     press(program, "", "Today is Tue 2027-03-02")
+  })
+}
+
+test "a window that's left open past midnight says what's overdue by the new day" with scenarios {
+  saved = Records { docket: matters() }.encode()
+  scenarios.run(main, autostart: false, files: [("firm/docket.json", saved)], () => {
+    move_clock(-53 * 24h)
+    program = start("firm")
+    press(program, "", "! 0 overdue, 1 due today. Press 5.")
+    move_clock(24h)
+    press(program, "", "Today is Fri 2027-01-08")
+    expect screen(program).contains("! 1 overdue, 0 due today. Press 5.")
   })
 }
 

@@ -2,7 +2,7 @@ import io
 import system { FakeDisk }
 import ./app { Preview }
 import ./changes { apply }
-import ./clerk { Clerk, down, end, escape, home, saved_docket, up }
+import ./clerk { Clerk, down, end, escape, first_rule, home, message, saved_docket, up }
 import ./docket { Docket }
 import ./folder { Folder }
 import ./model_due
@@ -56,6 +56,49 @@ test "a refusal and what was typed stay on the screen as time passes" {
   screen = clerk.press(each("m", "eMediation\t2027-06-31\r"))
   clerk.session.advance(1m)
   expect clerk.press("") == screen
+}
+
+test "when the date turns, a message about what's due gives way to a fresh start's" {
+  (keys, thursday, friday) = each(
+    (
+      "aAnswer{first_rule}\r",
+      `! This is today. Added "Answer".`,
+      "! 2 overdue, 0 due today. Press 5.",
+    ),
+    (
+      "aStay\t2027-01-04\r",
+      `! This is already past. Added "Stay".`,
+      "! 2 overdue, 0 due today. Press 5.",
+    ),
+    (
+      "cLee\t2026-12-28\r",
+      `! 0 overdue, 1 due today. Copied "Served" as "Lee".`,
+      "! 2 overdue, 0 due today. Press 5.",
+    ),
+    (
+      "{down.repeat(3)}cLee\t2027-01-08\r",
+      `! 1 overdue, 0 due today. 1 still fixed by order. Copied "Hearing" as "Lee".`,
+      "! 2 overdue, 0 due today. Press 5.",
+    ),
+  )
+  var clerk = Clerk.with_matters()
+  expect message(clerk.press(keys)) == thursday
+  clerk.app.today += 1
+  expect message(clerk.press("")) == friday
+}
+
+test "when the date turns, any other message stays, and so does the lack of one" {
+  (keys, thursday) = each(
+    ("eTrial\r", `Added "Trial".`),
+    ("e1 overdue, 0 due today\r", `Added "1 overdue, 0 due today".`),
+    ("{down.repeat(3)}cLee\r", `! 1 still fixed by order. Copied "Hearing" as "Lee".`),
+    ("u", "There's nothing to undo."),
+    (down, ""),
+  )
+  var clerk = Clerk.with_matters()
+  expect message(clerk.press(keys)) == thursday
+  clerk.app.today += 1
+  expect message(clerk.press("")) == thursday
 }
 
 test "undo goes back a change at a time, and issues a notice of its own" {

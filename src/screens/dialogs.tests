@@ -1,7 +1,7 @@
 import system { FakeDisk }
 import /src/briefing
 import /src/clerk {
-  Clerk, clear, down, end, escape, first_rule, home, pasted, right, saved_docket, up,
+  Clerk, clear, down, end, escape, first_rule, home, message, pasted, right, saved_docket, up,
 }
 import /src/docket { Docket }
 import /src/matters
@@ -75,7 +75,7 @@ test "a new order has no rule unless one is picked, so its copy keeps the date a
   date = each("\t2027-02-19", "2027-02-19", pasted("2027-02-19"))
   _ = clerk.press_on(matters.hearing, "aExhibits\t{date}\r")
   expect selected(clerk).timing == :deadline(matters.hearing, :ordered(on("2027-02-19"), none))
-  expect status_line(clerk.press_on(matters.hearing, "cLee hearing\t2027-03-04\r"))
+  expect message(clerk.press_on(matters.hearing, "cLee hearing\t2027-03-04\r"))
     == `! 2 still fixed by order. Copied "Hearing" as "Lee hearing".`
   expect matters.rows(saved_docket()).last() == "  Exhibits Fri 2027-02-19 by order"
 }
@@ -204,44 +204,42 @@ test "a mistake is explained, and what was typed is kept until Esc" {
   expect clerk.app.form is none and saved_docket().plan == lawsuit().plan
 }
 
-fn status_line(screen: Str) -> Text { screen.lines()[22] }
-
 test "a new deadline that's today or past is added with a warning, and its event with none" {
-  (served, due, message) = each(
+  (served, due, expected) = each(
     ("2026-12-01", "2026-12-11", `! This is already past. Added "Answer".`),
     ("2026-12-28", "2027-01-07", `! This is today. Added "Answer".`),
     ("2026-12-29", "2027-01-08", `Added "Answer".`),
   )
   var clerk = Clerk.with_motion()
-  expect status_line(clerk.press("eService\t{served}\r")) == `Added "Service".`
-  expect status_line(clerk.press("aAnswer{first_rule}\r")) == message
+  expect message(clerk.press("eService\t{served}\r")) == `Added "Service".`
+  expect message(clerk.press("aAnswer{first_rule}\r")) == expected
   expect saved_docket().date(clerk.app.selected_entry() else panic("it was just added")) == on(due)
   expect clerk.app.notices().is_empty()
 }
 
 test "a new order is warned of by its own date, and an undated deadline isn't" {
-  (ordered, message) = each(
+  (ordered, expected) = each(
     ("2027-01-06", `! This is already past. Added "Answer".`),
     ("2027-01-07", `! This is today. Added "Answer".`),
     ("2027-01-08", `Added "Answer".`),
     ("", `Added "Answer".`),
   )
   var clerk = Clerk.with_motion()
-  expect status_line(clerk.press("eTrial\raAnswer{first_rule}\t{ordered}\r")) == message
+  expect message(clerk.press("eTrial\raAnswer{first_rule}\t{ordered}\r")) == expected
   expect clerk.app.notices().is_empty()
 }
 
 test "the warning about a new deadline isn't repeated when it's renamed or undone" {
   var clerk = Clerk.with_motion()
   _ = clerk.press("aAnswer{first_rule}\t2027-01-06\r")
-  expect status_line(clerk.press("\r again\r")) == `Edited "Answer again".`
+  expect message(clerk.press("\r again\r")) == `Edited "Answer again".`
   expect clerk.press("uu").contains(`Undid this change: Added "Answer".`)
 }
 
 test "the day done starts as today, and then as the day that's recorded" {
   var clerk = Clerk.with_briefing()
   expect clerk.press_on(briefing.opposition, "f").contains("Done on 2027-01-07")
-  expect status_line(clerk.press(" -5\r")) == `Marked "Opposition" done on Sat 2027-01-02.`
+  expect message(clerk.press(" -5\r")) == `Marked "Opposition" done on Sat 2027-01-02.`
   expect clerk.press("f").contains("Done on 2027-01-02")
   _ = clerk.press("\r")
   expect saved_docket().mark(briefing.opposition) == done_on("2027-01-02")
@@ -250,7 +248,7 @@ test "the day done starts as today, and then as the day that's recorded" {
 
 test "a blank day done reopens a deadline, and an undo marks it again" {
   var clerk = Clerk.with_briefing()
-  expect status_line(clerk.press_on(briefing.brief, "f -1\rf{clear}\r")) == `Reopened "Brief".`
+  expect message(clerk.press_on(briefing.brief, "f -1\rf{clear}\r")) == `Reopened "Brief".`
   expect saved_docket().plan == briefing.briefing().plan
   _ = clerk.press("u")
   expect saved_docket().mark(briefing.brief) == done_on("2027-01-06")
