@@ -3,8 +3,10 @@ import system { FakeDisk }
 import ./app { Preview }
 import ./changes { apply }
 import ./clerk { Clerk, down, end, escape, first_rule, home, message, saved_docket, up }
+import ./days { Day }
 import ./docket { Docket }
 import ./folder { Folder }
+import ./matters { matters }
 import ./model_due
 import ./model_notice
 import ./samples { crowded_lawsuit, lawsuit, on, reply }
@@ -213,6 +215,34 @@ test "whatever is typed, the screen shows what's saved, and each change has just
     saved = Folder.open("firm").records
     expect saved.docket.plan == clerk.app.docket().plan and saved.notices == clerk.app.notices()
   }
+}
+
+// It goes by the words on the screen, so it covers any message, however that's made.
+test "whatever was typed last, no message says what's due by another day" {
+  set_time_limit(120s)
+  var clerk = Clerk(each(lawsuit(), matters()))
+  clerk.app = App.start(Folder.open("firm"), on("2027-05-13"))
+  clerk.app.entry_row = each(0, 3, 4)
+  var shown = message(clerk.press(if each(false, true) { each(Keys.all).typed } else { "" }))
+
+  // The machine may sleep for days, and its clock may be set back.
+  for days_passed in [0, 1, 11, 0, -30, 30] {
+    clerk.app.today += days_passed
+    if days_passed != 0 and ["past", "overdue", "today"].any(word => shown.contains(word)) {
+      shown = message_at_a_start(clerk.app.today)
+    }
+
+    expect message(clerk.press("")) == shown
+  }
+}
+
+fn message_at_a_start(today: Day) -> Text {
+  var clerk = Clerk {
+    app: App.start(Folder.open("firm"), today),
+    session: ui.Session.new((80, 24)),
+  }
+
+  message(clerk.press(""))
 }
 
 test "however many days a preview is left open, it says what the notice then does" {
