@@ -18,6 +18,7 @@
 12. A copy of an event has each of the original's deadlines exactly once, nested and listed in the same way.
 13. Copying changes nothing that was already in the docket.
 14. A deadline has only a rule that I picked, and a date that I type in its form is saved or refused, never dropped.
+15. No message tells me what's due by yesterday's date.
 
 ## Other rules
 - An event is always at the top of the outline, and can't be moved. A deadline needs a rule, an order or both.
@@ -51,6 +52,7 @@
 - The Due page's selection stays on its entry as rows come, go and move, even at an undo. When that entry leaves, the next one that was below it is selected, or else the last row.
 - The Due list is printed with today's date and each row's cautions, even if it's empty. Its file is named for today, as in due-2027-01-07.txt, and a name that's taken is handled as for a notice.
 - If a deadline is overdue or due today at the start, the message is like `! 2 overdue, 0 due today. Press 5.` Events and done deadlines aren't counted.
+- When the date turns, a message that speaks of what's past, overdue or due today gives way, whole, to the one that a start would show, if any. Any other stays, such as a copy's that only counts kept orders, and a blank line stays blank. A notice keeps the words of the day that it was issued.
 - When the outline cuts the selected row's name, it's shown whole beneath, along with the row's cautions and rule. That holds for names of up to 150 characters at 80 by 24, unless a row's name, its trigger's and its rule's or holiday's are all near that length in double-width characters. The selected target of a move is shown whole too.
 - In a notice or a preview on the screen, the later lines of a long name or warning start in the column of names. A printed notice isn't wrapped.
 - Undo goes back through the last 100 changes of this run.

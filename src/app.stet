@@ -40,7 +40,13 @@ const max_undo_steps = 100
 
 pub data UndoStep { cause: Text, before: Frozen<Docket> }
 
-pub type Status = quiet | done(Text) | warned(Text) | printed(path: Text) | refused(Text)
+// A warning that speaks of what's past or due holds only on the day that it's `as_of`.
+pub type Status =
+  | quiet
+  | done(Text)
+  | warned(Text, as_of: Day?)
+  | printed(path: Text)
+  | refused(Text)
 
 pub data App {
   folder: Folder,
@@ -63,12 +69,13 @@ pub data App {
 }
 
 pub fn App.start(take folder: Folder, today: Day) -> App {
-  var app = App { folder, today }
-  if due.alert(app.docket(), today) is some(sentence) {
-    app.status = :warned("! {sentence} Press {Page.due.key}.")
-  }
+  status = starting_status(folder.records.docket, today)
+  App { folder, today, status }
+}
 
-  app
+fn starting_status(docket: Docket, today: Day) -> Status {
+  sentence = due.alert(docket, today) else return :quiet
+  :warned("! {sentence} Press {Page.due.key}.", today)
 }
 
 pub fn App.docket(self) -> read Docket { @folder.records.docket }
@@ -76,6 +83,15 @@ pub fn App.docket(self) -> read Docket { @folder.records.docket }
 pub fn App.notices(self) -> [Frozen<Notice>] { @folder.records.notices }
 
 pub fn App.selected_entry(self) -> EntryId? { @docket().outline.get(@entry_row) }
+
+pub fn App.refresh_status(edit self) {
+  // No warning is left over from another day.
+  claim if @status is :warned(_, some(day)) { day == @today }
+
+  if @status is :warned(_, some(day)) and day != @today {
+    @status = starting_status(@docket(), @today)
+  }
+}
 
 pub fn App.refresh_due_list(edit self) {
   // Whatever was drawn before, nothing of it is left over.
@@ -173,14 +189,14 @@ fn App.make(edit self, change: Change) {
       and not (old self).docket().has(id)
       and @docket().date(id) is some(day)
       and day <= @today {
-    @status is :warned(_)
+    @status is :warned(_, as_of) and as_of == @today
   }
 
   // Nor is a copy that has such a deadline, or that kept an order.
   claim if succeeds and change is :copy_event(_) {
     every id, _ in @docket().plan.entries {
       if not (old self).docket().has(id) and copies.needs_warning(id, @docket(), @today) {
-        @status is :warned(_)
+        @status is :warned(_, as_of) and if copies.is_due(id, @docket(), @today) { as_of == @today }
       }
     }
   }
@@ -212,12 +228,12 @@ fn App.make(edit self, change: Change) {
   if only_adds
       and change is :put_entry(id, entry)
       and cautions.already_due(entry, after.date(id), @today) is some(sentence) {
-    @status = :warned("! {sentence} {cause}")
+    @status = :warned("! {sentence} {cause}", @today)
   }
 
   if change is :copy_event(_) {
-    warnings = copies.warnings(step.before, after, @today)
-    if not warnings.is_empty() { @status = :warned("! {warnings.join(" ")} {cause}") }
+    (warnings, as_of) = copies.warnings(step.before, after, @today)
+    if not warnings.is_empty() { @status = :warned("! {warnings.join(" ")} {cause}", as_of) }
     @entry_row = step.before.outline.size
   }
 

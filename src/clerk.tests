@@ -88,8 +88,9 @@ pub fn Clerk.notice(self) -> List<Text> {
   @app.notices()[index].lines.map(line => line.words().list().join(" "))
 }
 
-// The status line, which is above the line of help.
-pub fn message(screen: Str) -> Text { screen.lines()[22] }
+// The status line, which is above the line of help. A screen's text leaves out its last blank
+// lines.
+pub fn message(screen: Str) -> Text { screen.lines().get(22) else "" }
 
 // Leaves out spaces, line breaks, side borders and scroll bars, so that a text may wrap anywhere.
 pub fn run_together(text: Str) -> Text {

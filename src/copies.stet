@@ -53,19 +53,23 @@ fn copied_basis(basis: Basis) -> Basis {
   if basis is :ordered(_, some(rule)) { :counted(rule) } else { basis }
 }
 
-// Returns a sentence for each thing that the clerk should know about the entries that a copy added.
-pub fn warnings(before: Docket, after: Docket, today: Day) -> List<Text> {
+// Returns a sentence for each thing that the clerk should know about the entries that a copy added,
+// and today's date if they depend on it.
+pub fn warnings(before: Docket, after: Docket, today: Day) -> (List<Text>, Day?) {
   // No new deadline is today or past, or has another matter's order, without a warning.
   claim every id, _ in after.plan.entries {
-    if not before.has(id) and needs_warning(id, after, today) { result.size > 0 }
+    if not before.has(id) and needs_warning(id, after, today) {
+      result.0.size > 0 and if is_due(id, after, today) { result.1 == today }
+    }
   }
 
   added = after.outline.filter(id => not before.has(id))
   var found = List<Text>()
-  if due.alert_among(added, after, today) is some(sentence) { found.push(sentence) }
+  alert = due.alert_among(added, after, today)
+  if alert is some(sentence) { found.push(sentence) }
   ordered = added.count(id => after.entry(id).ordered_day() is not none)
   if ordered > 0 { found.push("{ordered} still fixed by order.") }
-  found
+  (found, if alert is none { none } else { some(today) })
 }
 
 // What follows says what a copy is, for the claims.
@@ -104,10 +108,13 @@ spec fn is_copied(
 }
 
 pub spec fn needs_warning(id: EntryId, docket: Docket, today: Day) -> Bool {
-  match docket.plan.entries.get(id)?.timing {
-    some(:deadline(_, :ordered(_, _))) => true
-    some(:deadline(_, _)) =>
-      not docket.is_done(id) and docket.date(id) is some(day) and day <= today
-    else => false
-  }
+  docket.plan.entries.get(id)?.timing is some(:deadline(_, :ordered(_, _)))
+    or is_due(id, docket, today)
+}
+
+pub spec fn is_due(id: EntryId, docket: Docket, today: Day) -> Bool {
+  docket.plan.entries.get(id)?.timing is some(:deadline(_, _))
+    and not docket.is_done(id)
+    and docket.date(id) is some(day)
+    and day <= today
 }

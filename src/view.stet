@@ -21,6 +21,7 @@ pub fn show(edit app: App) {
     false
   })
 
+  app.refresh_status()
   header(app)
   match app.sheet {
     none => page(edit app)
@@ -69,7 +70,7 @@ fn status_line(app: App) {
   match app.status {
     :quiet => ui.label("")
     :done(message) => ui.label(message)
-    :warned(message) => ui.label(message, style: styles.caution)
+    :warned(message, _) => ui.label(message, style: styles.caution)
     :printed(path) => ui.row(() => {
       ui.label("Printed to ")
 
