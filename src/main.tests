@@ -4,7 +4,7 @@ import server/scenarios {
   HostProcess, becomes_true, move_clock, read_file, run_command, start_command, write_file,
 }
 import ./briefing
-import ./clerk { clear, down, home, up }
+import ./clerk { clear, down, home, pasted, up }
 import ./matters { matters }
 import ./records { Records }
 import ./samples { lawsuit, motion }
@@ -13,6 +13,15 @@ import ./samples { lawsuit, motion }
 fn with_lawsuit(scene: fn()) {
   saved = Records { docket: lawsuit() }.encode()
   scenarios.run(main, autostart: false, files: [("firm/docket.json", saved)], scene)
+}
+
+// The same with the sample matters, on Thu 2027-01-07.
+fn with_matters(scene: fn()) {
+  saved = Records { docket: matters() }.encode()
+  scenarios.run(main, autostart: false, files: [("firm/docket.json", saved)], () => {
+    move_clock(-53 * 24h)
+    scene()
+  })
 }
 
 fn screen(program: HostProcess) -> Text {
@@ -78,6 +87,35 @@ test "quitting prints this run's notices, and not earlier ones" with scenarios {
   })
 }
 
+test "a name that's pasted with a tab or a direction mark prints as it looks, and is saved as it is"
+    with scenarios {
+  name = "Lee{each("", "\u{200E}", "\u{200F}")} v. Ames\t27-cv-412"
+  with_matters(() => {
+    program = start("firm")
+    press(program, "e{pasted(name)}\t2027-02-01\r5p", "Printed to")
+    due_list = read_file("firm/due-2027-01-07.txt") else panic("it was printed")
+    expect due_list.ends_with("  Mon 2027-02-01    Lee v. Ames 27-cv-412\n")
+
+    page = """
+      Change notice 1, Thu 2027-01-07
+      Set "Lee v. Ames 27-cv-412" to Mon 2027-02-08.
+
+      NOW LATER
+        Mon 2027-02-08  Lee v. Ames 27-cv-412
+                        was Mon 2027-02-01, so 7 days later
+
+      """
+    press(program, "1d +7\rp", "Printed to firm/notice-1.txt")
+    expect read_file("firm/notice-1.txt") == page
+    program.type_text("q")
+    expect program.wait_for_exit(1s) == 0 and screen(program).trim() == page.trim()
+
+    press(start("firm"), "3\t ", "Closed Mondays.")
+    saved = records.decode((read_file("firm/docket.json") else panic("it was saved")).bytes)
+    expect saved.docket.plan.entries.values().last()?.title == name
+  })
+}
+
 test "Ctrl-C isn't a success" with scenarios {
   with_lawsuit(() => {
     program = start("firm")
@@ -105,9 +143,7 @@ test "a window that's left open shows the new day before any key is pressed" wit
 }
 
 test "a window that's left open past midnight says what's overdue by the new day" with scenarios {
-  saved = Records { docket: matters() }.encode()
-  scenarios.run(main, autostart: false, files: [("firm/docket.json", saved)], () => {
-    move_clock(-53 * 24h)
+  with_matters(() => {
     program = start("firm")
     press(program, "", "! 0 overdue, 1 due today. Press 5.")
     move_clock(24h)
