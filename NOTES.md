@@ -47,6 +47,7 @@
 - "Now on a closed day" has each event and ordered deadline that keeps its date while that day goes from open to closed, by a holiday, a day of the week or an undo. One that's also held by order is listed only here.
 - Notices are numbered, and kept for good. An undo issues its own, and withdraws none.
 - A notice is printed to the first of notice-N.txt, notice-N-2.txt, notice-N-3.txt and so on that is free or already holds exactly its text, and the screen names that file. A name that's taken by a folder, or by a file that may not be read, is passed over.
+- In a printed notice or Due list, a tab in any name is one space, and direction marks such as U+200E are left out. Any other control character is printed as U+FFFD, so that a name can't send commands to a terminal. Saved names don't change.
 - The Due page lists each deadline that isn't done and each event that isn't past, under OVERDUE, TODAY, NEXT 14 DAYS (up to and including the fourteenth day after today), LATER and UNDATED. An empty section is left out, and an empty list says "Nothing is due." Rows are in date order, with ties and undated rows in the outline's order. The page follows every change, and the date as it turns.
 - A row of the Due page has its date, the outline's `!`, and its name as a notice gives it. The selected row's whole name and cautions are beneath the list, and can be scrolled after Tab if they don't fit.
 - The Due page's selection stays on its entry as rows come, go and move, even at an undo. When that entry leaves, the next one that was below it is selected, or else the last row.

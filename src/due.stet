@@ -1,10 +1,10 @@
 // What's still to be done or to come, with the soonest first.
-import printf
 import ./cautions
 import ./days { Day }
 import ./docket { Docket }
 import ./notice
 import ./plan { EntryId }
+import ./printing
 
 pub table Section | heading: Str {
   overdue         | "OVERDUE"
@@ -108,7 +108,6 @@ pub fn follow(selected: Size, before: [Row], after: [Row]) -> Size {
   after.size - 1
 }
 
-// The file may have been edited by hand, so control characters are kept from the printer.
 pub fn printed(docket: Docket, today: Day) -> Text {
   rows = list(docket, today)
   var page: List<Text> = ["Due list, {days.show(today)}"]
@@ -123,7 +122,7 @@ pub fn printed(docket: Docket, today: Day) -> Text {
     }
   }
 
-  page.map(line => "{printf.replace_control_chars(line)}\n").join("")
+  printing.page(page)
 }
 
 pub fn starts_section(rows: [Row], at: Size) -> Bool {

@@ -55,7 +55,7 @@ test "a printed row has the outline's mark and its cautions, and no control char
   expect page.lines()[2..9] == [
     "OVERDUE",
     "  Tue 2027-01-05 !  Brief (Hearing)",
-    "                    ! This is a closed day: {printf.replace_control_chars("Storm\x1b[2J")}.",
+    "                    ! This is a closed day: Storm\u{FFFD}[2J.",
     "",
     "TODAY",
     "  Thu 2027-01-07    Opposition (Served)",

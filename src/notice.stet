@@ -1,10 +1,10 @@
 // The words of a change notice.
-import printf
 import ./cautions
 import ./changes { Change }
 import ./days { Day }
 import ./docket { Docket }
 import ./plan { EntryId }
+import ./printing
 import ./shifts { Effect, Shift }
 
 // What's said about an entry lines up below its name.
@@ -149,10 +149,8 @@ pub fn columns(line: Str) -> (Str, Str)? {
 
 pub fn Notice.title(self, number: Int) -> Text { "Change notice {number}, {days.show(@issued)}" }
 
-// The file may have been edited by hand, so control characters are kept from the printer.
 pub fn Notice.printed(self, number: Int) -> Text {
-  page = [@title(number), @cause, ""] + @lines
-  page.map(line => "{printf.replace_control_chars(line)}\n").join("")
+  printing.page([@title(number), @cause, ""] + @lines)
 }
 
 // Says what a change does to this docket.
