@@ -2,6 +2,7 @@ import io
 import system { FakeDisk }
 import /src/briefing { brief, exhibits, hearing, opposition, served, transcript }
 import /src/clerk { Clerk, clear, down, end, escape, first_rule, home, right, run_together, up }
+import /src/matters
 import /src/plan { Entry }
 import /src/samples { crowded_lawsuit, event, long_name, on }
 
@@ -72,6 +73,28 @@ test "the next row is selected even if the change puts another in its place" {
   expect clerk.press("5{down}f{clear}2026-12-20\t{right}\r").contains("NEWLY EARLIER")
   expect listed(clerk.press("\r"))[1] == "Wed 2026-12-30 Reply (Served)"
   expect clerk.selection() == "Mon 2027-01-11 Transcript (Hearing)"
+}
+
+// Transcript is selected on the Due page, and then removed in the outline.
+fn without_transcript() -> Clerk {
+  var clerk = Clerk.with_matters()
+  _ = clerk.press("5{end}{up}")
+  expect clerk.selection() == "Fri 2027-01-22 Transcript (Hearing)"
+  _ = clerk.press_on(matters.transcript, "xy\r")
+  clerk
+}
+
+test "when the selected entry is removed, the next is selected, and not one that's added since" {
+  var clerk = without_transcript()
+  keys = each("eTrial\t2027-01-08\r", "cLee served\t2027-02-03\r", "aAnswer{first_rule}\r")
+  _ = clerk.press_on(matters.served, "{keys}5")
+  expect clerk.selection() == "Fri 2027-01-29 Errata (Hearing)"
+}
+
+test "a removal that's undone before the page is seen again leaves the selection where it was" {
+  var clerk = without_transcript()
+  _ = clerk.press(each("", "eTrial\t2027-01-08\ru\r") + "u\r5")
+  expect clerk.selection() == "Fri 2027-01-22 Transcript (Hearing)"
 }
 
 test "as events pass, the selection stays on its row, or goes on to the next" {
