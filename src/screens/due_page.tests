@@ -3,6 +3,8 @@ import system { FakeDisk }
 import /src/briefing { brief, exhibits, hearing, opposition, served, transcript }
 import /src/clerk { Clerk, clear, down, end, escape, first_rule, home, right, run_together, up }
 import /src/matters
+import /src/model_due
+import /src/notice
 import /src/plan { Entry }
 import /src/samples { crowded_lawsuit, event, long_name, on }
 
@@ -95,6 +97,60 @@ test "a removal that's undone before the page is seen again leaves the selection
   var clerk = without_transcript()
   _ = clerk.press(each("", "eTrial\t2027-01-08\ru\r") + "u\r5")
   expect clerk.selection() == "Fri 2027-01-22 Transcript (Hearing)"
+}
+
+// Changes in the outline. Each u8 picks a row, counting from the last.
+type Edit = add_event | add_deadline(u8) | copy_event(u8) | remove(u8) | undo
+
+fn Edit.keys(self, name: Str, row_count: Size) -> Text {
+  (row, keys): (u8, Text) = match self {
+    :add_event => (0, "e{name}\t2027-01-08\r")
+    :add_deadline(picked) => (picked, "a{name}{first_rule}\r")
+    :copy_event(picked) => (picked, "c{name}\t2027-02-03\r")
+    :remove(picked) => (picked, "xy")
+    :undo => (0, "u")
+  }
+
+  "1{end}{up.repeat(Int(row) % max(row_count, 1))}{keys}"
+}
+
+// Each row's name, which is its own if its event's is. The tests know entries by this and not by
+// id.
+fn due_names(app: App) -> List<Text> {
+  model_due.rows(app.docket(), app.today).map(row => notice.full_title(app.docket(), row.1))
+}
+
+test "whatever comes and goes between two looks, no entry is taken for another" (
+  visits: List<(u8, List<Edit>)>,
+) {
+  set_time_limit(120s)
+  var clerk = Clerk.with_matters(), count = 0
+  var name_of =
+    Map.of(clerk.app.docket().outline, id => (id, notice.full_title(clerk.app.docket(), id)))
+  for (rows_up, edits) in visits.first_items(3) {
+    before = due_names(clerk.app)
+    if before.is_empty() { return }
+    row = before.size - 1 - Int(rows_up) % before.size
+    _ = clerk.press("5{home}{down.repeat(row)}")
+    for change in edits.first_items(4) {
+      count += 1
+      keys = change.keys("New {count}", clerk.app.docket().outline.size)
+      if clerk.app.docket().outline.is_empty() and change is not :add_event | :undo { continue }
+      _ = clerk.press(keys)
+      if clerk.app.sheet is not none { _ = clerk.press("\r") }
+
+      // Whatever else remembers an id, it still means the same entry.
+      for id in clerk.app.docket().outline {
+        name = notice.full_title(clerk.app.docket(), id)
+        expect name_of.get_or_insert(id, name) == name
+      }
+    }
+
+    after = due_names(clerk.app)
+    expected = before[row..].first_where(name => after.has(name)) else after.last() else return
+    _ = clerk.press("5")
+    expect clerk.selection().ends_with(" {expected}")
+  }
 }
 
 test "as events pass, the selection stays on its row, or goes on to the next" {
