@@ -19,6 +19,7 @@
 13. Copying changes nothing that was already in the docket.
 14. A deadline has only a rule that I picked, and a date that I type in its form is saved or refused, never dropped.
 15. No message tells me what's due by yesterday's date.
+16. A new entry is never taken for one that I removed.
 
 ## Other rules
 - An event is always at the top of the outline, and can't be moved. A deadline needs a rule, an order or both.

@@ -66,6 +66,9 @@ pub data App {
   starts_at_date: Bool = false,
   status: Status = :quiet,
   undo_steps: List<UndoStep> = [],
+  // Each entry that has left the docket in this run, by a removal or an undo. Its id may still be
+  // remembered, as in `due_list`, so no new entry gets it.
+  retired_ids: Frozen<Set<EntryId>> = Frozen.of(Set()),
 }
 
 pub fn App.start(take folder: Folder, today: Day) -> App {
@@ -83,6 +86,8 @@ pub fn App.docket(self) -> read Docket { @folder.records.docket }
 pub fn App.notices(self) -> [Frozen<Notice>] { @folder.records.notices }
 
 pub fn App.selected_entry(self) -> EntryId? { @docket().outline.get(@entry_row) }
+
+pub fn App.unused_entry_id(self) -> EntryId { @docket().plan.unused_entry_id(@retired_ids) }
 
 pub fn App.refresh_status(edit self) {
   // No warning is left over from another day.
@@ -161,7 +166,10 @@ pub fn App.start_removal(edit self, id: EntryId) {
 }
 
 fn App.preview(self, change: Change) -> Preview {
-  after = changes.apply(@docket(), change) catch problem { return :impossible(problem.message()) }
+  after = changes.apply(@docket(), change, @retired_ids) catch problem {
+    return :impossible(problem.message())
+  }
+
   draft = notice.draft("", @docket(), after, @today) else return :no_effect
   :affects(Frozen.of(draft.lines))
 }
@@ -172,14 +180,24 @@ pub fn App.attempt(edit self, change: Change) {
 }
 
 fn App.make(edit self, change: Change) {
+  require if change is :put_entry(id, _) { @docket().has(id) or not @retired_ids.has(id) }
+
   // A change is made whole, and can then be undone, or else it's refused whole.
   claim if fails { identical(self, old self) }
   claim if succeeds {
-    changes.apply((old self).docket(), change) returns changed and identical(@docket(), changed)
+    changes.apply((old self).docket(), change, old @retired_ids) returns changed
+      and identical(@docket(), changed)
   }
 
   claim if succeeds {
     @undo_steps.last() is some(step) and identical(step.before, (old self).docket())
+  }
+
+  // A new entry is never taken for one that was removed.
+  claim if succeeds {
+    every id, _ in @docket().plan.entries {
+      (old self).docket().has(id) or not (old @retired_ids).has(id)
+    }
   }
 
   // A new deadline that's today or past is never added without a warning.
@@ -203,7 +221,7 @@ fn App.make(edit self, change: Change) {
 
   claim if succeeds and change is :copy_event(_) { @notices() == (old self).notices() }
 
-  after = changes.apply(@docket(), change) catch problem {
+  after = changes.apply(@docket(), change, @retired_ids) catch problem {
     fail Refusal { reason: problem.message() }
   }
 
@@ -290,6 +308,16 @@ fn App.commit(edit self, take docket: Docket, cause: Str, issued: Notice?) {
       }
   }
 
+  // An entry that leaves is retired for the rest of the run.
+  claim if succeeds {
+    every id: EntryId {
+      if (old self).docket().has(id) and not @docket().has(id) or (old @retired_ids).has(id) {
+        @retired_ids.has(id)
+      }
+    }
+  }
+
+  leaving = @docket().outline.filter(id => not docket.has(id))
   var notices = @folder.records.notices
   if issued is some(new) { notices.push(Frozen.of(new)) }
   @folder.save(Records { docket, notices }) catch e {
@@ -301,6 +329,7 @@ fn App.commit(edit self, take docket: Docket, cause: Str, issued: Notice?) {
     fail Refusal { reason }
   }
 
+  @retired_ids.edit_value(ids => ids.extend(leaving))
   @sheet = if issued is none { none } else { :notice(@notices().size - 1) }
   @status = :done(if issued is none { cause } else { "Saved." })
 }

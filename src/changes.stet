@@ -19,8 +19,9 @@ pub type Change =
   | remove_holiday(Day)
   | toggle_weekday(Weekday)
 
-// Returns the docket as it is after the change, or fails with a Problem.
-pub fn apply(before: Docket, change: Change) -> Docket {
+// Returns the docket as it is after the change, or fails with a Problem. A copy takes none of the
+// retired ids.
+pub fn apply(before: Docket, change: Change, retired: Set<EntryId> = Set()) -> Docket {
   // A date that's fixed by order stays put, unless that very deadline is rewritten.
   claim if succeeds {
     every id, entry in before.plan.entries {
@@ -59,6 +60,10 @@ pub fn apply(before: Docket, change: Change) -> Docket {
   // A copy has each entry of the original's branch once, nested in the same way.
   claim if succeeds and change is :copy_event(wanted) {
     is_entered_last(wanted, before.branch(wanted.original), before.plan, result.plan)
+  }
+
+  claim if succeeds and change is :copy_event(_) {
+    every id, _ in result.plan.entries { before.has(id) or not retired.has(id) }
   }
 
   // Starting a new matter never makes a date in an old one slip.
@@ -128,7 +133,7 @@ pub fn apply(before: Docket, change: Change) -> Docket {
   var plan = before.plan
   match change {
     :put_entry(id, entry) => plan.entries[id] = entry
-    :copy_event(wanted) => plan = wanted.added_to(before)
+    :copy_event(wanted) => plan = wanted.added_to(before, retired)
     :move(id, onto) => {
       :deadline(_, basis) = before.entry(id).timing else panic("only a deadline is moved")
       plan.entries[id].timing = :deadline(onto, basis)

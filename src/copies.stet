@@ -9,15 +9,16 @@ pub data EventCopy { original: EntryId, title: Text, date: Day? }
 
 // Returns the docket's plan with the copy entered last. No mark is copied, since nothing in the new
 // matter has been done.
-pub fn EventCopy.added_to(self, before: Docket) -> Plan {
+pub fn EventCopy.added_to(self, before: Docket, retired: Set<EntryId>) -> Plan {
   require before.entry(@original).parent() is none
 
   claim identical(result, Plan { ..before.plan, entries: result.entries })
   claim every id, entry in before.plan.entries { result.entries.get(id) == some(entry) }
   claim is_entered_last(self, before.branch(@original), before.plan, result)
+  claim every id, _ in result.entries { before.has(id) or not retired.has(id) }
 
   originals = before.branch(@original)
-  ids = before.plan.unused_entry_ids(originals.size)
+  ids = before.plan.unused_entry_ids(originals.size, retired)
   var plan = before.plan, copy_of = Map<EntryId, EntryId>()
   for row, original in originals {
     invariant identical(plan, Plan { ..before.plan, entries: plan.entries })

@@ -72,7 +72,7 @@ test "a copy takes no id that's in use, however the ids are spread" {
 
 // Enters an entry and its deadlines again one at a time, as the clerk would.
 fn retype(edit docket: Docket, source: Docket, original: EntryId, entry: Entry) {
-  id = docket.plan.unused_entry_id()
+  id = docket.plan.unused_entry_id(Set())
   docket = apply(docket, :put_entry(id, entry))
   for below in source.outline.filter(other => source.entry(other).parent() == original) {
     old_entry = source.entry(below)

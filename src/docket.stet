@@ -22,7 +22,8 @@ pub type Docket {
 
   claim every id, _ in @places { @plan.entries.has(id) }
 
-  // Only a deadline is done. Ids are reused, so a mark that outlived its own would pass to another.
+  // Only a deadline is done. A later run reuses ids, so a mark that outlived its own would pass to
+  // another.
   claim every id, _ in @plan.marks { parent_of(id, @plan) is not none }
 
   // The outline shows every entry once, in its own parent's branch.

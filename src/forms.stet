@@ -43,11 +43,9 @@ pub type Form =
   | rule(RuleForm)
   | holiday(HolidayForm)
 
-pub fn new_event(plan: Plan) -> Form { :event(EventForm { id: plan.unused_entry_id() }) }
+pub fn new_event(id: EntryId) -> Form { :event(EventForm { id }) }
 
-pub fn new_deadline(plan: Plan, parent: EntryId) -> Form {
-  :deadline(DeadlineForm { id: plan.unused_entry_id(), parent })
-}
+pub fn new_deadline(id: EntryId, parent: EntryId) -> Form { :deadline(DeadlineForm { id, parent }) }
 
 pub fn edit_entry(plan: Plan, id: EntryId) -> Form {
   entry = plan.entries[id]
@@ -183,13 +181,13 @@ pub proof fn an_untouched_form_keeps_the_timing(plan: Plan, id: EntryId, today: 
 // Whatever name and date are typed for a new deadline, it gets no rule unless one is picked. So
 // it's fixed by order on that date, or else it's refused.
 pub proof fn a_new_deadline_has_no_rule_until_one_is_picked(
-  plan: Plan,
+  id: EntryId,
   parent: EntryId,
   title: Text,
   ordered: Text,
   today: Day,
 ) {
-  claim new_deadline(plan, parent) is :deadline(opened) and {
+  claim new_deadline(id, parent) is :deadline(opened) and {
     form: Form = :deadline(DeadlineForm { ..opened, title, ordered })
     if form.change(today) returns change {
       change is :put_entry(_, entry)

@@ -125,24 +125,28 @@ fn Plan.children(self) -> Map<EntryId?, List<EntryId>> {
   children
 }
 
-pub fn Plan.unused_entry_id(self) -> EntryId {
-  claim not @entries.has(result)
+// The retired ids are those of entries that have been removed.
+pub fn Plan.unused_entry_id(self, retired: Set<EntryId>) -> EntryId {
+  claim not @entries.has(result) and not retired.has(result)
 
   var number = @entries.size + 1
-  while @entries.has(EntryId(number)) { number += 1 }
+  while @entries.has(EntryId(number)) or retired.has(EntryId(number)) { number += 1 }
   EntryId(number)
 }
 
-pub fn Plan.unused_entry_ids(self, count: Size) -> List<EntryId> {
+pub fn Plan.unused_entry_ids(self, count: Size, retired: Set<EntryId>) -> List<EntryId> {
   claim result.size == count and has_no_repeats(result)
-  claim every id in result { not @entries.has(id) }
+  claim every id in result { not @entries.has(id) and not retired.has(id) }
 
   var ids = List<EntryId>(), number = @entries.size
   while ids.size < count {
-    invariant every id in ids { Int(id) <= number and not @entries.has(id) }
+    invariant every id in ids {
+      Int(id) <= number and not @entries.has(id) and not retired.has(id)
+    }
 
     number += 1
-    if not @entries.has(EntryId(number)) { ids.push(EntryId(number)) }
+    next = EntryId(number)
+    if not @entries.has(next) and not retired.has(next) { ids.push(next) }
   }
 
   ids

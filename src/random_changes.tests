@@ -31,9 +31,10 @@ pub fn Step.change(self, docket: Docket) -> Change? {
   (plan, entries, rules) = (docket.plan, docket.outline, docket.plan.rules.keys())
   deadlines = entries.filter(id => docket.entry(id).parent() is not none)
   match self {
-    :add_event(at) => :put_entry(plan.unused_entry_id(), event("Event", at.map(n => nearby(n))))
+    :add_event(at) =>
+      :put_entry(plan.unused_entry_id(Set()), event("Event", at.map(n => nearby(n))))
     :add_deadline(parent, rule) => :put_entry(
-      plan.unused_entry_id(),
+      plan.unused_entry_id(Set()),
       counted("Task", try pick(entries, parent), try pick(rules, rule)),
     )
     :copy_event(which, at) => :copy_event(EventCopy {

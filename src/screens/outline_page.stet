@@ -45,7 +45,10 @@ pub fn show(edit app: App) {
     })
   })
 
-  if ui.is_pressed(:char('e'), help: "event") { app.open_form(forms.new_event(app.docket().plan)) }
+  if ui.is_pressed(:char('e'), help: "event") {
+    app.open_form(forms.new_event(app.unused_entry_id()))
+  }
+
   if app.selected_entry() is some(id) { entry_keys(edit app, id) }
 }
 
@@ -53,7 +56,7 @@ pub fn show(edit app: App) {
 // `c` and `m` are each listed only on the rows that they work on.
 fn entry_keys(edit app: App, id: EntryId) {
   if ui.is_pressed(:char('a'), help: "add") {
-    app.open_form(forms.new_deadline(app.docket().plan, id))
+    app.open_form(forms.new_deadline(app.unused_entry_id(), id))
   }
 
   if ui.is_pressed(:enter, help: "edit") { app.open_form(forms.edit_entry(app.docket().plan, id)) }

@@ -76,7 +76,7 @@ fn long_winded(piece: Str, is_ordered: Bool, is_done: Bool) -> Clerk {
   }
 
   plan.entries[samples.trial] = event(long_name("T", piece), on("2028-06-05"))
-  id = plan.unused_entry_id()
+  id = plan.unused_entry_id(Set())
   plan.entries[id] = last
   if is_done {
     plan.entries[samples.trial].timing = :deadline(samples.hearing, :counted(response_rule))
