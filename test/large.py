@@ -227,6 +227,17 @@ def check_copy(folder, rules, entries):
     check_notices(folder, printed, copies, versions, outline)
 
 
+def check_new_ids(folder, rules, entries):
+    """Copies the event, undoes that, and then adds a copy and an order, which need other ids."""
+    copy = (f"\x1b[HcCopy\t{START}\r".encode(), b"Copied")
+    run(folder, rules, entries, [copy, (b"u", b"REMOVED"), (b"\r", b"Counted"), copy,
+                                 (b"aOrder\t2027-02-19\r", b"Added")])
+    with open(f"{folder}/docket.json") as file:
+        added = json.load(file)["entries"][len(entries):]
+    assert len(added) == len(entries) + 1 and min(row["id"] for row in added) > 2 * len(entries)
+    assert added[-1]["date"] == "2027-02-19" and "rule" not in added[-1]
+
+
 def rule(id, count, unit="working_days", way="later", roll="later"):
     return {"id": id, "name": f"Rule {id}", "count": count, "unit": unit, "way": way, "roll": roll}
 
@@ -256,6 +267,7 @@ def main():
     for entry in wide[100::100]:
         del entry["rule"]
     check_copy("copy", rules, [event] + wide)
+    check_new_ids("ids", rules, [event] + wide)
 
     deep = [deadline(id, id - 1, 0) for id in range(1, 20_000)]
     check_bringing_forward("deep", [rule(0, 1)], [event] + deep)
