@@ -1,8 +1,5 @@
 # Notes
 
-## Open question
-- Should the copy of a done deadline be done too? The ticket for `c` says that each is copied "just as it stands", but rule 11 says that a deadline is done only if I marked that very one. Rule 11 is kept, since a done copy would be missing from the new matter's Due list. So a copy is open, and its dependents count from its due date.
-
 ## Rules that must always hold
 1. Every counted date is what my rule and my holidays give from its trigger's date, and is never left over from before a change. A trigger's date is its own, or the day that it was done if I chose to count from that.
 2. A counted deadline never falls on a closed day. It rolls the way that its own rule says, and no further than it has to.
@@ -40,6 +37,7 @@
 - Adding an entry or copying an event issues no notice, and nor does a change that puts nothing in any of a notice's sections.
 - The message for a new deadline, counted or ordered, begins `! This is already past.` or `! This is today.` if that's so. An event or an undated deadline gets no such warning.
 - Only an event can be copied. The copy's name and date start blank, and are refused as any new event's are. It's added at the end of the outline and selected, as one change. Its deadlines count as entered then, in the outline's order.
+- A copy is never done, and its dependents count from its due date.
 - The copy of an ordered deadline is counted by its rule. If it has no rule, it keeps the ordered date, even under an undated event.
 - A copy's message is like `Copied "Served" as "Lee served".` Before it, after a single `!`, come `1 overdue, 0 due today.` if any new deadline is either, and then `2 still fixed by order.` if any kept an ordered date. Each counts only the new deadlines.
 - The outline's help has `c copy` on an event, in the place of a deadline's `m move`.

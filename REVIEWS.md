@@ -1,5 +1,10 @@
 # Reviews
 
+Nothing below is open. The three bugs are fixed, and the owner has closed every question:
+- The first question of each review was a fault, and is fixed. A new deadline starts with no rule, and a date that's typed at the list of rules is its order.
+- A copy is never done, and its dependents count from its due date.
+- The rest change nothing for now. README.md's limits mention a replaced docket, the end of undo, the warning about holidays and Ctrl-Z.
+
 ## 2027-01-07, at e354cce
 One small bug, in which row is selected. No wrong date, lost data or panic was found.
 
