@@ -169,12 +169,17 @@ fn typed(motions: [Motion]) -> Text { motions.first_items(6).map(motion => motio
 test "wherever a date is typed in one of a deadline's forms, it's saved or refused" (
   before: List<Motion>,
   after: List<Motion>,
+  is_ordered: Bool,
+  is_pasted: Bool,
 ) {
   set_time_limit(120s)
   date = "2027-01-05"
   var clerk = Clerk.with_matters()
-  _ = clerk.press_on(each(matters.opposition, matters.brief), each("aTask", "\r", "d", "f{clear}"))
-  _ = clerk.press(typed(before) + each(date, pasted(date)) + typed(after))
+  _ = clerk.press_on(
+    if is_ordered { matters.brief } else { matters.opposition },
+    each("aTask", "\r", "d", "f{clear}"),
+  )
+  _ = clerk.press(typed(before) + (if is_pasted { pasted(date) } else { date }) + typed(after))
   is_marking = clerk.app.form is some(:mark(_))
   expect clerk.press("").contains(date)
 
