@@ -178,6 +178,14 @@ test "a branch that was moved is copied where it is now, and one undo takes the 
   ]
 }
 
+test "undoing a copy selects the last row, and copying again selects the new event" {
+  var clerk = Clerk.with_matters()
+  _ = clerk.press("cLee\t2027-02-03\ru\r")
+  expect clerk.app.selected_entry() == transcript
+  _ = clerk.press_on(served, "cLee\t2027-02-03\r")
+  expect clerk.selection() == "Lee Wed 2027-02-03" and saved_docket().outline.size == 10
+}
+
 test "a deadline can't be copied" {
   var clerk = Clerk.with_matters()
   expect message(clerk.press_on(brief, "c")).starts_with("Only an event can be copied")

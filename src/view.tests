@@ -6,7 +6,7 @@ import ./clerk { Clerk, down, end, escape, first_rule, home, message, saved_dock
 import ./days { Day }
 import ./docket { Docket }
 import ./folder { Folder }
-import ./matters { matters }
+import ./matters { matters, opposition }
 import ./model_due
 import ./model_notice
 import ./samples { crowded_lawsuit, lawsuit, on, reply }
@@ -101,6 +101,22 @@ test "when the date turns, any other message stays, and so does the lack of one"
   expect message(clerk.press(keys)) == thursday
   clerk.app.today += 1
   expect message(clerk.press("")) == thursday
+}
+
+test "a new deadline is warned of by the day that its form is saved, not the day it was opened" {
+  var clerk = Clerk.with_matters()
+  _ = clerk.press("aAnswer{first_rule}")
+  clerk.app.today += 1
+  expect message(clerk.press("\r")) == `! This is already past. Added "Answer".`
+  expect clerk.selection().starts_with("└ Answer Thu 2027-01-07")
+}
+
+test "a day done that's left in its form past midnight is saved as it's shown" {
+  var clerk = Clerk.with_matters()
+  _ = clerk.press_on(opposition, "f")
+  clerk.app.today += 1
+  expect message(clerk.press("\r")) == `Marked "Opposition" done on Thu 2027-01-07.`
+  expect clerk.selection() == "└ Opposition Thu 2027-01-07 DONE 2027-01-07"
 }
 
 test "undo goes back a change at a time, and issues a notice of its own" {

@@ -1,5 +1,5 @@
 import system { FakeDisk }
-import /src/clerk { Clerk, down, saved_docket }
+import /src/clerk { Clerk, down, message, saved_docket }
 import /src/days { Day }
 import /src/docket { Docket }
 import /src/samples { answer, brief, hearing, lawsuit, on }
@@ -104,4 +104,14 @@ test "closing a day of the week issues a notice, and a holiday on a closed day a
   expect clerk.notice_lines() == [hearing_and_brief_closed("Thursday")]
   expect clerk.press("\raCourt closed\t2027-06-03\r").contains("Made Thu 2027-06-03 a holiday")
   expect clerk.notice_lines().size == 1
+}
+
+test "entering a holiday's date again renames it, and an undo names it back, with no notice" {
+  var clerk = Clerk.with_matters()
+  expect message(clerk.press("3aChristmas Day\t2026-12-25\r"))
+    == "Made Fri 2026-12-25 a holiday: Christmas Day."
+  expect saved_docket().plan.calendar.holidays.values() == ["Christmas Day", "New Year"]
+  _ = clerk.press("u")
+  expect saved_docket().plan.calendar.holidays.values() == ["Christmas", "New Year"]
+  expect clerk.app.notices().is_empty()
 }

@@ -259,6 +259,14 @@ test "a blank day done reopens a deadline, and an undo marks it again" {
   expect saved_docket().mark(briefing.brief) == done_on("2027-01-06")
 }
 
+test "a blank day leaves an open deadline open, which is a change that can be undone" {
+  var clerk = Clerk.with_matters()
+  expect message(clerk.press_on(matters.reply, "f{clear}\r")) == `Left "Reply" open.`
+  expect message(clerk.press("u")) == `Undid this change: Left "Reply" open.`
+  expect message(clerk.press("u")) == "There's nothing to undo."
+  expect clerk.app.notices().is_empty()
+}
+
 test "an event can't be marked done, and nor can a deadline on a day to come or a mistyped one" {
   (id, keys, reason) = each(
     (briefing.hearing, "f", "Only a deadline can be marked done"),

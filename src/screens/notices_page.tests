@@ -1,8 +1,9 @@
 import io
 import system { FakeDisk }
 import /src/briefing
-import /src/clerk { Clerk, clear, down, end, first_rule, home, right, run_together, up }
+import /src/clerk { Clerk, clear, down, end, first_rule, home, message, right, run_together, up }
 import /src/folder { Folder }
+import /src/matters
 import /src/samples { crowded_lawsuit, lawsuit, long_name, opposition, other_opposition }
 
 with Fs, Disk, FileInfo, FileControl = FakeDisk.new()
@@ -18,6 +19,21 @@ test "a change that affects dates shows its notice at once" {
 test "entering something new, or renaming it, needs no notice" {
   var clerk = Clerk(lawsuit())
   expect clerk.press("aMotion{first_rule}\r\r to dismiss\r4").contains("There are no notices yet.")
+}
+
+test "a deadline that's ordered into the past is warned of by its notice, and not by the message" {
+  var clerk = Clerk.with_matters()
+  overtaken = `! This isn't after "Opposition", as its rule intends.`
+  expect message(clerk.press_on(matters.reply, "d2027-01-06\r")) == "Saved."
+  expect clerk.notice() == [
+    "NEWLY EARLIER",
+    "Wed 2027-01-06 Reply (Served)",
+    "was Mon 2027-01-18, so 12 days earlier",
+    "! This is already past.",
+    overtaken,
+  ]
+  outline = clerk.press("\r")
+  expect outline.contains(overtaken) and not outline.contains("already past")
 }
 
 test "an older notice can be read again and printed" {

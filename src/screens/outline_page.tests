@@ -1,8 +1,10 @@
+import io
 import system { FakeDisk }
 import /src/briefing
 import /src/cautions
-import /src/clerk { Clerk, clear, down, end, first_rule, home, run_together, up }
+import /src/clerk { Clerk, clear, down, end, first_rule, home, run_together, saved_docket, up }
 import /src/counting { Rule }
+import /src/matters
 import /src/plan { Entry, NamedRule }
 import /src/samples {
   counted, crowded_lawsuit, done_on, event, long_name, on, opposition, other_opposition,
@@ -109,4 +111,46 @@ test "a name that fills the screen leaves its row and its rule in view" {
   screen = clerk.press("a{"word ".repeat(500)}{first_rule}\r")
   expect screen.contains("└ word word") and screen.contains("A closed day rolls later.")
   expect clerk.press("aAnswer{first_rule}\r").contains("└ Answer Thu 2027-06-24")
+}
+
+test "below the eighth level, a row has its level's number and is indented no further" {
+  var clerk = Clerk.with_matters()
+  _ = clerk.press_on(matters.reply, "")
+  for level in 3..=10 { _ = clerk.press("aStep {level}{first_rule}\r") }
+  indent = "│{"  ".repeat(7)}"
+  for (name, date) in [
+    ("└ Step 8", "Mon 2027-03-22"),
+    ("└9 Step 9", "Thu 2027-04-01"),
+    ("└10 Step 10", "Mon 2027-04-12"),
+  ] {
+    expect clerk.press("").contains("{name} {date}")
+    expect clerk.press_exactly("").contains(indent + name)
+  }
+
+  _ = clerk.press("5{end}")
+  expect clerk.selection() == "Mon 2027-04-12 Step 10 (Served)"
+}
+
+test "a row's cautions follow a single mark beneath a list, and have a line each on a page" {
+  var clerk = Clerk.with_matters()
+  closed = "This is a closed day: Saturday."
+  overtaken = `This isn't before "Hearing", as its rule intends.`
+  _ = clerk.press_on(matters.brief, "d{clear}2027-01-23\r")
+  expect clerk.notice()[1..5] == [
+    "Sat 2027-01-23 Brief (Hearing)",
+    "was Tue 2027-01-19, so 4 days later",
+    "! {closed}",
+    "! {overtaken}",
+  ]
+  expect saved_docket().date(matters.errata) == on("2027-02-02")
+
+  for keys in ["\r", "5{end}{up}"] {
+    expect clerk.press(keys).replace("\n", " ").contains("! {closed} {overtaken}")
+    expect clerk.selection().contains("Brief")
+  }
+
+  _ = clerk.press("p")
+  margin = " ".repeat(20)
+  expect io.read_text("firm/due-2027-01-07.txt")
+    .contains("Brief (Hearing)\n{margin}! {closed}\n{margin}! {overtaken}\n")
 }
