@@ -21,7 +21,7 @@ pub type Change =
 
 // Returns the docket as it is after the change, or fails with a Problem. A copy takes none of the
 // retired ids.
-pub fn apply(before: Docket, change: Change, retired: Set<EntryId> = Set()) -> Docket {
+pub fn apply(before: Docket, change: Change, retired: Set<EntryId>) -> Docket {
   // A date that's fixed by order stays put, unless that very deadline is rewritten.
   claim if succeeds {
     every id, entry in before.plan.entries {

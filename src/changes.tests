@@ -1,81 +1,83 @@
 import ./random_changes { Step }
 import ./samples {
-  answer, brief, counted, done_on, event, exhibits, hearing, lawsuit, lead_rule, objections, on,
-  reply, service, trial,
+  answer, applied, brief, counted, done_on, event, exhibits, hearing, lawsuit, lead_rule,
+  objections, on, reply, service, trial,
 }
 
 test "moving a branch recounts all of it" {
-  moved = apply(lawsuit(), :move(answer, hearing))
+  moved = applied(lawsuit(), :move(answer, hearing))
   expect moved.branch(hearing).has(reply) and moved.branch(service) == [service]
   expect moved.date(answer) == on("2027-06-14") and moved.date(reply) == on("2027-06-24")
 }
 
 test "a branch that's moved under an undated event is undated, unless it's fixed by order" {
-  moved = apply(apply(lawsuit(), :move(answer, trial)), :move(exhibits, reply))
+  moved = applied(applied(lawsuit(), :move(answer, trial)), :move(exhibits, reply))
   expect moved.date(answer) is none and moved.date(reply) is none
   expect moved.date(exhibits) == on("2027-05-20") and moved.date(objections) == on("2027-06-01")
 }
 
 test "a branch can't be moved into itself" {
-  expect apply(lawsuit(), :move(answer, each(answer, reply))) fails :adrift(_)
+  expect applied(lawsuit(), :move(answer, each(answer, reply))) fails :adrift(_)
 }
 
 test "postponing a hearing moves what's counted from it, and not what's ordered" {
-  postponed = apply(lawsuit(), :put_entry(hearing, event("Hearing", on("2027-06-17"))))
+  postponed = applied(lawsuit(), :put_entry(hearing, event("Hearing", on("2027-06-17"))))
   expect postponed.date(brief) == on("2027-06-10")
   expect postponed.date(exhibits) == on("2027-05-20")
   expect postponed.date(objections) == on("2027-06-01")
 }
 
 test "a new holiday moves a counted deadline, and not an ordered one" {
-  expect apply(lawsuit(), :put_holiday(on("2027-05-13"), "Storm")).date(answer) == on("2027-05-14")
-  expect apply(lawsuit(), :put_holiday(on("2027-05-20"), "Storm")).date(exhibits)
+  expect applied(lawsuit(), :put_holiday(on("2027-05-13"), "Storm")).date(answer)
+    == on("2027-05-14")
+  expect applied(lawsuit(), :put_holiday(on("2027-05-20"), "Storm")).date(exhibits)
     == on("2027-05-20")
 }
 
 test "removing a holiday leaves the earlier and the later ones" {
-  new_year = apply(lawsuit(), :put_holiday(on("2027-01-01"), "New Year's Day"))
-  three = apply(new_year, :put_holiday(on("2027-12-24"), "Christmas Eve"))
-  expect apply(three, :remove_holiday(on("2027-05-31"))).plan.calendar.holidays.values()
+  new_year = applied(lawsuit(), :put_holiday(on("2027-01-01"), "New Year's Day"))
+  three = applied(new_year, :put_holiday(on("2027-12-24"), "Christmas Eve"))
+  expect applied(three, :remove_holiday(on("2027-05-31"))).plan.calendar.holidays.values()
     == ["New Year's Day", "Christmas Eve"]
 }
 
 test "a rule that's in use can't be removed" {
-  expect apply(lawsuit(), :remove_rule(lead_rule)) fails :missing_rule("Brief")
+  expect applied(lawsuit(), :remove_rule(lead_rule)) fails :missing_rule("Brief")
 }
 
 test "a rule that's only kept behind an order can't be removed, and can once that's gone" {
-  without_brief = apply(lawsuit(), :remove_entry(brief))
-  expect apply(without_brief, :remove_rule(lead_rule)) fails :missing_rule("Exhibits")
-  expect apply(apply(without_brief, :remove_entry(exhibits)), :remove_rule(lead_rule)) succeeds
+  without_brief = applied(lawsuit(), :remove_entry(brief))
+  expect applied(without_brief, :remove_rule(lead_rule)) fails :missing_rule("Exhibits")
+  expect applied(applied(without_brief, :remove_entry(exhibits)), :remove_rule(lead_rule)) succeeds
 }
 
 test "any six days of the week can be closed, and the seventh can't" {
   last = each(Weekday.all)
-  var docket = apply(apply(lawsuit(), :toggle_weekday(:saturday)), :toggle_weekday(:sunday))
+  var docket = applied(applied(lawsuit(), :toggle_weekday(:saturday)), :toggle_weekday(:sunday))
   for weekday in Weekday.all {
-    if weekday != last { docket = apply(docket, :toggle_weekday(weekday)) }
+    if weekday != last { docket = applied(docket, :toggle_weekday(weekday)) }
   }
 
   expect days.weekday(docket.date(reply) else panic("it has a date")) == last
-  expect apply(docket, :toggle_weekday(last)) fails :never_open
+  expect applied(docket, :toggle_weekday(last)) fails :never_open
 }
 
 test "a mark outlasts an edit and a move, and reopening leaves no trace of it" {
-  done = apply(lawsuit(), :put_mark(answer, done_on("2027-05-01")))
-  edited = apply(done, :put_entry(answer, counted("Response", service, lead_rule)))
-  expect apply(edited, :move(answer, trial)).plan.marks == done.plan.marks
+  done = applied(lawsuit(), :put_mark(answer, done_on("2027-05-01")))
+  edited = applied(done, :put_entry(answer, counted("Response", service, lead_rule)))
+  expect applied(edited, :move(answer, trial)).plan.marks == done.plan.marks
   expect done.plan.marks.keys() == [answer] and done.places == lawsuit().places
-  expect apply(done, :remove_mark(answer)).plan == lawsuit().plan
+  expect applied(done, :remove_mark(answer)).plan == lawsuit().plan
 }
 
 test "a new deadline isn't done because a removed one with its id was" {
-  removed = apply(apply(lawsuit(), :put_mark(reply, done_on("2027-05-01"))), :remove_entry(answer))
-  expect not apply(removed, :put_entry(reply, counted("New", hearing, lead_rule))).is_done(reply)
+  removed =
+    applied(applied(lawsuit(), :put_mark(reply, done_on("2027-05-01"))), :remove_entry(answer))
+  expect not applied(removed, :put_entry(reply, counted("New", hearing, lead_rule))).is_done(reply)
 }
 
 test "only a deadline can be marked" {
-  expect apply(
+  expect applied(
     lawsuit(),
     :put_mark(each(hearing, EntryId(99)), done_on("2027-05-01")),
   ) fails :stray_mark
@@ -93,7 +95,7 @@ test "the outline is the tree, and only a loop stops a move" (steps: List<Step>)
   for step in steps {
     change = step.change(docket) else continue
     is_loop = change is :move(id, onto) and ancestry(docket.plan, onto).has(id)
-    after = apply(docket, change) catch _ {
+    after = applied(docket, change) catch _ {
       expect is_loop or change is :remove_rule(_) | :toggle_weekday(_)
       continue
     }
@@ -141,11 +143,11 @@ test "only an unfair change is refused, and siblings stay in the order that they
   for step in steps.first_items(40) {
     change = step.change(docket) else continue
     if is_unfair(change, docket.plan) {
-      expect apply(docket, change) fails _
+      expect applied(docket, change) fails _
       continue
     }
 
-    docket = apply(docket, change)
+    docket = applied(docket, change)
     if change is :put_entry(id, _) { _ = entered.push_unique(id) }
     if change is :copy_event(_) {
       entered.append(docket.outline.filter(id => not entered.has(id)))

@@ -1,17 +1,16 @@
 import system { FakeDisk }
 import ./app { App }
 import ./briefing
-import ./changes { apply }
 import ./clerk { Clerk, down, escape, message, saved_docket }
 import ./folder { Folder }
 import ./matters { brief, errata, hearing, matters, opposition, reply, rows, served, transcript }
 import ./random_changes { Step }
-import ./samples { Offset, counted, done_on, event, lawsuit, nearby, on }
+import ./samples { Offset, applied, counted, done_on, event, lawsuit, nearby, on }
 
 with Fs, Disk, FileInfo, FileControl = FakeDisk.new()
 
 fn copied(docket: Docket, original: EntryId, date: Day?) -> Docket {
-  apply(docket, :copy_event(EventCopy { original, title: "Lee", date }))
+  applied(docket, :copy_event(EventCopy { original, title: "Lee", date }))
 }
 
 test "a copy comes last, and is counted from its own event" {
@@ -31,7 +30,7 @@ test "the copy of an order is counted by its rule, and keeps its date only if it
 }
 
 test "an undated copy has dates only at and below an order that it kept" {
-  moved = apply(matters(), :move(reply, transcript))
+  moved = applied(matters(), :move(reply, transcript))
   expect rows(copied(moved, hearing, none))[7..] == [
     "Lee UNDATED",
     "  Brief UNDATED",
@@ -42,16 +41,17 @@ test "an undated copy has dates only at and below an order that it kept" {
 }
 
 test "the copy of a done deadline is open, and its dependents count from its due date" {
-  done = apply(matters(), :put_mark(opposition, done_on("2027-01-04", each(:due_date, :day_done))))
+  done =
+    applied(matters(), :put_mark(opposition, done_on("2027-01-04", each(:due_date, :day_done))))
   after = copied(done, served, on("2027-02-03"))
   expect after.plan.marks == done.plan.marks
   expect rows(after) == rows(done) + rows(copied(matters(), served, on("2027-02-03")))[7..]
 }
 
 test "copies count as entered in the outline's order, and not in the originals'" {
-  after = copied(apply(matters(), :move(opposition, errata)), hearing, none)
+  after = copied(applied(matters(), :move(opposition, errata)), hearing, none)
   [lee, _, _, new_opposition, _, _] = after.outline[7..] else panic("six rows were copied")
-  expect rows(apply(after, :move(new_opposition, lee)))[7..] == [
+  expect rows(applied(after, :move(new_opposition, lee)))[7..] == [
     "Lee UNDATED",
     "  Brief UNDATED",
     "    Errata UNDATED",
@@ -64,7 +64,7 @@ test "copies count as entered in the outline's order, and not in the originals'"
 test "a copy takes no id that's in use, however the ids are spread" {
   var docket = matters()
   for number in [-1, 13, 15, 16, Int.max_value()] {
-    docket = apply(docket, :put_entry(EntryId(number), counted("Task", brief, samples.lead_rule)))
+    docket = applied(docket, :put_entry(EntryId(number), counted("Task", brief, samples.lead_rule)))
   }
 
   expect_plain_copy(docket, hearing, on("2027-03-04"))
@@ -73,7 +73,7 @@ test "a copy takes no id that's in use, however the ids are spread" {
 // Enters an entry and its deadlines again one at a time, as the clerk would.
 fn retype(edit docket: Docket, source: Docket, original: EntryId, entry: Entry) {
   id = docket.plan.unused_entry_id(Set())
-  docket = apply(docket, :put_entry(id, entry))
+  docket = applied(docket, :put_entry(id, entry))
   for below in source.outline.filter(other => source.entry(other).parent() == original) {
     old_entry = source.entry(below)
     basis: Basis = match old_entry.rule() {
@@ -100,7 +100,7 @@ test "after any changes, a copy of any event is what typing it again gives" (
 ) {
   var docket = each(lawsuit(), matters())
   for step in steps.first_items(20) {
-    docket = apply(docket, step.change(docket) else continue) catch _ { continue }
+    docket = applied(docket, step.change(docket) else continue) catch _ { continue }
   }
 
   for id in docket.outline.filter(id => docket.entry(id).parent() is none) {

@@ -1,8 +1,7 @@
 import ./briefing { brief, briefing, exhibits, hearing, opposition, reply, transcript, trial }
-import ./changes { apply }
 import ./model_due
 import ./random_changes { Step }
-import ./samples { Offset, event, lawsuit, nearby, on }
+import ./samples { Offset, applied, event, lawsuit, nearby, on }
 
 fn headed(docket: Docket, today: Day) -> List<(Text, EntryId)> {
   list(docket, today).map(row => ("{row.section.heading}", row.id))
@@ -26,8 +25,8 @@ test "an event is listed until its day is over" {
 }
 
 test "ties are in the outline's order, and not the order that they were entered" {
-  tied = apply(
-    apply(briefing(), :move(exhibits, opposition)),
+  tied = applied(
+    applied(briefing(), :move(exhibits, opposition)),
     :put_entry(hearing, event("Hearing", on("2027-01-18"))),
   )
   expect list(tied, on("2027-01-07")).map(row => row.id)[2..5] == [reply, exhibits, hearing]
@@ -35,23 +34,23 @@ test "ties are in the outline's order, and not the order that they were entered"
 
 test "the list is right at the calendar's ends, and for an empty docket" {
   today = on(each("0000-01-01", "9999-12-31"))
-  docket = apply(briefing(), :put_entry(hearing, event("Hearing", on("9999-12-31"))))
+  docket = applied(briefing(), :put_entry(hearing, event("Hearing", on("9999-12-31"))))
   expect headed(docket, today) == model_due.rows(docket, today)
   expect list(Docket.empty(), today).is_empty()
 }
 
 test "after any changes, the list is what a plain version gives" (steps: List<Step>, at: Offset) {
-  var docket = apply(lawsuit(), :put_entry(samples.service, event("Service", nearby(3))))
-  docket = apply(docket, :put_entry(samples.hearing, event("Hearing", nearby(28))))
+  var docket = applied(lawsuit(), :put_entry(samples.service, event("Service", nearby(3))))
+  docket = applied(docket, :put_entry(samples.hearing, event("Hearing", nearby(28))))
   for step in steps.first_items(20) {
-    docket = apply(docket, step.change(docket) else continue) catch _ { continue }
+    docket = applied(docket, step.change(docket) else continue) catch _ { continue }
     expect headed(docket, nearby(at)) == model_due.rows(docket, nearby(at))
   }
 }
 
 test "a printed row has the outline's mark and its cautions, and no control characters" {
-  stormy = apply(briefing(), :put_holiday(on("2027-01-05"), "Storm\x1b[2J"))
-  page = printed(apply(stormy, :remove_holiday(on("2026-12-25"))), on("2027-01-07"))
+  stormy = applied(briefing(), :put_holiday(on("2027-01-05"), "Storm\x1b[2J"))
+  page = printed(applied(stormy, :remove_holiday(on("2026-12-25"))), on("2027-01-07"))
   expect page.lines()[2..9] == [
     "OVERDUE",
     "  Tue 2027-01-05 !  Brief (Hearing)",

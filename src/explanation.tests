@@ -1,9 +1,8 @@
-import ./changes { apply }
 import ./model_notice { date_as_trigger }
 import ./random_changes
 import ./samples {
-  Offset, SmallCalendar, SmallRule, answer, brief, done_on, lawsuit, nearby, objections, on, reply,
-  trial,
+  Offset, SmallCalendar, SmallRule, answer, applied, brief, done_on, lawsuit, nearby, objections,
+  on, reply, trial,
 }
 
 fn explained(docket: Docket, id: EntryId) -> List<Text> {
@@ -41,7 +40,7 @@ test "a chain begins at an order, and a roll is shown a day at a time" {
 }
 
 test "an undated deadline is traced to the event that needs a date" {
-  expect explained(apply(lawsuit(), :move(answer, trial)), reply) == [
+  expect explained(applied(lawsuit(), :move(answer, trial)), reply) == [
     "Trial: UNDATED",
     "An event that has no date yet.",
     "",
@@ -55,7 +54,7 @@ test "an undated deadline is traced to the event that needs a date" {
 
 test "each link of a chain is explained in turn, with its cautions" {
   docket =
-    apply(apply(lawsuit(), :put_holiday(on("2027-05-20"), "Storm")), :move(answer, objections))
+    applied(applied(lawsuit(), :put_holiday(on("2027-05-20"), "Storm")), :move(answer, objections))
   lines = explained(docket, reply)
   expect lines[2] == "! This is a closed day: Storm."
   expect explain(docket, reply).filter(line => line is :heading(_)) == [
@@ -67,8 +66,8 @@ test "each link of a chain is explained in turn, with its cautions" {
 }
 
 test "a chain begins at a day done, though that deadline is undated" {
-  docket = apply(
-    apply(lawsuit(), :move(answer, trial)),
+  docket = applied(
+    applied(lawsuit(), :move(answer, trial)),
     :put_mark(answer, done_on("2027-05-01", :day_done)),
   )
   expect explained(docket, reply)[..6] == [
@@ -110,7 +109,7 @@ test "every day of a chain is shown, from each trigger's date to its deadline's"
 ) {
   var docket = lawsuit()
   for step in changes.first_items(20) {
-    docket = apply(docket, step.change(docket) else continue) catch _ { continue }
+    docket = applied(docket, step.change(docket) else continue) catch _ { continue }
   }
 
   if docket.outline.is_empty() { return }

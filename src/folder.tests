@@ -1,9 +1,8 @@
 import file_details
 import sim
 import system { FakeDisk }
-import ./changes { apply }
 import ./notice { Notice }
-import ./samples { answer, hearing, lawsuit, on }
+import ./samples { answer, applied, hearing, lawsuit, on }
 
 with Fs, Disk, FileInfo, FileControl = FakeDisk.new()
 
@@ -13,7 +12,7 @@ fn opened() -> Folder {
 }
 
 fn after_move() -> Records {
-  moved = apply(lawsuit(), :move(answer, hearing))
+  moved = applied(lawsuit(), :move(answer, hearing))
   issued = Notice { issued: on("2027-01-07"), cause: "Moved.", lines: ["NOW LATER"] }
   Records { docket: moved, notices: [Frozen.of(issued)] }
 }

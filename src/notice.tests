@@ -1,14 +1,13 @@
-import ./changes { apply }
 import ./model_notice
 import ./plan { Entry }
 import ./random_changes { Step }
 import ./samples {
-  Offset, answer, brief, counted, done_on, event, exhibits, hearing, lawsuit, lead_rule, nearby, on,
-  response_rule, service, trial,
+  Offset, answer, applied, brief, counted, done_on, event, exhibits, hearing, lawsuit, lead_rule,
+  nearby, on, response_rule, service, trial,
 }
 
 fn notice_of(change: Change, today: Str = "2027-05-01") -> Notice? {
-  after = apply(lawsuit(), change) catch e { panic("{e.message()}") }
+  after = applied(lawsuit(), change) catch e { panic("{e.message()}") }
   draft(cause(lawsuit(), change), lawsuit(), after, on(today))
 }
 
@@ -75,7 +74,7 @@ test "a cause names what was done" {
   expect cause(lawsuit(), :move(answer, hearing)) == `Moved "Answer" under "Hearing".`
   marking: Change = :put_mark(brief, done_on("2027-05-01"))
   expect cause(lawsuit(), marking) == `Marked "Brief" done on Sat 2027-05-01.`
-  expect cause(apply(lawsuit(), marking), :remove_mark(brief)) == `Reopened "Brief".`
+  expect cause(applied(lawsuit(), marking), :remove_mark(brief)) == `Reopened "Brief".`
   expect cause(lawsuit(), :remove_mark(brief)) == `Left "Brief" open.`
   expect cause(lawsuit(), :toggle_weekday(:saturday)) == "Opened Saturdays."
   expect cause(lawsuit(), :put_entry(hearing, event("Hearing", none)))
@@ -101,10 +100,10 @@ test "a change and its undoing print the lines that a plain version gives" (
   at: Offset,
 ) {
   // Both events begin among the generated days, so that holidays and today meet their deadlines.
-  var docket = apply(lawsuit(), :put_entry(service, event("Service", nearby(3))))
-  docket = apply(docket, :put_entry(hearing, event("Hearing", nearby(28))))
+  var docket = applied(lawsuit(), :put_entry(service, event("Service", nearby(3))))
+  docket = applied(docket, :put_entry(hearing, event("Hearing", nearby(28))))
   for step in steps.first_items(20) {
-    changed = apply(docket, step.change(docket) else continue) catch _ { continue }
+    changed = applied(docket, step.change(docket) else continue) catch _ { continue }
     expect_plain_lines(docket, changed, nearby(at))
     expect_plain_lines(changed, docket, nearby(at))
     docket = changed

@@ -1,10 +1,10 @@
-import ./changes { Change, apply }
+import ./changes { Change }
 import ./docket { Docket }
 import ./due
 import ./matters { brief, hearing, matters }
 import ./notice
 import ./plan { NamedRule }
-import ./samples { event, five_working_days_before, on, response_rule }
+import ./samples { applied, event, five_working_days_before, on, response_rule }
 
 // What a name may have in it, and how that's printed.
 table Piece     | saved: Str                         | printed: Str {
@@ -39,7 +39,7 @@ fn printouts(name: Str) -> Text {
   ]
 
   for change in edits {
-    after = apply(docket, change)
+    after = applied(docket, change)
     issued = notice.draft(notice.cause(docket, change), docket, after, today)
     pages.add((issued else panic("each has a notice")).printed(1))
     docket = after

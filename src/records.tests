@@ -1,6 +1,5 @@
-import ./changes { apply }
 import ./random_changes { Step }
-import ./samples { done_on, lawsuit, on }
+import ./samples { applied, done_on, lawsuit, on }
 
 const sample = `
   {
@@ -33,7 +32,7 @@ test "whatever is saved reads back the same, in the same order" (steps: List<Ste
   var records = Records { docket: lawsuit() }
   for step in steps {
     before = records.docket
-    after = apply(before, step.change(before) else continue) catch _ { continue }
+    after = applied(before, step.change(before) else continue) catch _ { continue }
     if notice.draft(cause, before, after, on("2027-01-07")) is some(issued) {
       records.notices.push(Frozen.of(issued))
     }

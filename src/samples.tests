@@ -1,6 +1,7 @@
 // Values that several modules' tests share.
 import time
 import ./calendar { Calendar }
+import ./changes { Change }
 import ./counting { Rule, Unit, Way }
 import ./days { Day, Weekday }
 import ./docket { Docket }
@@ -61,6 +62,9 @@ pub fn counted(title: Str, parent: EntryId, rule: RuleId) -> Entry {
 pub fn event(title: Str, date: Day?) -> Entry { Entry { title, timing: :event(date) } }
 
 pub fn done_on(date: Str, origin: Origin = :due_date) -> Mark { Mark { day: on(date), origin } }
+
+// Makes a change as the first of a run, when no id has been retired.
+pub fn applied(before: Docket, change: Change) -> Docket { changes.apply(before, change, Set()) }
 
 // Service           Mon 2027-05-03
 //   Answer          Thu 2027-05-13

@@ -131,14 +131,21 @@ fn is_held(id: EntryId, before: Docket, after: Docket) -> Bool {
 
 // The harm that a clerk fears: she closes the day of a hearing or an order, and the date slips, or
 // nothing tells her to ring the court.
-pub proof fn no_day_closes_unnoticed(before: Docket, change: Change, id: EntryId, day: Day) {
+pub proof fn no_day_closes_unnoticed(
+  before: Docket,
+  change: Change,
+  retired: Set<EntryId>,
+  id: EntryId,
+  day: Day,
+) {
   require before.has(id)
   require before.entry(id).timing == :event(day) or before.entry(id).ordered_day() == day
   require before.plan.calendar.is_open(day)
   require change is :put_holiday(holiday, _) and holiday == day
     or change == :toggle_weekday(days.weekday(day))
 
-  claim if changes.apply(before, change) returns after and between(before, after) returns listed {
+  claim if changes.apply(before, change, retired) returns after
+      and between(before, after) returns listed {
     after.date(id) == day and any shift in listed { shift.id == id }
   }
 }

@@ -1,7 +1,7 @@
-import ./changes { apply }
 import ./random_changes { Step }
 import ./samples {
-  answer, brief, done_on, event, exhibits, hearing, lawsuit, objections, on, reply, service, trial,
+  answer, applied, brief, done_on, event, exhibits, hearing, lawsuit, objections, on, reply,
+  service, trial,
 }
 
 fn effects(before: Docket, after: Docket) -> List<(EntryId, Effect)> {
@@ -9,8 +9,8 @@ fn effects(before: Docket, after: Docket) -> List<(EntryId, Effect)> {
 }
 
 test "earlier dates come before later ones, with the soonest first" {
-  delayed = apply(lawsuit(), :put_entry(hearing, event("Hearing", on("2027-06-04"))))
-  after = apply(delayed, :put_entry(service, event("Service", on("2027-04-26"))))
+  delayed = applied(lawsuit(), :put_entry(hearing, event("Hearing", on("2027-06-04"))))
+  after = applied(delayed, :put_entry(service, event("Service", on("2027-04-26"))))
   expect effects(lawsuit(), after) == [
     (service, :earlier),
     (answer, :earlier),
@@ -22,43 +22,43 @@ test "earlier dates come before later ones, with the soonest first" {
 }
 
 test "gaining or losing a date is listed" {
-  moved = apply(lawsuit(), :move(answer, trial))
+  moved = applied(lawsuit(), :move(answer, trial))
   expect effects(lawsuit(), moved) == [(answer, :undated), (reply, :undated)]
   expect effects(moved, lawsuit()) == [(answer, :dated), (reply, :dated)]
 }
 
 test "a branch that's removed or put back is listed" {
-  removed = apply(lawsuit(), :remove_entry(exhibits))
+  removed = applied(lawsuit(), :remove_entry(exhibits))
   expect effects(lawsuit(), removed) == [(exhibits, :removed), (objections, :removed)]
   expect effects(removed, lawsuit()) == [(exhibits, :added), (objections, :added)]
 }
 
 test "an ordered deadline that's moved is listed as held, and nothing below it moves" {
-  expect effects(lawsuit(), apply(lawsuit(), :move(exhibits, service))) == [(exhibits, :held)]
+  expect effects(lawsuit(), applied(lawsuit(), :move(exhibits, service))) == [(exhibits, :held)]
 }
 
 test "an ordered deadline is listed as held when its trigger loses or gains a date" {
-  adjourned = apply(lawsuit(), :put_entry(hearing, event("Hearing", none)))
+  adjourned = applied(lawsuit(), :put_entry(hearing, event("Hearing", none)))
   expect effects(lawsuit(), adjourned)
     == [(brief, :undated), (hearing, :undated), (exhibits, :held)]
   expect effects(adjourned, lawsuit()) == [(brief, :dated), (hearing, :dated), (exhibits, :held)]
 }
 
 test "dates whose day closes follow the newly earlier ones, with the soonest first" {
-  before = apply(lawsuit(), :put_entry(trial, event("Trial", on("2027-06-04"))))
-  rehung = apply(before, :move(brief, trial))
-  expect effects(rehung, apply(rehung, :toggle_weekday(:thursday)))
+  before = applied(lawsuit(), :put_entry(trial, event("Trial", on("2027-06-04"))))
+  rehung = applied(before, :move(brief, trial))
+  expect effects(rehung, applied(rehung, :toggle_weekday(:thursday)))
     == [(brief, :earlier), (exhibits, :closed), (hearing, :closed), (answer, :later)]
 }
 
 test "done deadlines come last, soonest first whatever befell them, and then the undated" {
   var before = lawsuit()
   for id in [answer, brief, exhibits] {
-    before = apply(before, :put_mark(id, done_on("2027-05-01")))
+    before = applied(before, :put_mark(id, done_on("2027-05-01")))
   }
 
-  hastened = apply(before, :put_entry(hearing, event("Hearing", on("2027-06-02"))))
-  after = apply(hastened, :put_entry(service, event("Service", none)))
+  hastened = applied(before, :put_entry(hearing, event("Hearing", on("2027-06-02"))))
+  after = applied(hastened, :put_entry(service, event("Service", none)))
   expect between(before, after).map(shift => (shift.id, shift.heading())) == [
     (hearing, "NEWLY EARLIER"),
     (service, "NOW UNDATED"),
@@ -72,7 +72,7 @@ test "done deadlines come last, soonest first whatever befell them, and then the
 test "no entry is listed twice, or when nothing has changed" (steps: List<Step>) {
   var docket = lawsuit()
   for step in steps {
-    after = apply(docket, step.change(docket) else continue) catch _ { continue }
+    after = applied(docket, step.change(docket) else continue) catch _ { continue }
     shifts = between(docket, after)
     expect Set.of(shifts.map(shift => shift.id)).size == shifts.size
     expect between(after, after).is_empty()

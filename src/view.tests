@@ -1,7 +1,6 @@
 import io
 import system { FakeDisk }
 import ./app { Preview }
-import ./changes { apply }
 import ./clerk { Clerk, down, end, escape, first_rule, home, message, saved_docket, up }
 import ./days { Day }
 import ./docket { Docket }
@@ -9,7 +8,7 @@ import ./folder { Folder }
 import ./matters { matters, opposition }
 import ./model_due
 import ./model_notice
-import ./samples { crowded_lawsuit, lawsuit, on, reply }
+import ./samples { applied, crowded_lawsuit, lawsuit, on, reply }
 
 with Fs, Disk, FileInfo, FileControl = FakeDisk.new()
 
@@ -28,7 +27,7 @@ test "the outline shows what's counted, ordered and undated" {
 }
 
 test "an odd date is marked, and its row says why" {
-  var clerk = Clerk(apply(lawsuit(), :put_holiday(on("2027-05-20"), "Storm")))
+  var clerk = Clerk(applied(lawsuit(), :put_holiday(on("2027-05-20"), "Storm")))
   screen = clerk.press(down.repeat(5))
   expect screen.contains("Thu 2027-05-20 !") and screen.contains("! This is a closed day: Storm.")
 }

@@ -1,7 +1,6 @@
 import system { FakeDisk }
-import /src/changes { apply }
 import /src/clerk { Clerk, down, end, escape, home, saved_docket, up }
-import /src/samples { answer, crowded_lawsuit, hearing, lawsuit, on, reply }
+import /src/samples { answer, applied, crowded_lawsuit, hearing, lawsuit, on, reply }
 
 with Fs, Disk, FileInfo, FileControl = FakeDisk.new()
 
@@ -61,7 +60,7 @@ test "a long preview can be read to its last line" {
 }
 
 test "after one target's preview is scrolled, the next starts at its newly earlier deadlines" {
-  var clerk = Clerk(apply(crowded_lawsuit(), :move(answer, hearing)))
+  var clerk = Clerk(applied(crowded_lawsuit(), :move(answer, hearing)))
   _ = clerk.press("{down.repeat(2)}m{end}\t{end}\t")
   screen = clerk.press(home)
   expect screen.contains("NEWLY EARLIER") and screen.contains("Thu 2027-05-13 Answer (Service)")

@@ -1,10 +1,9 @@
 import system { FakeDisk }
-import /src/changes { apply }
 import /src/clerk { Clerk, clear, down, right, saved_docket }
 import /src/counting { Rule, Unit, Way }
 import /src/docket { Docket }
 import /src/plan { NamedRule }
-import /src/samples { lawsuit, lead_rule, on, reply }
+import /src/samples { applied, lawsuit, lead_rule, on, reply }
 
 with Fs, Disk, FileInfo, FileControl = FakeDisk.new()
 
@@ -30,7 +29,7 @@ test "opening a rule and saving it changes nothing" {
 
 test "renaming a rule keeps each of its choices" {
   rule = Rule { count: 3, unit: each(Unit.all), way: each(Way.all), roll: each(Way.all) }
-  var clerk = Clerk(apply(lawsuit(), :put_rule(lead_rule, NamedRule { name: "Lead", rule })))
+  var clerk = Clerk(applied(lawsuit(), :put_rule(lead_rule, NamedRule { name: "Lead", rule })))
   _ = clerk.press("2{down}\r time\r")
   expect saved_docket().plan.rules[lead_rule] == NamedRule { name: "Lead time", rule }
 }
