@@ -87,8 +87,6 @@ pub fn App.notices(self) -> [Frozen<Notice>] { @folder.records.notices }
 
 pub fn App.selected_entry(self) -> EntryId? { @docket().outline.get(@entry_row) }
 
-pub fn App.unused_entry_id(self) -> EntryId { @docket().plan.unused_entry_id(@retired_ids) }
-
 pub fn App.refresh_status(edit self) {
   // No warning is left over from another day.
   claim if @status is :warned(_, some(day)) { day == @today }
@@ -180,8 +178,6 @@ pub fn App.attempt(edit self, change: Change) {
 }
 
 fn App.make(edit self, change: Change) {
-  require if change is :put_entry(id, _) { @docket().has(id) or not @retired_ids.has(id) }
-
   // A change is made whole, and can then be undone, or else it's refused whole.
   claim if fails { identical(self, old self) }
   claim if succeeds {
@@ -201,13 +197,12 @@ fn App.make(edit self, change: Change) {
   }
 
   // A new deadline that's today or past is never added without a warning.
-  claim if succeeds
-      and change is :put_entry(id, entry)
-      and entry.timing is :deadline(_, _)
-      and not (old self).docket().has(id)
-      and @docket().date(id) is some(day)
-      and day <= @today {
-    @status is :warned(_, as_of) and as_of == @today
+  claim if succeeds and change is :add_entry(_) {
+    every id, _ in @docket().plan.entries {
+      if not (old self).docket().has(id) and copies.is_due(id, @docket(), @today) {
+        @status is :warned(_, as_of) and as_of == @today
+      }
+    }
   }
 
   // Nor is a copy that has such a deadline, or that kept an order.
@@ -229,7 +224,7 @@ fn App.make(edit self, change: Change) {
   step = UndoStep { cause, before: Frozen.of(copy @docket()) }
 
   // A new entry has no earlier date that anyone could be relying on.
-  only_adds = change is :copy_event(_) or change is :put_entry(id, _) and not @docket().has(id)
+  only_adds = change is :add_entry(_) | :copy_event(_)
   prove if only_adds { keeps_every_date(@docket(), after) } by {
     adding_moves_nothing(@docket(), after)
   }
@@ -243,10 +238,12 @@ fn App.make(edit self, change: Change) {
   if @undo_steps.size > max_undo_steps { @undo_steps.remove(0) }
 
   // There's no notice to warn of a new deadline, so the status line does.
-  if only_adds
-      and change is :put_entry(id, entry)
-      and cautions.already_due(entry, after.date(id), @today) is some(sentence) {
-    @status = :warned("! {sentence} {cause}", @today)
+  if change is :add_entry(entry) {
+    id = after.outline.first_where(id => not step.before.has(id)) else panic("it was just added")
+    @entry_row = after.row_of(id)
+    if cautions.already_due(entry, after.date(id), @today) is some(sentence) {
+      @status = :warned("! {sentence} {cause}", @today)
+    }
   }
 
   if change is :copy_event(_) {
@@ -255,7 +252,7 @@ fn App.make(edit self, change: Change) {
     @entry_row = step.before.outline.size
   }
 
-  if change is :put_entry(id, _) | :move(id, _) { @entry_row = after.row_of(id) }
+  if change is :edit_entry(id, _) | :move(id, _) { @entry_row = after.row_of(id) }
   if change is :put_rule(id, _) {
     @rule_row = after.plan.rules.keys().find(id) else panic("it was just put")
   }

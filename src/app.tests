@@ -15,7 +15,10 @@ fn app_on_disk(is_new: Bool) -> App {
 }
 
 fn set_service(edit app: App) {
-  app.attempt(:put_entry(service, event("Service", on("2027-04-26"))))
+  entry = event("Service", on("2027-04-26"))
+  app.attempt(
+    if app.docket().has(service) { :edit_entry(service, entry) } else { :add_entry(entry) }
+  )
 }
 
 fn expect_found_at_a_restart(app: App) {

@@ -7,8 +7,9 @@ import ./plan { Entry, EntryId, Mark, NamedRule, Plan, RuleId }
 // A `put` adds something, or replaces what has that id or day. Removing an entry removes its
 // branch.
 pub type Change =
-  | put_entry(EntryId, Entry)
+  | add_entry(Entry)
   | copy_event(EventCopy)
+  | edit_entry(EntryId, Entry)
   | move(EntryId, onto: EntryId)
   | remove_entry(EntryId)
   | put_mark(EntryId, Mark)
@@ -19,8 +20,8 @@ pub type Change =
   | remove_holiday(Day)
   | toggle_weekday(Weekday)
 
-// Returns the docket as it is after the change, or fails with a Problem. A copy takes none of the
-// retired ids.
+// Returns the docket as it is after the change, or fails with a Problem. Every new entry gets its
+// id here, and never a retired one.
 pub fn apply(before: Docket, change: Change, retired: Set<EntryId>) -> Docket {
   // A date that's fixed by order stays put, unless that very deadline is rewritten.
   claim if succeeds {
@@ -62,7 +63,15 @@ pub fn apply(before: Docket, change: Change, retired: Set<EntryId>) -> Docket {
     is_entered_last(wanted, before.branch(wanted.original), before.plan, result.plan)
   }
 
-  claim if succeeds and change is :copy_event(_) {
+  // An addition puts in the one entry that it was given.
+  claim if succeeds and change is :add_entry(entry) {
+    result.plan.entries.keys().last() is some(id)
+      and not before.has(id)
+      and result.plan.entries.keys() == before.plan.entries.keys() + [id]
+      and result.plan.entries.get(id) == some(entry)
+  }
+
+  claim if succeeds {
     every id, _ in result.plan.entries { before.has(id) or not retired.has(id) }
   }
 
@@ -104,8 +113,8 @@ pub fn apply(before: Docket, change: Change, retired: Set<EntryId>) -> Docket {
   claim if succeeds {
     every id: EntryId {
       match change {
-        :put_entry(put, entry) if put == id => result.plan.entries.get(id) == some(entry)
-        :copy_event(_) if not before.has(id) => true
+        :edit_entry(edited, entry) if edited == id => result.plan.entries.get(id) == some(entry)
+        :add_entry(_) | :copy_event(_) if not before.has(id) => true
         :move(moved, _) if moved == id => before.has(id)  // The claim above says what it becomes.
         :remove_entry(_) if not result.has(id) => true
         else => result.plan.entries.get(id) == before.plan.entries.get(id)
@@ -132,8 +141,12 @@ pub fn apply(before: Docket, change: Change, retired: Set<EntryId>) -> Docket {
 
   var plan = before.plan
   match change {
-    :put_entry(id, entry) => plan.entries[id] = entry
+    :add_entry(entry) => plan.entries[before.plan.unused_entry_ids(1, retired)[0]] = entry
     :copy_event(wanted) => plan = wanted.added_to(before, retired)
+    :edit_entry(id, entry) => {
+      if not before.has(id) { panic("only an entry that's in the docket is edited") }
+      plan.entries[id] = entry
+    }
     :move(id, onto) => {
       :deadline(_, basis) = before.entry(id).timing else panic("only a deadline is moved")
       plan.entries[id].timing = :deadline(onto, basis)
@@ -155,4 +168,6 @@ pub fn apply(before: Docket, change: Change, retired: Set<EntryId>) -> Docket {
   Docket.new(plan)
 }
 
-spec fn rewrites(change: Change, id: EntryId) -> Bool { change is :put_entry(put, _) and put == id }
+spec fn rewrites(change: Change, id: EntryId) -> Bool {
+  change is :edit_entry(edited, _) and edited == id
+}

@@ -21,7 +21,7 @@ test "a branch can't be moved into itself" {
 }
 
 test "postponing a hearing moves what's counted from it, and not what's ordered" {
-  postponed = applied(lawsuit(), :put_entry(hearing, event("Hearing", on("2027-06-17"))))
+  postponed = applied(lawsuit(), :edit_entry(hearing, event("Hearing", on("2027-06-17"))))
   expect postponed.date(brief) == on("2027-06-10")
   expect postponed.date(exhibits) == on("2027-05-20")
   expect postponed.date(objections) == on("2027-06-01")
@@ -64,16 +64,26 @@ test "any six days of the week can be closed, and the seventh can't" {
 
 test "a mark outlasts an edit and a move, and reopening leaves no trace of it" {
   done = applied(lawsuit(), :put_mark(answer, done_on("2027-05-01")))
-  edited = applied(done, :put_entry(answer, counted("Response", service, lead_rule)))
+  edited = applied(done, :edit_entry(answer, counted("Response", service, lead_rule)))
   expect applied(edited, :move(answer, trial)).plan.marks == done.plan.marks
   expect done.plan.marks.keys() == [answer] and done.places == lawsuit().places
   expect applied(done, :remove_mark(answer)).plan == lawsuit().plan
 }
 
 test "a new deadline isn't done because a removed one with its id was" {
-  removed =
-    applied(applied(lawsuit(), :put_mark(reply, done_on("2027-05-01"))), :remove_entry(answer))
-  expect not applied(removed, :put_entry(reply, counted("New", hearing, lead_rule))).is_done(reply)
+  done = applied(lawsuit(), :put_mark(objections, done_on("2027-05-01")))
+  removed = applied(done, :remove_entry(exhibits))
+  added = applied(removed, :add_entry(counted("New", hearing, lead_rule)))
+  expect added.entry(objections).title == "New" and not added.is_done(objections)
+}
+
+test "an addition and a copy both pass over the retired ids" {
+  change: Change = each(
+    :add_entry(event("Mediation", none)),
+    :copy_event(EventCopy { original: trial, title: "Mediation", date: none }),
+  )
+  after = apply(lawsuit(), change, Set.of([EntryId(9), EntryId(10)]))
+  expect after.outline == lawsuit().outline + [EntryId(11)]
 }
 
 test "only a deadline can be marked" {
@@ -148,8 +158,7 @@ test "only an unfair change is refused, and siblings stay in the order that they
     }
 
     docket = applied(docket, change)
-    if change is :put_entry(id, _) { _ = entered.push_unique(id) }
-    if change is :copy_event(_) {
+    if change is :add_entry(_) | :copy_event(_) {
       entered.append(docket.outline.filter(id => not entered.has(id)))
     }
 

@@ -62,18 +62,18 @@ test "copies count as entered in the outline's order, and not in the originals'"
 }
 
 test "a copy takes no id that's in use, however the ids are spread" {
-  var docket = matters()
+  var plan = matters().plan
   for number in [-1, 13, 15, 16, Int.max_value()] {
-    docket = applied(docket, :put_entry(EntryId(number), counted("Task", brief, samples.lead_rule)))
+    plan.entries[EntryId(number)] = counted("Task", brief, samples.lead_rule)
   }
 
-  expect_plain_copy(docket, hearing, on("2027-03-04"))
+  expect_plain_copy(Docket.new(plan), hearing, on("2027-03-04"))
 }
 
 // Enters an entry and its deadlines again one at a time, as the clerk would.
 fn retype(edit docket: Docket, source: Docket, original: EntryId, entry: Entry) {
-  id = docket.plan.unused_entry_id(Set())
-  docket = applied(docket, :put_entry(id, entry))
+  docket = applied(docket, :add_entry(entry))
+  id = docket.plan.entries.keys().last() else panic("it was just added")
   for below in source.outline.filter(other => source.entry(other).parent() == original) {
     old_entry = source.entry(below)
     basis: Basis = match old_entry.rule() {

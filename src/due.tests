@@ -27,21 +27,21 @@ test "an event is listed until its day is over" {
 test "ties are in the outline's order, and not the order that they were entered" {
   tied = applied(
     applied(briefing(), :move(exhibits, opposition)),
-    :put_entry(hearing, event("Hearing", on("2027-01-18"))),
+    :edit_entry(hearing, event("Hearing", on("2027-01-18"))),
   )
   expect list(tied, on("2027-01-07")).map(row => row.id)[2..5] == [reply, exhibits, hearing]
 }
 
 test "the list is right at the calendar's ends, and for an empty docket" {
   today = on(each("0000-01-01", "9999-12-31"))
-  docket = applied(briefing(), :put_entry(hearing, event("Hearing", on("9999-12-31"))))
+  docket = applied(briefing(), :edit_entry(hearing, event("Hearing", on("9999-12-31"))))
   expect headed(docket, today) == model_due.rows(docket, today)
   expect list(Docket.empty(), today).is_empty()
 }
 
 test "after any changes, the list is what a plain version gives" (steps: List<Step>, at: Offset) {
-  var docket = applied(lawsuit(), :put_entry(samples.service, event("Service", nearby(3))))
-  docket = applied(docket, :put_entry(samples.hearing, event("Hearing", nearby(28))))
+  var docket = applied(lawsuit(), :edit_entry(samples.service, event("Service", nearby(3))))
+  docket = applied(docket, :edit_entry(samples.hearing, event("Hearing", nearby(28))))
   for step in steps.first_items(20) {
     docket = applied(docket, step.change(docket) else continue) catch _ { continue }
     expect headed(docket, nearby(at)) == model_due.rows(docket, nearby(at))

@@ -9,13 +9,13 @@ import ./plan { Basis, Entry, EntryId, Mark, NamedRule, Origin, Plan, RuleId }
 // Why a change wasn't made.
 pub data Refusal { reason: Text }
 
-// The same form adds an entry or edits one, depending on whether its id is new.
-pub data EventForm { id: EntryId, title: Text = "", date: Text = "" }
+// The same form adds an entry or edits one, and a new entry has no id until it's added.
+pub data EventForm { id: EntryId? = none, title: Text = "", date: Text = "" }
 
 pub data CopyForm { original: EntryId, title: Text = "", date: Text = "" }
 
 pub data DeadlineForm {
-  id: EntryId,
+  id: EntryId? = none,
   parent: EntryId,
   title: Text = "",
   rule: RuleId? = none,
@@ -43,9 +43,9 @@ pub type Form =
   | rule(RuleForm)
   | holiday(HolidayForm)
 
-pub fn new_event(id: EntryId) -> Form { :event(EventForm { id }) }
+pub fn new_event() -> Form { :event(EventForm {}) }
 
-pub fn new_deadline(id: EntryId, parent: EntryId) -> Form { :deadline(DeadlineForm { id, parent }) }
+pub fn new_deadline(parent: EntryId) -> Form { :deadline(DeadlineForm { parent }) }
 
 pub fn edit_entry(plan: Plan, id: EntryId) -> Form {
   entry = plan.entries[id]
@@ -94,7 +94,7 @@ pub fn Form.change(self, today: Day) -> Change {
 
   // A deadline gets just the rule that's picked, and what's in its date field is never dropped.
   claim if succeeds and self is :deadline(form) {
-    result is :put_entry(_, entry)
+    result is :add_entry(entry) | :edit_entry(_, entry)
       and entry.rule() == form.rule
       and if entry.ordered_day() is some(day) {
         days.parse(form.ordered) == some(day)
@@ -104,7 +104,7 @@ pub fn Form.change(self, today: Day) -> Change {
   }
 
   match self {
-    :event(form) => :put_entry(form.id, Entry {
+    :event(form) => add_or_edit(form.id, Entry {
       title: required_name(form.title),
       timing: :event(optional_date(form.date)),
     })
@@ -116,7 +116,7 @@ pub fn Form.change(self, today: Day) -> Change {
     :deadline(form) => {
       title = required_name(form.title)
       basis = basis_of(form.rule, optional_date(form.ordered))
-      :put_entry(form.id, Entry { title, timing: :deadline(form.parent, basis) })
+      add_or_edit(form.id, Entry { title, timing: :deadline(form.parent, basis) })
     }
     :mark(form) => {
       day = optional_date(form.date) else return :remove_mark(form.id)
@@ -132,6 +132,10 @@ pub fn Form.change(self, today: Day) -> Change {
     })
     :holiday(form) => :put_holiday(required_date(form.date), required_name(form.name))
   }
+}
+
+fn add_or_edit(id: EntryId?, take entry: Entry) -> Change {
+  if id is some(edited) { :edit_entry(edited, entry) } else { :add_entry(entry) }
 }
 
 fn basis_of(rule: RuleId?, ordered: Day?) -> Basis {
@@ -168,7 +172,9 @@ pub proof fn an_untouched_form_keeps_the_timing(plan: Plan, id: EntryId, today: 
   require plan.entries.has(id)
 
   claim if edit_entry(plan, id).change(today) returns change {
-    change is :put_entry(put, entry) and put == id and entry.timing == plan.entries[id].timing
+    change is :edit_entry(edited, entry)
+      and edited == id
+      and entry.timing == plan.entries[id].timing
   }
 
   // The form holds the date as text, so this rests on that text reading back as the same day.
@@ -181,16 +187,15 @@ pub proof fn an_untouched_form_keeps_the_timing(plan: Plan, id: EntryId, today: 
 // Whatever name and date are typed for a new deadline, it gets no rule unless one is picked. So
 // it's fixed by order on that date, or else it's refused.
 pub proof fn a_new_deadline_has_no_rule_until_one_is_picked(
-  id: EntryId,
   parent: EntryId,
   title: Text,
   ordered: Text,
   today: Day,
 ) {
-  claim new_deadline(id, parent) is :deadline(opened) and {
+  claim new_deadline(parent) is :deadline(opened) and {
     form: Form = :deadline(DeadlineForm { ..opened, title, ordered })
     if form.change(today) returns change {
-      change is :put_entry(_, entry)
+      change is :add_entry(entry)
         and days.parse(ordered) is some(day)
         and entry.timing == :deadline(parent, :ordered(day, none))
     }

@@ -156,8 +156,8 @@ pub fn Notice.printed(self, number: Int) -> Text {
 // Says what a change does to this docket.
 pub fn cause(before: Docket, change: Change) -> Text {
   match change {
-    :put_entry(id, entry) => {
-      if not before.has(id) { return "Added \"{entry.title}\"." }
+    :add_entry(entry) => "Added \"{entry.title}\"."
+    :edit_entry(id, entry) => {
       was = before.entry(id)
       if entry.timing is :event(date) and entry.timing != was.timing {
         return "Set \"{entry.title}\" to {days.show_or_undated(date)}."

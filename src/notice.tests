@@ -12,7 +12,7 @@ fn notice_of(change: Change, today: Str = "2027-05-01") -> Notice? {
 }
 
 test "a hearing that's brought forward" {
-  notice = notice_of(:put_entry(hearing, event("Hearing", on("2027-05-20"))), "2027-05-14")
+  notice = notice_of(:edit_entry(hearing, event("Hearing", on("2027-05-20"))), "2027-05-14")
   expect notice.map(found => found.printed(3)) == """
     Change notice 3, Fri 2027-05-14
     Set "Hearing" to Thu 2027-05-20.
@@ -50,7 +50,7 @@ test "a deadline that moves to today or before it has a warning, and its event h
     ("2027-05-14", ["{caution_mark}This is today."]),
     ("2027-05-15", ["{caution_mark}This is already past."]),
   )
-  notice = notice_of(:put_entry(service, event("Service", on("2027-05-04"))), today)
+  notice = notice_of(:edit_entry(service, event("Service", on("2027-05-04"))), today)
   expect notice?.lines
     == [
       "NOW LATER",
@@ -63,13 +63,13 @@ test "a deadline that moves to today or before it has a warning, and its event h
 
 test "there's no notice if no date is affected" {
   expect notice_of(:put_holiday(on("2027-12-24"), "Christmas Eve")) is none
-  expect notice_of(:put_entry(service, event("Served", on("2027-05-03")))) is none
+  expect notice_of(:edit_entry(service, event("Served", on("2027-05-03")))) is none
 }
 
 test "a cause names what was done" {
   order = Entry { title: "Brief", timing: :deadline(hearing, :ordered(on("2027-05-21"), none)) }
-  expect cause(lawsuit(), :put_entry(brief, order)) == `Fixed "Brief" by order at Fri 2027-05-21.`
-  expect cause(lawsuit(), :put_entry(exhibits, counted("Exhibits", hearing, lead_rule)))
+  expect cause(lawsuit(), :edit_entry(brief, order)) == `Fixed "Brief" by order at Fri 2027-05-21.`
+  expect cause(lawsuit(), :edit_entry(exhibits, counted("Exhibits", hearing, lead_rule)))
     == `Lifted the order on "Exhibits".`
   expect cause(lawsuit(), :move(answer, hearing)) == `Moved "Answer" under "Hearing".`
   marking: Change = :put_mark(brief, done_on("2027-05-01"))
@@ -77,9 +77,9 @@ test "a cause names what was done" {
   expect cause(applied(lawsuit(), marking), :remove_mark(brief)) == `Reopened "Brief".`
   expect cause(lawsuit(), :remove_mark(brief)) == `Left "Brief" open.`
   expect cause(lawsuit(), :toggle_weekday(:saturday)) == "Opened Saturdays."
-  expect cause(lawsuit(), :put_entry(hearing, event("Hearing", none)))
+  expect cause(lawsuit(), :edit_entry(hearing, event("Hearing", none)))
     == `Set "Hearing" to UNDATED.`
-  expect cause(lawsuit(), :put_entry(brief, counted("Brief", hearing, response_rule)))
+  expect cause(lawsuit(), :edit_entry(brief, counted("Brief", hearing, response_rule)))
     == `Edited "Brief".`
   expect cause(lawsuit(), :put_holiday(on("2027-05-13"), "Storm"))
     == "Made Thu 2027-05-13 a holiday: Storm."
@@ -91,7 +91,7 @@ test "a cause names what was done" {
 }
 
 test "a title can't send commands to a terminal" {
-  notice = notice_of(:put_entry(service, event("\x1b[2J", none))) else panic("dates were lost")
+  notice = notice_of(:edit_entry(service, event("\x1b[2J", none))) else panic("dates were lost")
   expect not notice.printed(1).contains("\x1b")
 }
 
@@ -100,8 +100,8 @@ test "a change and its undoing print the lines that a plain version gives" (
   at: Offset,
 ) {
   // Both events begin among the generated days, so that holidays and today meet their deadlines.
-  var docket = applied(lawsuit(), :put_entry(service, event("Service", nearby(3))))
-  docket = applied(docket, :put_entry(hearing, event("Hearing", nearby(28))))
+  var docket = applied(lawsuit(), :edit_entry(service, event("Service", nearby(3))))
+  docket = applied(docket, :edit_entry(hearing, event("Hearing", nearby(28))))
   for step in steps.first_items(20) {
     changed = applied(docket, step.change(docket) else continue) catch _ { continue }
     expect_plain_lines(docket, changed, nearby(at))

@@ -125,15 +125,7 @@ fn Plan.children(self) -> Map<EntryId?, List<EntryId>> {
   children
 }
 
-// The retired ids are those of entries that have been removed.
-pub fn Plan.unused_entry_id(self, retired: Set<EntryId>) -> EntryId {
-  claim not @entries.has(result) and not retired.has(result)
-
-  var number = @entries.size + 1
-  while @entries.has(EntryId(number)) or retired.has(EntryId(number)) { number += 1 }
-  EntryId(number)
-}
-
+// An id is retired when its entry leaves the docket, by a removal or by an undo.
 pub fn Plan.unused_entry_ids(self, count: Size, retired: Set<EntryId>) -> List<EntryId> {
   claim result.size == count and has_no_repeats(result)
   claim every id in result { not @entries.has(id) and not retired.has(id) }

@@ -33,7 +33,7 @@ fn printouts(name: Str) -> Text {
   plan.entries[brief].title = name
   var docket = Docket.new(plan), pages = ""
   edits: List<Change> = [
-    :put_entry(hearing, event(name, on("2027-01-15"))),
+    :edit_entry(hearing, event(name, on("2027-01-15"))),
     :put_rule(response_rule, NamedRule { name, rule: five_working_days_before }),
     :put_holiday(on("2027-01-19"), name),
   ]

@@ -31,12 +31,9 @@ pub fn Step.change(self, docket: Docket) -> Change? {
   (plan, entries, rules) = (docket.plan, docket.outline, docket.plan.rules.keys())
   deadlines = entries.filter(id => docket.entry(id).parent() is not none)
   match self {
-    :add_event(at) =>
-      :put_entry(plan.unused_entry_id(Set()), event("Event", at.map(n => nearby(n))))
-    :add_deadline(parent, rule) => :put_entry(
-      plan.unused_entry_id(Set()),
-      counted("Task", try pick(entries, parent), try pick(rules, rule)),
-    )
+    :add_event(at) => :add_entry(event("Event", at.map(n => nearby(n))))
+    :add_deadline(parent, rule) =>
+      :add_entry(counted("Task", try pick(entries, parent), try pick(rules, rule)))
     :copy_event(which, at) => :copy_event(EventCopy {
       original: try pick(entries.filter(id => docket.entry(id).parent() is none), which),
       title: "Copy",
@@ -45,9 +42,9 @@ pub fn Step.change(self, docket: Docket) -> Change? {
     :set_date(which, at) => {
       id = try pick(entries, which)
       (entry, date) = (docket.entry(id), at.map(n => nearby(n)))
-      parent = entry.parent() else return :put_entry(id, event(entry.title, date))
-      day = date else return :put_entry(id, counted(entry.title, parent, try entry.rule()))
-      :put_entry(id, Entry { ..entry, timing: :deadline(parent, :ordered(day, entry.rule())) })
+      parent = entry.parent() else return :edit_entry(id, event(entry.title, date))
+      day = date else return :edit_entry(id, counted(entry.title, parent, try entry.rule()))
+      :edit_entry(id, Entry { ..entry, timing: :deadline(parent, :ordered(day, entry.rule())) })
     }
     :move(which, onto) => :move(try pick(deadlines, which), try pick(entries, onto))
     :remove(which) => :remove_entry(try pick(entries, which))

@@ -9,8 +9,8 @@ fn effects(before: Docket, after: Docket) -> List<(EntryId, Effect)> {
 }
 
 test "earlier dates come before later ones, with the soonest first" {
-  delayed = applied(lawsuit(), :put_entry(hearing, event("Hearing", on("2027-06-04"))))
-  after = applied(delayed, :put_entry(service, event("Service", on("2027-04-26"))))
+  delayed = applied(lawsuit(), :edit_entry(hearing, event("Hearing", on("2027-06-04"))))
+  after = applied(delayed, :edit_entry(service, event("Service", on("2027-04-26"))))
   expect effects(lawsuit(), after) == [
     (service, :earlier),
     (answer, :earlier),
@@ -38,14 +38,14 @@ test "an ordered deadline that's moved is listed as held, and nothing below it m
 }
 
 test "an ordered deadline is listed as held when its trigger loses or gains a date" {
-  adjourned = applied(lawsuit(), :put_entry(hearing, event("Hearing", none)))
+  adjourned = applied(lawsuit(), :edit_entry(hearing, event("Hearing", none)))
   expect effects(lawsuit(), adjourned)
     == [(brief, :undated), (hearing, :undated), (exhibits, :held)]
   expect effects(adjourned, lawsuit()) == [(brief, :dated), (hearing, :dated), (exhibits, :held)]
 }
 
 test "dates whose day closes follow the newly earlier ones, with the soonest first" {
-  before = applied(lawsuit(), :put_entry(trial, event("Trial", on("2027-06-04"))))
+  before = applied(lawsuit(), :edit_entry(trial, event("Trial", on("2027-06-04"))))
   rehung = applied(before, :move(brief, trial))
   expect effects(rehung, applied(rehung, :toggle_weekday(:thursday)))
     == [(brief, :earlier), (exhibits, :closed), (hearing, :closed), (answer, :later)]
@@ -57,8 +57,8 @@ test "done deadlines come last, soonest first whatever befell them, and then the
     before = applied(before, :put_mark(id, done_on("2027-05-01")))
   }
 
-  hastened = applied(before, :put_entry(hearing, event("Hearing", on("2027-06-02"))))
-  after = applied(hastened, :put_entry(service, event("Service", none)))
+  hastened = applied(before, :edit_entry(hearing, event("Hearing", on("2027-06-02"))))
+  after = applied(hastened, :edit_entry(service, event("Service", none)))
   expect between(before, after).map(shift => (shift.id, shift.heading())) == [
     (hearing, "NEWLY EARLIER"),
     (service, "NOW UNDATED"),

@@ -249,7 +249,7 @@ fn long_winded(name: Str, trigger: Str, holiday: Str) -> Clerk {
   var plan = crowded_lawsuit().plan
   plan.calendar.holidays[on("2028-06-06")] = holiday
   plan.entries[samples.trial] = event(trigger, on("2028-06-05"))
-  plan.entries[plan.unused_entry_id(Set())] = Entry {
+  plan.entries[plan.unused_entry_ids(1, Set())[0]] = Entry {
     title: name,
     timing: :deadline(samples.trial, :ordered(on("2028-06-06"), samples.lead_rule)),
   }

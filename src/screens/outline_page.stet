@@ -45,20 +45,14 @@ pub fn show(edit app: App) {
     })
   })
 
-  if ui.is_pressed(:char('e'), help: "event") {
-    app.open_form(forms.new_event(app.unused_entry_id()))
-  }
-
+  if ui.is_pressed(:char('e'), help: "event") { app.open_form(forms.new_event()) }
   if app.selected_entry() is some(id) { entry_keys(edit app, id) }
 }
 
 // With these, the help fills its line at 80 columns. Any more would take a row from the outline, so
 // `c` and `m` are each listed only on the rows that they work on.
 fn entry_keys(edit app: App, id: EntryId) {
-  if ui.is_pressed(:char('a'), help: "add") {
-    app.open_form(forms.new_deadline(app.unused_entry_id(), id))
-  }
-
+  if ui.is_pressed(:char('a'), help: "add") { app.open_form(forms.new_deadline(id)) }
   if ui.is_pressed(:enter, help: "edit") { app.open_form(forms.edit_entry(app.docket().plan, id)) }
   if ui.is_pressed(:char('d'), help: "date") {
     app.open_form(forms.edit_entry(app.docket().plan, id), starts_at_date: true)

@@ -51,7 +51,7 @@ test "a name is repeated beneath the outline just when its row cuts it" {
   id = clerk.app.selected_entry() else panic("there are entries")
   for count in 10..45 {
     name = letter.repeat(count)
-    clerk.app.attempt(:put_entry(id, Entry { ..clerk.app.docket().entry(id), title: name }))
+    clerk.app.attempt(:edit_entry(id, Entry { ..clerk.app.docket().entry(id), title: name }))
     clerk.app.status = :quiet  // It would name the entry too.
     expect run_together(clerk.press("")).count(name) == 1
   }
@@ -78,7 +78,7 @@ fn long_winded(piece: Str, is_ordered: Bool, is_done: Bool) -> Clerk {
   }
 
   plan.entries[samples.trial] = event(long_name("T", piece), on("2028-06-05"))
-  id = plan.unused_entry_id(Set())
+  id = plan.unused_entry_ids(1, Set())[0]
   plan.entries[id] = last
   if is_done {
     plan.entries[samples.trial].timing = :deadline(samples.hearing, :counted(response_rule))
