@@ -1,10 +1,9 @@
 // The state of the interface, and what the clerk can do to it.
 import io
-import ./cautions
 import ./changes { Change }
 import ./copies
 import ./days { Day }
-import ./docket { Docket, adding_moves_nothing, keeps_every_date }
+import ./docket { Docket, keeps_every_date }
 import ./due
 import ./explanation { Line }
 import ./folder { Folder, InDoubt }
@@ -12,6 +11,7 @@ import ./forms { CopyForm, Form, Refusal }
 import ./notice { Notice }
 import ./plan { EntryId }
 import ./records { Records }
+import ./warnings { Warning }
 
 pub table Page | title: Str | key: Char {
   outline      | "Outline"  | '1'
@@ -40,7 +40,6 @@ const max_undo_steps = 100
 
 pub data UndoStep { cause: Text, before: Frozen<Docket> }
 
-// A warning that speaks of what's past or due holds only on the day that it's `as_of`.
 pub type Status =
   | quiet
   | done(Text)
@@ -77,8 +76,12 @@ pub fn App.start(take folder: Folder, today: Day) -> App {
 }
 
 fn starting_status(docket: Docket, today: Day) -> Status {
-  sentence = due.alert(docket, today) else return :quiet
-  :warned("! {sentence} Press {Page.due.key}.", today)
+  warned(warnings.at_start(docket, today) else return :quiet, "Press {Page.due.key}.")
+}
+
+// The warning comes first, since the end of a long message is cut off.
+fn warned(warning: Warning, message: Str) -> Status {
+  :warned("! {warning.text} {message}", warning.as_of)
 }
 
 pub fn App.docket(self) -> read Docket { @folder.records.docket }
@@ -106,8 +109,11 @@ pub fn App.refresh_due_list(edit self) {
   @due_list = rows
 }
 
+fn App.select_entry(edit self, id: EntryId) { @entry_row = @docket().row_of(id) }
+
 pub fn App.show_in_outline(edit self, id: EntryId) {
-  (@page, @entry_row) = (:outline, @docket().row_of(id))
+  @page = :outline
+  @select_entry(id)
 }
 
 pub fn App.open_form(edit self, take form: Form, starts_at_date: Bool = false) {
@@ -220,41 +226,31 @@ fn App.make(edit self, change: Change) {
     fail Refusal { reason: problem.message() }
   }
 
-  cause = notice.cause(@docket(), change)
-  step = UndoStep { cause, before: Frozen.of(copy @docket()) }
-
-  // A new entry has no earlier date that anyone could be relying on.
-  only_adds = change is :add_entry(_) | :copy_event(_)
-  prove if only_adds { keeps_every_date(@docket(), after) } by {
-    adding_moves_nothing(@docket(), after)
-  }
-
-  @commit(
-    after,
-    cause,
-    if only_adds { none } else { notice.draft(cause, @docket(), after, @today) },
-  )
-  @undo_steps.push(step)
+  before = Frozen.of(copy @docket())
+  cause = notice.cause(before, change)
+  issued = notice_of(change, cause, before, after, @today)
+  warning = warnings.of_change(change, before, after, @today)
+  @commit(after, cause, issued, warning)
+  @select_subject(change, before)
+  @undo_steps.push(UndoStep { cause, before })
   if @undo_steps.size > max_undo_steps { @undo_steps.remove(0) }
+}
 
-  // There's no notice to warn of a new deadline, so the status line does.
-  if change is :add_entry(entry) {
-    id = after.outline.first_where(id => not step.before.has(id)) else panic("it was just added")
-    @entry_row = after.row_of(id)
-    if cautions.already_due(entry, after.date(id), @today) is some(sentence) {
-      @status = :warned("! {sentence} {cause}", @today)
-    }
-  }
+fn notice_of(change: Change, cause: Str, before: Docket, after: Docket, today: Day) -> Notice? {
+  // A new entry has no earlier date that anyone could be relying on.
+  if change is :add_entry(_) | :copy_event(_) { return none }
+  notice.draft(cause, before, after, today)
+}
 
-  if change is :copy_event(_) {
-    (warnings, as_of) = copies.warnings(step.before, after, @today)
-    if not warnings.is_empty() { @status = :warned("! {warnings.join(" ")} {cause}", as_of) }
-    @entry_row = step.before.outline.size
-  }
-
-  if change is :edit_entry(id, _) | :move(id, _) { @entry_row = after.row_of(id) }
-  if change is :put_rule(id, _) {
-    @rule_row = after.plan.rules.keys().find(id) else panic("it was just put")
+// Selects the entry or the rule that a change was about, once it's been made.
+fn App.select_subject(edit self, change: Change, before: Docket) {
+  match change {
+    // A copy's first row is its event.
+    :add_entry(_) | :copy_event(_) => @select_entry(@docket().entries_not_in(before)[0])
+    :edit_entry(id, _) | :move(id, _) => @select_entry(id)
+    :put_rule(id, _) =>
+      @rule_row = @docket().plan.rules.keys().find(id) else panic("it was just put")
+    else => {}
   }
 }
 
@@ -276,7 +272,8 @@ pub fn App.undo(edit self) {
   }
 
   cause = "Undid this change: {step.cause}"
-  @commit(step.before, cause, notice.draft(cause, @docket(), step.before, @today)) catch refusal {
+  issued = notice.draft(cause, @docket(), step.before, @today)
+  @commit(step.before, cause, issued, warning: none) catch refusal {
     @status = :refused(refusal.reason)
     return
   }
@@ -284,8 +281,9 @@ pub fn App.undo(edit self) {
   _ = @undo_steps.pop()
 }
 
-// The screen is drawn from the folder's records, so a change only appears once it's saved.
-fn App.commit(edit self, take docket: Docket, cause: Str, issued: Notice?) {
+// Saves a change, and then tells the clerk of it. The screen is drawn from the folder's records, so
+// a change only appears once it's saved.
+fn App.commit(edit self, take docket: Docket, cause: Str, issued: Notice?, warning: Warning?) {
   // No date changes, and no day closes, without the notice that lists it.
   proved require issued == notice.draft(cause, @docket(), docket, @today)
     or issued is none
@@ -314,7 +312,7 @@ fn App.commit(edit self, take docket: Docket, cause: Str, issued: Notice?) {
     }
   }
 
-  leaving = @docket().outline.filter(id => not docket.has(id))
+  leaving = @docket().entries_not_in(docket)
   var notices = @folder.records.notices
   if issued is some(new) { notices.push(Frozen.of(new)) }
   @folder.save(Records { docket, notices }) catch e {
@@ -328,7 +326,8 @@ fn App.commit(edit self, take docket: Docket, cause: Str, issued: Notice?) {
 
   @retired_ids.edit_value(ids => ids.extend(leaving))
   @sheet = if issued is none { none } else { :notice(@notices().size - 1) }
-  @status = :done(if issued is none { cause } else { "Saved." })
+  message = if issued is none { cause } else { "Saved." }
+  @status = if warning is some(found) { warned(found, message) } else { :done(message) }
 }
 
 fn why_not_saved(error: io.Error) -> Text {

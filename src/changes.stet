@@ -75,8 +75,10 @@ pub fn apply(before: Docket, change: Change, retired: Set<EntryId>) -> Docket {
     every id, _ in result.plan.entries { before.has(id) or not retired.has(id) }
   }
 
-  // Starting a new matter never makes a date in an old one slip.
-  claim if succeeds and change is :copy_event(_) { keeps_every_date(before, result) } by {
+  // Adding to the docket never makes a date that was there slip.
+  claim if succeeds and change is :add_entry(_) | :copy_event(_) {
+    keeps_every_date(before, result)
+  } by {
     adding_moves_nothing(before, result)
   }
 

@@ -1,7 +1,6 @@
 // Copying an event with its deadlines, to start a new matter from an old one.
 import ./days { Day }
 import ./docket { Docket }
-import ./due
 import ./plan { Basis, Entry, EntryId, Plan }
 
 // The event to copy, and the new event's name and date.
@@ -52,25 +51,6 @@ pub fn EventCopy.added_to(self, before: Docket, retired: Set<EntryId>) -> Plan {
 // An order belongs to its own matter, so it's only kept where there's no rule to count by.
 fn copied_basis(basis: Basis) -> Basis {
   if basis is :ordered(_, some(rule)) { :counted(rule) } else { basis }
-}
-
-// Returns a sentence for each thing that the clerk should know about the entries that a copy added,
-// and today's date if they depend on it.
-pub fn warnings(before: Docket, after: Docket, today: Day) -> (List<Text>, Day?) {
-  // No new deadline is today or past, or has another matter's order, without a warning.
-  claim every id, _ in after.plan.entries {
-    if not before.has(id) and needs_warning(id, after, today) {
-      result.0.size > 0 and if is_due(id, after, today) { result.1 == today }
-    }
-  }
-
-  added = after.outline.filter(id => not before.has(id))
-  var found = List<Text>()
-  alert = due.alert_among(added, after, today)
-  if alert is some(sentence) { found.push(sentence) }
-  ordered = added.count(id => after.entry(id).ordered_day() is not none)
-  if ordered > 0 { found.push("{ordered} still fixed by order.") }
-  (found, if alert is none { none } else { some(today) })
 }
 
 // What follows says what a copy is, for the claims.

@@ -152,6 +152,11 @@ pub fn Docket.row_of(self, id: EntryId) -> Size {
   @outline.find(id) else panic("every entry is in the outline")
 }
 
+// Returns them in outline order.
+pub fn Docket.entries_not_in(self, other: Docket) -> List<EntryId> {
+  @outline.filter(id => not other.has(id))
+}
+
 // Returns an entry and everything below it, in outline order.
 pub fn Docket.branch(self, id: EntryId) -> [EntryId] {
   claim result.first() == id and has_no_repeats(result)
