@@ -1,9 +1,8 @@
 // The state of the interface, and what the clerk can do to it.
 import io
 import ./changes { Change }
-import ./copies
 import ./days { Day }
-import ./docket { Docket, keeps_every_date }
+import ./docket { Docket, is_due, keeps_every_date }
 import ./due
 import ./explanation { Line }
 import ./folder { Folder, InDoubt }
@@ -202,20 +201,20 @@ fn App.make(edit self, change: Change) {
     }
   }
 
-  // A new deadline that's today or past is never added without a warning.
-  claim if succeeds and change is :add_entry(_) {
+  // A deadline that's today or past is never added or copied without a warning.
+  claim if succeeds {
     every id, _ in @docket().plan.entries {
-      if not (old self).docket().has(id) and copies.is_due(id, @docket(), @today) {
+      if not (old self).docket().has(id) and is_due(id, @docket(), @today) {
         @status is :warned(_, as_of) and as_of == @today
       }
     }
   }
 
-  // Nor is a copy that has such a deadline, or that kept an order.
+  // Nor does a copy keep another matter's order without one.
   claim if succeeds and change is :copy_event(_) {
-    every id, _ in @docket().plan.entries {
-      if not (old self).docket().has(id) and copies.needs_warning(id, @docket(), @today) {
-        @status is :warned(_, as_of) and if copies.is_due(id, @docket(), @today) { as_of == @today }
+    every id, entry in @docket().plan.entries {
+      if not (old self).docket().has(id) and entry.timing is :deadline(_, :ordered(_, _)) {
+        @status is :warned(_, _)
       }
     }
   }
@@ -301,6 +300,10 @@ fn App.commit(edit self, take docket: Docket, cause: Str, issued: Notice?, warni
       } else {
         (old self).notices()
       }
+  }
+
+  claim if succeeds and warning is some(given) {
+    @status is :warned(_, as_of) and as_of == given.as_of
   }
 
   // An entry that leaves is retired for the rest of the run.

@@ -87,15 +87,3 @@ spec fn is_copied(
     and (if was.rule() is some(rule) { basis == :counted(rule) } else { basis == old_basis })
     and any top in 0..row { originals[top] == old_parent and added[top] == parent }
 }
-
-pub spec fn needs_warning(id: EntryId, docket: Docket, today: Day) -> Bool {
-  docket.plan.entries.get(id)?.timing is some(:deadline(_, :ordered(_, _)))
-    or is_due(id, docket, today)
-}
-
-pub spec fn is_due(id: EntryId, docket: Docket, today: Day) -> Bool {
-  docket.plan.entries.get(id)?.timing is some(:deadline(_, _))
-    and not docket.is_done(id)
-    and docket.date(id) is some(day)
-    and day <= today
-}

@@ -228,6 +228,19 @@ pub proof fn no_date_misleads(docket: Docket, id: EntryId) {
   }
 }
 
+// It's an open deadline that's today or past.
+pub spec fn is_due(id: EntryId, docket: Docket, today: Day) -> Bool {
+  is_due_if_dated(id, docket.date(id), docket, today)
+}
+
+// The same, going by a date that's given for it, as a notice's is.
+pub spec fn is_due_if_dated(id: EntryId, date: Day?, docket: Docket, today: Day) -> Bool {
+  docket.plan.entries.get(id)?.timing is some(:deadline(_, _))
+    and not docket.plan.marks.has(id)
+    and date is some(day)
+    and day <= today
+}
+
 pub spec fn keeps_every_date(before: Docket, after: Docket) -> Bool {
   every id, _ in before.plan.entries { after.has(id) and after.date(id) == before.date(id) }
 }

@@ -1,7 +1,7 @@
 // What's still to be done or to come, with the soonest first.
 import ./cautions
 import ./days { Day }
-import ./docket { Docket }
+import ./docket { Docket, is_due }
 import ./notice
 import ./plan { EntryId }
 import ./printing
@@ -64,13 +64,8 @@ fn section_of(date: Day?, today: Day) -> Section {
 // Says how many deadlines are overdue or due today, unless there are none.
 pub fn alert(docket: Docket, today: Day) -> Text? {
   // No open deadline is today or past without an alert.
-  claim every id, entry in docket.plan.entries {
-    if entry.timing is :deadline(_, _)
-        and not docket.is_done(id)
-        and docket.date(id) is some(day)
-        and day <= today {
-      result is not none
-    }
+  claim every id, _ in docket.plan.entries {
+    if is_due(id, docket, today) { result is not none }
   }
 
   alert_among(docket.outline, docket, today)
@@ -79,12 +74,7 @@ pub fn alert(docket: Docket, today: Day) -> Text? {
 // The same, counting only these entries.
 pub fn alert_among(ids: [EntryId], docket: Docket, today: Day) -> Text? {
   claim every id in ids {
-    if docket.plan.entries.get(id)?.timing is some(:deadline(_, _))
-        and not docket.is_done(id)
-        and docket.date(id) is some(day)
-        and day <= today {
-      result is not none
-    }
+    if is_due(id, docket, today) { result is not none }
   }
 
   deadlines = ids

@@ -2,7 +2,7 @@
 import ./cautions
 import ./changes { Change }
 import ./days { Day }
-import ./docket { Docket }
+import ./docket { Docket, is_due_if_dated }
 import ./plan { EntryId }
 import ./printing
 import ./shifts { Effect, Shift }
@@ -68,12 +68,9 @@ fn item(shift: Shift, before: Docket, after: Docket, today: Day) -> List<Text> {
   }
 
   // No open deadline lands on today or in the past without a warning, ahead of any other.
-  claim if shift.now is some(day)
-      and day <= today
-      and not after.is_done(shift.id)
-      and after.entry(shift.id).timing is :deadline(_, _) {
+  claim if is_due_if_dated(shift.id, shift.now, after, today) {
     result.get(2)
-      == if day == today {
+      == if shift.now == today {
         "{caution_mark}This is today."
       } else {
         "{caution_mark}This is already past."

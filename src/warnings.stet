@@ -1,9 +1,8 @@
 // What the status line warns of, where there's no notice to do it.
 import ./cautions
 import ./changes { Change }
-import ./copies { is_due, needs_warning }
 import ./days { Day }
-import ./docket { Docket }
+import ./docket { Docket, is_due }
 import ./due
 import ./plan { EntryId }
 
@@ -16,27 +15,33 @@ pub fn at_start(docket: Docket, today: Day) -> Warning? {
 
 // Only what a change adds is warned of here. Any other date that it affects is in its notice.
 pub fn of_change(change: Change, before: Docket, after: Docket, today: Day) -> Warning? {
+  claim if change is :add_entry(_) | :copy_event(_) {
+    every id, _ in after.plan.entries {
+      if not before.has(id) and is_due(id, after, today) {
+        result is some(warning) and warning.as_of == today
+      }
+    }
+  }
+
+  claim if change is :copy_event(_) {
+    every id, entry in after.plan.entries {
+      if not before.has(id) and entry.timing is :deadline(_, :ordered(_, _)) { result is not none }
+    }
+  }
+
   match change {
-    :add_entry(_) => of_addition(after.entries_not_in(before)[0], after, today)
+    :add_entry(_) => of_addition(after.entries_not_in(before), after, today)
     :copy_event(_) => of_copy(after.entries_not_in(before), after, today)
     else => none
   }
 }
 
-fn of_addition(id: EntryId, docket: Docket, today: Day) -> Warning? {
-  claim if is_due(id, docket, today) { result is some(warning) and warning.as_of == today }
-
-  Warning { text: try cautions.already_due(docket.entry(id), docket.date(id), today), as_of: today }
+fn of_addition(added: [EntryId], docket: Docket, today: Day) -> Warning? {
+  sentences = added.filter_map(id => cautions.already_due(docket.entry(id), docket.date(id), today))
+  Warning { text: try sentences.first(), as_of: today }
 }
 
 fn of_copy(added: [EntryId], docket: Docket, today: Day) -> Warning? {
-  // No new deadline is today or past, or has another matter's order, without a warning.
-  claim every id in added {
-    if needs_warning(id, docket, today) {
-      result is some(warning) and if is_due(id, docket, today) { warning.as_of == today }
-    }
-  }
-
   var sentences = List<Text>(), as_of: Day? = none
   if due.alert_among(added, docket, today) is some(alert) {
     sentences.push(alert)
