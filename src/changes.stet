@@ -23,67 +23,8 @@ pub type Change =
 // Returns the docket as it is after the change, or fails with a Problem. Every new entry gets its
 // id here, and never a retired one.
 pub fn apply(before: Docket, change: Change, retired: Set<EntryId>) -> Docket {
-  // A date that's fixed by order stays put, unless that very deadline is rewritten.
-  claim if succeeds {
-    every id, entry in before.plan.entries {
-      if entry.ordered_day() is some(day) and result.has(id) and not rewrites(change, id) {
-        result.date(id) == some(day)
-      }
-    }
-  }
-
-  // Only a removal loses an entry.
-  claim if succeeds and change is not :remove_entry(_) {
-    every id, _ in before.plan.entries { result.has(id) }
-  }
-
-  // A removal takes the entry that it names, and another one only along with its parent.
-  claim if succeeds and change is :remove_entry(removed) {
-    every id, entry in before.plan.entries {
-      (not result.has(id))
-        == (id == removed or entry.timing is :deadline(parent, _) and not result.has(parent))
-    }
-  }
-
-  // A move gives one deadline a new parent, and touches nothing else that was entered.
-  claim if succeeds and change is :move(moved, onto) {
-    identical(result.plan, Plan { ..before.plan, entries: result.plan.entries })
-      and every id, entry in before.plan.entries {
-        result.plan.entries.get(id)
-          == if id == moved and entry.timing is :deadline(_, basis) {
-            Entry { title: entry.title, timing: :deadline(onto, basis) }
-          } else {
-            entry
-          }
-      }
-  }
-
-  // A copy has each entry of the original's branch once, nested in the same way.
-  claim if succeeds and change is :copy_event(wanted) {
-    is_entered_last(wanted, before.branch(wanted.original), before.plan, result.plan)
-  }
-
-  // An addition puts in the one entry that it was given.
-  claim if succeeds and change is :add_entry(entry) {
-    result.plan.entries.keys().last() is some(id)
-      and not before.has(id)
-      and result.plan.entries.keys() == before.plan.entries.keys() + [id]
-      and result.plan.entries.get(id) == some(entry)
-  }
-
-  claim if succeeds {
-    every id, _ in result.plan.entries { before.has(id) or not retired.has(id) }
-  }
-
-  // Adding to the docket never makes a date that was there slip.
-  claim if succeeds and change is :add_entry(_) | :copy_event(_) {
-    keeps_every_date(before, result)
-  } by {
-    adding_moves_nothing(before, result)
-  }
-
-  // Each change does just what was asked, and leaves the rest of what was entered alone. There's a
-  // claim for each part of a plan.
+  // Each change does just what was asked, and leaves the rest alone. There's a claim for each part
+  // of a plan: its holidays, its week, its rules, its marks and its entries.
   claim if succeeds {
     every day: Day {
       result.plan.calendar.holidays.get(day) == match change {
@@ -114,19 +55,6 @@ pub fn apply(before: Docket, change: Change, retired: Set<EntryId>) -> Docket {
 
   claim if succeeds {
     every id: EntryId {
-      match change {
-        :edit_entry(edited, entry) if edited == id => result.plan.entries.get(id) == some(entry)
-        :add_entry(_) | :copy_event(_) if not before.has(id) => true
-        :move(moved, _) if moved == id => before.has(id)  // The claim above says what it becomes.
-        :remove_entry(_) if not result.has(id) => true
-        else => result.plan.entries.get(id) == before.plan.entries.get(id)
-      }
-    }
-  }
-
-  // A deadline is done only if that very one was marked, and stays so for as long as it's there.
-  claim if succeeds {
-    every id: EntryId {
       result.plan.marks.get(id) == match change {
         :put_mark(put, mark) if put == id => some(mark)
         :remove_mark(removed) if removed == id => none
@@ -134,6 +62,72 @@ pub fn apply(before: Docket, change: Change, retired: Set<EntryId>) -> Docket {
         else => before.plan.marks.get(id)
       }
     }
+  }
+
+  claim if succeeds {
+    every id: EntryId {
+      match change {
+        :edit_entry(edited, entry) if edited == id => result.plan.entries.get(id) == some(entry)
+        :add_entry(_) | :copy_event(_) if not before.has(id) => true
+        :move(moved, _) if moved == id => before.has(id)
+        :remove_entry(_) if not result.has(id) => true
+        else => result.plan.entries.get(id) == before.plan.entries.get(id)
+      }
+    }
+  }
+
+  // The claim on entries leaves open which ones come and go, and what a moved one becomes. The next
+  // five settle that. An addition puts in the one entry that it was given.
+  claim if succeeds and change is :add_entry(entry) {
+    result.plan.entries.keys().last() is some(id)
+      and not before.has(id)
+      and result.plan.entries.keys() == before.plan.entries.keys() + [id]
+      and result.plan.entries.get(id) == some(entry)
+  }
+
+  // A copy has each entry of the original's branch once, nested in the same way.
+  claim if succeeds and change is :copy_event(wanted) {
+    is_entered_last(wanted, before.branch(wanted.original), before.plan, result.plan)
+  }
+
+  // Neither takes a retired id.
+  claim if succeeds {
+    every id, _ in result.plan.entries { before.has(id) or not retired.has(id) }
+  }
+
+  // A move gives a deadline a new parent. It doesn't even reorder the plan's other parts.
+  claim if succeeds and change is :move(moved, onto) {
+    before.plan.entries.get(moved) is some(entry)
+      and entry.timing is :deadline(_, basis)
+      and result.plan.entries.get(moved)
+        == Entry { title: entry.title, timing: :deadline(onto, basis) }
+      and identical(result.plan, Plan { ..before.plan, entries: result.plan.entries })
+  }
+
+  // A removal takes the entry that it names, and another one only along with its parent.
+  claim if succeeds and change is :remove_entry(removed) {
+    every id, entry in before.plan.entries {
+      (not result.has(id))
+        == (id == removed or entry.timing is :deadline(parent, _) and not result.has(parent))
+    }
+  }
+
+  // The last three follow from those above and from a Docket's own claims, but they name the harms
+  // that a clerk fears, in case one of those is wrong. An ordered date stays put, unless that very
+  // deadline is rewritten.
+  claim if succeeds {
+    every id, entry in before.plan.entries {
+      if entry.ordered_day() is some(day) and result.has(id) and not rewrites(change, id) {
+        result.date(id) == some(day)
+      }
+    }
+  }
+
+  // Adding to the docket never makes a date that was there slip.
+  claim if succeeds and change is :add_entry(_) | :copy_event(_) {
+    keeps_every_date(before, result)
+  } by {
+    adding_moves_nothing(before, result)
   }
 
   // A new entry is never born done, whatever had its id before, and whatever it's a copy of.
