@@ -148,6 +148,14 @@ pub fn Docket.was_done_late(self, id: EntryId) -> Bool {
   @mark(id) is some(mark) and @date(id) is some(due) and due < mark.day
 }
 
+// Many matters have a "Reply", so a deadline is named along with its event.
+pub fn Docket.full_title(self, id: EntryId) -> Text {
+  var top = id
+  while @entry(top).parent() is some(parent) { top = parent }
+  title = @entry(id).title
+  if top == id { title } else { "{title} ({@entry(top).title})" }
+}
+
 pub fn Docket.row_of(self, id: EntryId) -> Size {
   @outline.find(id) else panic("every entry is in the outline")
 }

@@ -2,7 +2,6 @@
 import ./cautions
 import ./days { Day }
 import ./docket { Docket, is_due }
-import ./notice
 import ./plan { EntryId }
 import ./printing
 
@@ -106,7 +105,7 @@ pub fn printed(docket: Docket, today: Day) -> Text {
     if starts_section(rows, at) { page.append(["", row.section.heading]) }
     flag = if cautions.oddities(docket, row.id).is_empty() { "" } else { " !" }
     date = "  {days.show_or_undated(row.date)}{flag}"
-    page.push(date.pad_end(name_column) + notice.full_title(docket, row.id))
+    page.push(date.pad_end(name_column) + docket.full_title(row.id))
     for sentence in cautions.all(docket, row.id) {
       page.push("{" ".repeat(name_column)}! {sentence}")
     }

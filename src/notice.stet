@@ -3,7 +3,6 @@ import ./cautions
 import ./changes { Change }
 import ./days { Day }
 import ./docket { Docket, is_due_if_dated }
-import ./plan { EntryId }
 import ./printing
 import ./shifts { Effect, Shift }
 
@@ -57,10 +56,10 @@ fn item(shift: Shift, before: Docket, after: Docket, today: Day) -> List<Text> {
 
   // The first line has the entry's name and its new date, and the second has its old one.
   claim if shift.effect is :removed {
-    result[0].ends_with(full_title(before, shift.id))
+    result[0].ends_with(before.full_title(shift.id))
   } else {
     result[0].starts_with("  {days.show_or_undated(shift.now)}")
-      and result[0].ends_with(full_title(after, shift.id))
+      and result[0].ends_with(after.full_title(shift.id))
   }
 
   claim if shift.effect is not :added | :closed | :held {
@@ -77,7 +76,7 @@ fn item(shift: Shift, before: Docket, after: Docket, today: Day) -> List<Text> {
       }
   }
 
-  name = full_title(if shift.effect is :removed { before } else { after }, shift.id)
+  name = (if shift.effect is :removed { before } else { after }).full_title(shift.id)
   now: Text = if shift.effect is :removed { "" } else { days.show_or_undated(shift.now) }
   ["  {now}".pad_end(indent.size) + name, indent + history(shift)]
     + warnings(shift, after, today).map(sentence => "{caution_mark}{sentence}")
@@ -121,14 +120,6 @@ fn warnings(shift: Shift, after: Docket, today: Day) -> List<Text> {
   }
 
   found
-}
-
-// Many matters have a "Reply", so a deadline is named along with its event.
-pub fn full_title(docket: Docket, id: EntryId) -> Text {
-  var top = id
-  while docket.entry(top).parent() is some(parent) { top = parent }
-  title = docket.entry(id).title
-  if top == id { title } else { "{title} ({docket.entry(top).title})" }
 }
 
 pub fn is_heading(line: Str) -> Bool {

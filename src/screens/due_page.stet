@@ -5,10 +5,9 @@ import /src/app { App }
 import /src/cautions
 import /src/docket { Docket }
 import /src/due { Row, Section }
-import /src/notice
 import /src/plan { EntryId }
-import ./outline_page
 import ./styles
+import ./widgets
 
 // What's said beneath the list leaves room for the selected row, its heading and a separator.
 const min_list_height = 3
@@ -71,18 +70,16 @@ fn entry(docket: Docket, id: EntryId) {
   ui.row(() => {
     ui.row(width: :fixed(due.name_column), () => {
       ui.label("  ")
-      outline_page.date_cell(docket, id)
+      widgets.date_cell(docket, id)
     })
 
-    ui.label(notice.full_title(docket, id), width: :fill)
+    ui.label(docket.full_title(id), width: :fill)
   })
 }
 
 // Grows to fit the whole name and the cautions, and scrolls if they're too long even for that.
 fn details(docket: Docket, id: EntryId, width: Size, max_height: Size) {
-  var paragraphs: List<tui.Run> = [
-    tui.Run { text: notice.full_title(docket, id), style: styles.strong },
-  ]
+  var paragraphs: List<tui.Run> = [tui.Run { text: docket.full_title(id), style: styles.strong }]
   warnings = cautions.all(docket, id)
   if not warnings.is_empty() {
     paragraphs.push(tui.Run { text: "! {warnings.join(" ")}", style: styles.caution })

@@ -4,7 +4,6 @@ import /src/briefing { brief, exhibits, hearing, opposition, served, transcript 
 import /src/clerk { Clerk, clear, down, end, escape, first_rule, home, right, run_together, up }
 import /src/matters
 import /src/model_due
-import /src/notice
 import /src/plan { Entry }
 import /src/samples { crowded_lawsuit, event, long_name, on }
 
@@ -117,7 +116,7 @@ fn Edit.keys(self, name: Str, row_count: Size) -> Text {
 // Each row's name, which is its own if its event's is. The tests know entries by this and not by
 // id.
 fn due_names(app: App) -> List<Text> {
-  model_due.rows(app.docket(), app.today).map(row => notice.full_title(app.docket(), row.1))
+  model_due.rows(app.docket(), app.today).map(row => app.docket().full_title(row.1))
 }
 
 test "whatever comes and goes between two looks, no entry is taken for another" (
@@ -125,8 +124,7 @@ test "whatever comes and goes between two looks, no entry is taken for another" 
 ) {
   set_time_limit(120s)
   var clerk = Clerk.with_matters(), count = 0
-  var name_of =
-    Map.of(clerk.app.docket().outline, id => (id, notice.full_title(clerk.app.docket(), id)))
+  var name_of = Map.of(clerk.app.docket().outline, id => (id, clerk.app.docket().full_title(id)))
   for (rows_up, edits) in visits.first_items(3) {
     before = due_names(clerk.app)
     if before.is_empty() { return }
@@ -141,7 +139,7 @@ test "whatever comes and goes between two looks, no entry is taken for another" 
 
       // Whatever else remembers an id, it still means the same entry.
       for id in clerk.app.docket().outline {
-        name = notice.full_title(clerk.app.docket(), id)
+        name = clerk.app.docket().full_title(id)
         expect name_of.get_or_insert(id, name) == name
       }
     }

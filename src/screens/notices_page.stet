@@ -1,11 +1,8 @@
 // The change notices that have been issued.
 import extra/term_ui as ui
-import extra/tui { Style }
 import /src/app { App }
 import /src/days
-import /src/notice
-import /src/shifts { Effect }
-import ./styles
+import ./widgets
 
 const columns = [
   ui.TableColumn { title: "No.", width: :fixed(5), align: :right },
@@ -43,7 +40,7 @@ pub fn show_one(edit app: App, index: Size) {
   ui.panel(issued.title(index + 1), height: :fill, () => {
     ui.text(issued.cause)
     ui.separator()
-    ui.scroll_list("notice", issued.lines.size, row => line(issued.lines[row]))
+    ui.scroll_list("notice", issued.lines.size, row => widgets.notice_line(issued.lines[row]))
   })
 
   if ui.is_pressed(:enter, help: "close") or ui.is_pressed(:escape) { app.sheet = none }
@@ -52,20 +49,4 @@ pub fn show_one(edit app: App, index: Size) {
 
 fn print_key(edit app: App, index: Size) {
   if ui.is_pressed(:char('p'), help: "print to a file") { app.print_notice(index) }
-}
-
-// A long name or warning wraps within its own column, clear of the dates.
-pub fn line(text: Str) {
-  style = line_style(text)
-  (date, words) = notice.columns(text) else return ui.text(text, style: style)
-  ui.row(() => {
-    ui.label(date, width: :fixed(date.size))
-    ui.text(words, style: style, width: :fill)
-  })
-}
-
-fn line_style(text: Str) -> Style {
-  if text == Effect.earlier.heading { return styles.urgent }
-  if notice.is_heading(text) { return styles.strong }
-  if notice.is_caution(text) { styles.caution } else { styles.plain }
 }

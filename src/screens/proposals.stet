@@ -3,18 +3,17 @@
 import extra/term_ui as ui
 import /src/app { App, Move, Preview }
 import /src/plan { EntryId }
-import ./notices_page
-import ./outline_page
 import ./styles
+import ./widgets
 
 pub fn show_move(edit app: App, move: Move) {
   ui.panel("Hang \"{app.docket().entry(move.id).title}\" under…", height: :fill, () => {
     ui.with_size((_, height) => {
-      (row, is_cut) = outline_page.tree(app.docket(), move.target_row)
+      (row, is_cut) = widgets.tree(app.docket(), move.target_row)
       if row != move.target_row or move.as_of != app.today { app.aim_move(move.id, row) }
       if is_cut {
         ui.separator()
-        outline_page.whole_name(app.docket(), app.docket().outline[row], height)
+        widgets.whole_name(app.docket(), app.docket().outline[row], height)
       }
     })
   })
@@ -42,6 +41,6 @@ fn preview(outcome: Preview) {
   match outcome {
     :impossible(reason) => ui.text(reason, style: styles.urgent)
     :no_effect => ui.text("No date would change.")
-    :affects(lines) => ui.scroll_list("preview", lines.size, row => notices_page.line(lines[row]))
+    :affects(lines) => ui.scroll_list("preview", lines.size, row => widgets.notice_line(lines[row]))
   }
 }
