@@ -2,18 +2,12 @@
 import extra/term_ui as ui
 import extra/tui
 import /src/app { App }
-import /src/cautions
 import /src/docket { Docket }
 import /src/due { Row, Section }
 import /src/plan { EntryId }
+import ./details
 import ./styles
 import ./widgets
-
-// What's said beneath the list leaves room for the selected row, its heading and a separator.
-const min_list_height = 3
-
-// Most rows' details fit in this, so the list seldom changes its height.
-const min_details_height = 3
 
 // A line of the list on the screen. Each Size is a position among the rows.
 type Line = heading(Section, first_row: Size) | row(Size)
@@ -27,7 +21,7 @@ pub fn show(edit app: App) {
     ui.with_size((width, height) => {
       app.due_row = sections(app.docket(), rows, app.due_row)
       ui.separator()
-      details(app.docket(), rows[app.due_row].id, width, max(height - min_list_height, 1))
+      describe(app.docket(), rows[app.due_row].id, width, height)
     })
   })
 
@@ -77,17 +71,15 @@ fn entry(docket: Docket, id: EntryId) {
   })
 }
 
-// Grows to fit the whole name and the cautions, and scrolls if they're too long even for that.
-fn details(docket: Docket, id: EntryId, width: Size, max_height: Size) {
+// Nothing here is ever cut off. Unlike the outline, this measures its text, since it has to know
+// when to scroll instead.
+fn describe(docket: Docket, id: EntryId, width: Size, panel_height: Size) {
   var paragraphs: List<tui.Run> = [tui.Run { text: docket.full_title(id), style: styles.strong }]
-  warnings = cautions.all(docket, id)
-  if not warnings.is_empty() {
-    paragraphs.push(tui.Run { text: "! {warnings.join(" ")}", style: styles.caution })
-  }
+  if details.caution_line(docket, id) is some(line) { paragraphs.push(line) }
 
-  height = paragraphs.sum(paragraph => tui.wrap([paragraph], width).size)
-  if height <= max_height {
-    return ui.column(height: :fixed(max(height, min_details_height)), () => write(paragraphs))
+  max_height = details.max_height(panel_height)
+  if paragraphs.sum(paragraph => tui.wrap([paragraph], width).size) <= max_height {
+    return details.area(panel_height, () => write(paragraphs))
   }
 
   ui.label("Tab to scroll this, and again to go back to the list.", style: styles.muted)
@@ -95,5 +87,5 @@ fn details(docket: Docket, id: EntryId, width: Size, max_height: Size) {
 }
 
 fn write(paragraphs: [tui.Run]) {
-  for paragraph in paragraphs { ui.text(paragraph.text, style: paragraph.style) }
+  for paragraph in paragraphs { details.write(paragraph) }
 }

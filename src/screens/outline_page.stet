@@ -1,19 +1,13 @@
 // The tree of events and deadlines.
 import extra/term_ui as ui
 import /src/app { App }
-import /src/cautions
 import /src/docket { Docket }
 import /src/explanation
 import /src/forms
 import /src/plan { EntryId }
+import ./details
 import ./styles
 import ./widgets
-
-// What's said beneath the outline leaves room for its heading, the selected row and a separator.
-const min_tree_height = 3
-
-// Most rows' details fit in this, so the outline seldom changes its height.
-const min_details_height = 3
 
 const first_steps = """
   This docket has no events yet.
@@ -30,7 +24,7 @@ pub fn show(edit app: App) {
       app.entry_row = row
       if app.selected_entry() is some(id) {
         separator(app.docket(), id)
-        details(app.docket(), id, is_cut, height)
+        describe(app.docket(), id, is_cut, height)
       }
     })
   })
@@ -66,15 +60,12 @@ fn separator(docket: Docket, id: EntryId) {
   })
 }
 
-// The cautions and the rule may quote long names too, so this grows to fit them.
-fn details(docket: Docket, id: EntryId, is_cut: Bool, panel_height: Size) {
-  ui.row(height: :at_most(max(panel_height - min_tree_height, min_details_height)), () => {
-    ui.column(width: :fixed(0), height: :fixed(min_details_height), () => {})  // Only a strut.
-    ui.column(width: :fill, () => {
-      if is_cut { widgets.whole_name(docket, id, panel_height) }
-      warnings = cautions.all(docket, id)
-      if not warnings.is_empty() { ui.text("! {warnings.join(" ")}", style: styles.caution) }
-      ui.text(explanation.summary(docket, id))
-    })
+// This doesn't scroll, as the Due page's does, so the layout can size it. A name takes at most half
+// of the panel, which leaves room for the cautions and the rule.
+fn describe(docket: Docket, id: EntryId, is_cut: Bool, panel_height: Size) {
+  details.area(panel_height, () => {
+    if is_cut { widgets.whole_name(docket, id, panel_height) }
+    if details.caution_line(docket, id) is some(line) { details.write(line) }
+    ui.text(explanation.summary(docket, id))
   })
 }
