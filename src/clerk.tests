@@ -2,13 +2,11 @@
 import io
 import extra/term_ui as ui
 import ./app { App }
-import ./briefing { briefing }
 import ./docket { Docket }
 import ./folder { Folder }
-import ./matters { matters }
 import ./plan { EntryId }
 import ./records { Records }
-import ./samples { motion, on }
+import ./samples { briefing, matters, motion, on }
 import ./view
 
 pub const up = "\x1b[A"

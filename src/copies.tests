@@ -1,11 +1,12 @@
 import system { FakeDisk }
 import ./app { App }
-import ./briefing
 import ./clerk { Clerk, down, escape, message, saved_docket }
 import ./folder { Folder }
-import ./matters { brief, errata, hearing, matters, opposition, reply, rows, served, transcript }
 import ./random_changes { Step }
-import ./samples { Offset, applied, counted, done_on, event, lawsuit, nearby, on }
+import ./samples {
+  Offset, applied, brief, counted, done_on, errata, event, hearing, lawsuit, lead_rule, matters,
+  nearby, on, opposition, reply, rows, served, transcript,
+}
 
 with Fs, Disk, FileInfo, FileControl = FakeDisk.new()
 
@@ -64,7 +65,7 @@ test "copies count as entered in the outline's order, and not in the originals'"
 test "a copy takes no id that's in use, however the ids are spread" {
   var plan = matters().plan
   for number in [-1, 13, 15, 16, Int.max_value()] {
-    plan.entries[EntryId(number)] = counted("Task", brief, samples.lead_rule)
+    plan.entries[EntryId(number)] = counted("Task", brief, lead_rule)
   }
 
   expect_plain_copy(Docket.new(plan), hearing, on("2027-03-04"))
@@ -258,7 +259,7 @@ test "both warnings follow a single mark, and leave out an earlier copy's deadli
 
 test "a kept order that's past is overdue too, even if its original is done" {
   var clerk = Clerk.with_briefing()
-  _ = clerk.press_on(briefing.brief, "f\r")
-  expect message(clerk.press_on(briefing.hearing, "cLee\r"))
+  _ = clerk.press_on(brief, "f\r")
+  expect message(clerk.press_on(hearing, "cLee\r"))
     == `! 1 overdue, 0 due today. 2 still fixed by order. Copied "Hearing" as "Lee".`
 }

@@ -1,25 +1,18 @@
 import ./samples {
   answer, brief, counted, event, exhibits, hearing, lawsuit, lawsuit_plan, lead_rule, objections,
-  on, reply, response_rule, service,
-}
-
-fn rows(docket: Docket) -> List<Text> {
-  docket.outline.map(id => {
-    date = docket.date(id).map(day => days.plain(day)) else "undated"
-    "{"  ".repeat(docket.places[id].depth)}{docket.entry(id).title} {date}"
-  })
+  on, reply, response_rule, rows, service,
 }
 
 test "each deadline is under its parent, and is counted from the parent's rolled or ordered date" {
   expect rows(lawsuit()) == [
-    "Service 2027-05-03",
-    "  Answer 2027-05-13",
-    "    Reply 2027-05-24",
-    "Hearing 2027-06-03",
-    "  Brief 2027-05-26",
-    "  Exhibits 2027-05-20",
-    "    Objections 2027-06-01",
-    "Trial undated",
+    "Service Mon 2027-05-03",
+    "  Answer Thu 2027-05-13",
+    "    Reply Mon 2027-05-24",
+    "Hearing Thu 2027-06-03",
+    "  Brief Wed 2027-05-26",
+    "  Exhibits Thu 2027-05-20 by order",
+    "    Objections Tue 2027-06-01",
+    "Trial UNDATED",
   ]
 
   var plan = lawsuit_plan()

@@ -1,7 +1,9 @@
-import ./briefing { brief, briefing, exhibits, hearing, opposition, reply, transcript, trial }
 import ./model_due
 import ./random_changes { Step }
-import ./samples { Offset, applied, event, lawsuit, nearby, on }
+import ./samples {
+  Offset, applied, brief, briefing, event, exhibits, hearing, lawsuit, nearby, on, opposition,
+  reply, service, transcript, trial,
+}
 
 fn headed(docket: Docket, today: Day) -> List<(Text, EntryId)> {
   list(docket, today).map(row => ("{row.section.heading}", row.id))
@@ -40,8 +42,8 @@ test "the list is right at the calendar's ends, and for an empty docket" {
 }
 
 test "after any changes, the list is what a plain version gives" (steps: List<Step>, at: Offset) {
-  var docket = applied(lawsuit(), :edit_entry(samples.service, event("Service", nearby(3))))
-  docket = applied(docket, :edit_entry(samples.hearing, event("Hearing", nearby(28))))
+  var docket = applied(lawsuit(), :edit_entry(service, event("Service", nearby(3))))
+  docket = applied(docket, :edit_entry(hearing, event("Hearing", nearby(28))))
   for step in steps.first_items(20) {
     docket = applied(docket, step.change(docket) else continue) catch _ { continue }
     expect headed(docket, nearby(at)) == model_due.rows(docket, nearby(at))

@@ -3,11 +3,9 @@ import extra/tui
 import server/scenarios {
   HostProcess, becomes_true, move_clock, read_file, run_command, start_command, write_file,
 }
-import ./briefing
 import ./clerk { clear, down, home, pasted, up }
-import ./matters { matters }
 import ./records { Records }
-import ./samples { lawsuit, motion }
+import ./samples { briefing_file, lawsuit, matters, motion }
 
 // The machine has the sample lawsuit in the folder `firm`.
 fn with_lawsuit(scene: fn()) {
@@ -173,7 +171,7 @@ test "a change that's on the screen survives a kill" with scenarios {
 }
 
 test "starting says what's overdue and due today, and leaves out what's been done" with scenarios {
-  scenarios.run(main, autostart: false, files: [("firm/docket.json", briefing.old_file)], () => {
+  scenarios.run(main, autostart: false, files: [("firm/docket.json", briefing_file)], () => {
     move_clock(-53 * 24h)
     first_run = start("firm")
     press(first_run, "", "Today is Thu 2027-01-07")

@@ -1,10 +1,11 @@
 import ./changes { Change }
 import ./docket { Docket }
 import ./due
-import ./matters { brief, hearing, matters }
 import ./notice
 import ./plan { NamedRule }
-import ./samples { applied, event, five_working_days_before, on, response_rule }
+import ./samples {
+  applied, brief, event, five_working_days_before, hearing, matters, on, response_rule,
+}
 
 // What a name may have in it, and how that's printed.
 table Piece     | saved: Str                         | printed: Str {

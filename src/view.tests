@@ -5,10 +5,9 @@ import ./clerk { Clerk, down, end, escape, first_rule, home, message, saved_dock
 import ./days { Day }
 import ./docket { Docket }
 import ./folder { Folder }
-import ./matters { matters, opposition }
 import ./model_due
 import ./model_notice
-import ./samples { applied, crowded_lawsuit, lawsuit, on, reply }
+import ./samples { applied, crowded_lawsuit, lawsuit, matters, on, opposition, reply }
 
 with Fs, Disk, FileInfo, FileControl = FakeDisk.new()
 

@@ -1,13 +1,12 @@
 import system { FakeDisk }
-import /src/briefing
 import /src/clerk {
   Clerk, clear, down, end, escape, first_rule, home, message, pasted, right, saved_docket, up,
 }
 import /src/docket { Docket }
-import /src/matters
 import /src/plan { Entry, NamedRule, Plan, RuleId }
 import /src/samples {
-  brief, done_on, event, exhibits, hearing, lawsuit, on, service, ten_days_after,
+  brief, briefing, done_on, event, exhibits, hearing, lawsuit, matters, on, opposition, reply,
+  response_rule, rows, served, service, ten_days_after, transcript,
 }
 
 with Fs, Disk, FileInfo, FileControl = FakeDisk.new()
@@ -66,25 +65,25 @@ test "an order with no rule can be renamed, and can't be lifted" {
 test "a date that's typed or pasted at the list of rules is the deadline's order" {
   var clerk = Clerk.with_matters()
   date = each("2027-02-19", pasted("2027-02-19"), "\t2027-02-19")
-  expect clerk.press_on(matters.hearing, "aExhibits\t{date}\r")
+  expect clerk.press_on(hearing, "aExhibits\t{date}\r")
     .contains("└ Exhibits Fri 2027-02-19 FIXED BY ORDER")
 }
 
 test "a new order has no rule unless one is picked, so its copy keeps the date and is warned of" {
   var clerk = Clerk.with_matters()
   date = each("\t2027-02-19", "2027-02-19", pasted("2027-02-19"))
-  _ = clerk.press_on(matters.hearing, "aExhibits\t{date}\r")
-  expect selected(clerk).timing == :deadline(matters.hearing, :ordered(on("2027-02-19"), none))
-  expect message(clerk.press_on(matters.hearing, "cLee hearing\t2027-03-04\r"))
+  _ = clerk.press_on(hearing, "aExhibits\t{date}\r")
+  expect selected(clerk).timing == :deadline(hearing, :ordered(on("2027-02-19"), none))
+  expect message(clerk.press_on(hearing, "cLee hearing\t2027-03-04\r"))
     == `! 2 still fixed by order. Copied "Hearing" as "Lee hearing".`
-  expect matters.rows(saved_docket()).last() == "  Exhibits Fri 2027-02-19 by order"
+  expect rows(saved_docket()).last() == "  Exhibits Fri 2027-02-19 by order"
 }
 
 test "a new deadline starts with no rule, which is listed first, and is refused until it has one" {
   var clerk = Clerk.with_matters()
-  screen = clerk.press_on(matters.hearing, "aExhibits\r")
+  screen = clerk.press_on(hearing, "aExhibits\r")
   expect screen.contains("A deadline needs a rule, or a date fixed by order.")
-  expect saved_docket().plan == matters.matters().plan
+  expect saved_docket().plan == matters().plan
   top = screen.lines().find_where(line => line.contains("(*) No rule, only an order"))
     else panic("no rule isn't chosen")
   expect screen.lines()[top + 1].contains("( ) Response")
@@ -94,9 +93,8 @@ test "a new deadline starts with no rule, which is listed first, and is refused 
 
 test "the arrows pick a rule for an order, which counts it once the order is lifted" {
   var clerk = Clerk.with_matters()
-  _ = clerk.press_on(matters.hearing, "aExhibits\t{down}2027-02-19\r")
-  expect selected(clerk).timing
-    == :deadline(matters.hearing, :ordered(on("2027-02-19"), samples.response_rule))
+  _ = clerk.press_on(hearing, "aExhibits\t{down}2027-02-19\r")
+  expect selected(clerk).timing == :deadline(hearing, :ordered(on("2027-02-19"), response_rule))
   expect clerk.press("d{clear}\r\r").contains("└ Exhibits Mon 2027-02-01 10 calendar days after")
 }
 
@@ -118,21 +116,21 @@ test "however many rules there are, a new form starts on none, and an old one on
 
 test "an order that's saved untouched keeps its rule, or its lack of one" {
   var clerk = Clerk.with_matters()
-  (id, rule) = each((matters.brief, "Lead"), (matters.transcript, "No rule"))
+  (id, rule) = each((brief, "Lead"), (transcript, "No rule"))
   expect clerk.press_on(id, "\r").contains("(*) {rule}")
   _ = clerk.press("\r")
-  expect saved_docket().plan == matters.matters().plan and clerk.app.form is none
+  expect saved_docket().plan == matters().plan and clerk.app.form is none
 }
 
 test "what's typed at the list of rules of a saved deadline is refused, or else is its order" {
   var clerk = Clerk.with_matters()
-  expect clerk.press_on(matters.opposition, "\r\tLead\r").contains("That isn't a date.")
+  expect clerk.press_on(opposition, "\r\tLead\r").contains("That isn't a date.")
   _ = clerk.press(escape)
-  expect saved_docket().plan == matters.matters().plan
+  expect saved_docket().plan == matters().plan
 
   _ = clerk.press("\r\t2027-01-12\r")
-  expect saved_docket().entry(matters.opposition).timing
-    == :deadline(matters.served, :ordered(on("2027-01-12"), samples.response_rule))
+  expect saved_docket().entry(opposition).timing
+    == :deadline(served, :ordered(on("2027-01-12"), response_rule))
   expect clerk.notice() == [
     "NOW LATER",
     "Tue 2027-01-12 Opposition (Served)",
@@ -144,7 +142,7 @@ test "what's typed at the list of rules of a saved deadline is refused, or else 
 
 test "text at a list or a choice does what it would after another Tab" {
   text = each(" +7", "-2", "é j", pasted("2027-01-05\r\n"), pasted("2027-01-05\r+1"), "2{clear}3")
-  (id, form) = each((matters.hearing, "aTask"), (matters.brief, "\r"), (matters.brief, "f"))
+  (id, form) = each((hearing, "aTask"), (brief, "\r"), (brief, "f"))
   var clerk = Clerk.with_matters()
   screen = clerk.press_on(id, "{form}\t\t{text}")
   after_tab = clerk.app.form
@@ -176,7 +174,7 @@ test "wherever a date is typed in one of a deadline's forms, it's saved or refus
   date = "2027-01-05"
   var clerk = Clerk.with_matters()
   _ = clerk.press_on(
-    if is_ordered { matters.brief } else { matters.opposition },
+    if is_ordered { brief } else { opposition },
     each("aTask", "\r", "d", "f{clear}"),
   )
   _ = clerk.press(typed(before) + (if is_pasted { pasted(date) } else { date }) + typed(after))
@@ -185,7 +183,7 @@ test "wherever a date is typed in one of a deadline's forms, it's saved or refus
 
   _ = clerk.press("\r")
   if clerk.app.form is not none {
-    expect clerk.app.status is :refused(_) and saved_docket().plan == matters.matters().plan
+    expect clerk.app.status is :refused(_) and saved_docket().plan == matters().plan
   } else {
     id = clerk.app.selected_entry() else panic("it was just saved")
     entry = saved_docket().entry(id)
@@ -210,13 +208,13 @@ test "a mistake is explained, and what was typed is kept until Esc" {
 }
 
 test "a new deadline that's today or past is added with a warning, and its event with none" {
-  (served, due, expected) = each(
+  (date, due, expected) = each(
     ("2026-12-01", "2026-12-11", `! This is already past. Added "Answer".`),
     ("2026-12-28", "2027-01-07", `! This is today. Added "Answer".`),
     ("2026-12-29", "2027-01-08", `Added "Answer".`),
   )
   var clerk = Clerk.with_motion()
-  expect message(clerk.press("eService\t{served}\r")) == `Added "Service".`
+  expect message(clerk.press("eService\t{date}\r")) == `Added "Service".`
   expect message(clerk.press("aAnswer{first_rule}\r")) == expected
   expect saved_docket().date(clerk.app.selected_entry() else panic("it was just added")) == on(due)
   expect clerk.app.notices().is_empty()
@@ -243,25 +241,25 @@ test "the warning about a new deadline isn't repeated when it's renamed or undon
 
 test "the day done starts as today, and then as the day that's recorded" {
   var clerk = Clerk.with_briefing()
-  expect clerk.press_on(briefing.opposition, "f").contains("Done on 2027-01-07")
+  expect clerk.press_on(opposition, "f").contains("Done on 2027-01-07")
   expect message(clerk.press(" -5\r")) == `Marked "Opposition" done on Sat 2027-01-02.`
   expect clerk.press("f").contains("Done on 2027-01-02")
   _ = clerk.press("\r")
-  expect saved_docket().mark(briefing.opposition) == done_on("2027-01-02")
+  expect saved_docket().mark(opposition) == done_on("2027-01-02")
   expect clerk.app.notices().is_empty()
 }
 
 test "a blank day done reopens a deadline, and an undo marks it again" {
   var clerk = Clerk.with_briefing()
-  expect message(clerk.press_on(briefing.brief, "f -1\rf{clear}\r")) == `Reopened "Brief".`
-  expect saved_docket().plan == briefing.briefing().plan
+  expect message(clerk.press_on(brief, "f -1\rf{clear}\r")) == `Reopened "Brief".`
+  expect saved_docket().plan == briefing().plan
   _ = clerk.press("u")
-  expect saved_docket().mark(briefing.brief) == done_on("2027-01-06")
+  expect saved_docket().mark(brief) == done_on("2027-01-06")
 }
 
 test "a blank day leaves an open deadline open, which is a change that can be undone" {
   var clerk = Clerk.with_matters()
-  expect message(clerk.press_on(matters.reply, "f{clear}\r")) == `Left "Reply" open.`
+  expect message(clerk.press_on(reply, "f{clear}\r")) == `Left "Reply" open.`
   expect message(clerk.press("u")) == `Undid this change: Left "Reply" open.`
   expect message(clerk.press("u")) == "There's nothing to undo."
   expect clerk.app.notices().is_empty()
@@ -269,11 +267,11 @@ test "a blank day leaves an open deadline open, which is a change that can be un
 
 test "an event can't be marked done, and nor can a deadline on a day to come or a mistyped one" {
   (id, keys, reason) = each(
-    (briefing.hearing, "f", "Only a deadline can be marked done"),
-    (briefing.brief, "f{clear}2027-01-08\r", "The day done can't be after today."),
-    (briefing.brief, "f{clear}2026-12-32\r", "That isn't a date."),
+    (hearing, "f", "Only a deadline can be marked done"),
+    (brief, "f{clear}2027-01-08\r", "The day done can't be after today."),
+    (brief, "f{clear}2026-12-32\r", "That isn't a date."),
   )
   var clerk = Clerk.with_briefing()
   expect clerk.press_on(id, keys).contains(reason) and saved_docket().plan.marks.is_empty()
-  expect (clerk.app.form is none) == (id == briefing.hearing)
+  expect (clerk.app.form is none) == (id == hearing)
 }

@@ -1,11 +1,12 @@
 import io
 import system { FakeDisk }
-import /src/briefing { brief, exhibits, hearing, opposition, served, transcript }
 import /src/clerk { Clerk, clear, down, end, escape, first_rule, home, right, run_together, up }
-import /src/matters
 import /src/model_due
 import /src/plan { Entry }
-import /src/samples { crowded_lawsuit, event, long_name, on }
+import /src/samples {
+  brief, crowded_lawsuit, event, exhibits, hearing, lead_rule, long_name, on, opposition, served,
+  transcript, trial,
+}
 
 with Fs, Disk, FileInfo, FileControl = FakeDisk.new()
 
@@ -81,14 +82,14 @@ fn without_transcript() -> Clerk {
   var clerk = Clerk.with_matters()
   _ = clerk.press("5{end}{up}")
   expect clerk.selection() == "Fri 2027-01-22 Transcript (Hearing)"
-  _ = clerk.press_on(matters.transcript, "xy\r")
+  _ = clerk.press_on(transcript, "xy\r")
   clerk
 }
 
 test "when the selected entry is removed, the next is selected, and not one that's added since" {
   var clerk = without_transcript()
   keys = each("eTrial\t2027-01-08\r", "cLee served\t2027-02-03\r", "aAnswer{first_rule}\r")
-  _ = clerk.press_on(matters.served, "{keys}5")
+  _ = clerk.press_on(served, "{keys}5")
   expect clerk.selection() == "Fri 2027-01-29 Errata (Hearing)"
 }
 
@@ -246,10 +247,10 @@ test "a print has the rows that aren't on the screen, or says that it failed" {
 fn long_winded(name: Str, trigger: Str, holiday: Str) -> Clerk {
   var plan = crowded_lawsuit().plan
   plan.calendar.holidays[on("2028-06-06")] = holiday
-  plan.entries[samples.trial] = event(trigger, on("2028-06-05"))
+  plan.entries[trial] = event(trigger, on("2028-06-05"))
   plan.entries[plan.unused_entry_ids(1, Set())[0]] = Entry {
     title: name,
-    timing: :deadline(samples.trial, :ordered(on("2028-06-06"), samples.lead_rule)),
+    timing: :deadline(trial, :ordered(on("2028-06-06"), lead_rule)),
   }
 
   var clerk = Clerk(Docket.new(plan))

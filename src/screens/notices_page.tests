@@ -1,10 +1,11 @@
 import io
 import system { FakeDisk }
-import /src/briefing
 import /src/clerk { Clerk, clear, down, end, first_rule, home, message, right, run_together, up }
 import /src/folder { Folder }
-import /src/matters
-import /src/samples { crowded_lawsuit, lawsuit, long_name, opposition, other_opposition }
+import /src/samples {
+  brief, crowded_lawsuit, lawsuit, long_name, long_title, opposition, other_long_title, reply,
+  served,
+}
 
 with Fs, Disk, FileInfo, FileControl = FakeDisk.new()
 
@@ -24,7 +25,7 @@ test "entering something new, or renaming it, needs no notice" {
 test "a deadline that's ordered into the past is warned of by its notice, and not by the message" {
   var clerk = Clerk.with_matters()
   overtaken = `! This isn't after "Opposition", as its rule intends.`
-  expect message(clerk.press_on(matters.reply, "d2027-01-06\r")) == "Saved."
+  expect message(clerk.press_on(reply, "d2027-01-06\r")) == "Saved."
   expect clerk.notice() == [
     "NEWLY EARLIER",
     "Wed 2027-01-06 Reply (Served)",
@@ -74,7 +75,7 @@ test "it says so if a notice can't be printed" {
 
 test "long names wrap in the column of names, and are printed on one line" {
   var clerk = Clerk.with_motion()
-  _ = clerk.press("a{opposition}{first_rule}\r{home}a{other_opposition}{first_rule}\r{home}")
+  _ = clerk.press("a{long_title}{first_rule}\r{home}a{other_long_title}{first_rule}\r{home}")
   rows = clerk.press_exactly("d{clear}2027-05-27\rp")
     .lines()
     .map(row => row.replace("│", "").trim_end() + "")
@@ -87,8 +88,8 @@ test "long names wrap in the column of names, and are printed on one line" {
     "                  was Mon 2027-06-14, so 7 days earlier",
   ]
   printed = io.read_text("firm/notice-1.txt")
-  expect printed.contains("\n  Mon 2027-06-07  {opposition} (Hearing)\n")
-  expect printed.contains("\n  Mon 2027-06-07  {other_opposition} (Hearing)\n")
+  expect printed.contains("\n  Mon 2027-06-07  {long_title} (Hearing)\n")
+  expect printed.contains("\n  Mon 2027-06-07  {other_long_title} (Hearing)\n")
 }
 
 // The rows from a text's first to its last hold just that text, each from the column of names.
@@ -136,8 +137,8 @@ test "a name that's taller than its preview can be scrolled through" {
 
 test "a done deadline that moves is set aside, and is late instead of past" {
   var clerk = Clerk.with_briefing()
-  _ = clerk.press_on(briefing.opposition, "f{clear}2027-01-06\r")
-  _ = clerk.press_on(briefing.served, "d{clear}2026-12-21\r")
+  _ = clerk.press_on(opposition, "f{clear}2027-01-06\r")
+  _ = clerk.press_on(served, "d{clear}2026-12-21\r")
   expect clerk.notice() == [
     "NEWLY EARLIER",
     "Mon 2026-12-21 Served",
@@ -154,7 +155,7 @@ test "a done deadline that moves is set aside, and is late instead of past" {
 
 test "a done order stays done as its day closes, and as it's renamed, moved, removed and put back" {
   var clerk = Clerk.with_briefing()
-  expect clerk.press_on(briefing.brief, "f{clear}2027-01-05\r").contains("DONE 2027-01-05")
+  expect clerk.press_on(brief, "f{clear}2027-01-05\r").contains("DONE 2027-01-05")
   _ = clerk.press("3aStorm\t2027-01-05\r")
   closed = "! This is a closed day: Storm."
   expect clerk.notice() == ["ALREADY DONE", "Tue 2027-01-05 Brief (Hearing)", "stays put", closed]
@@ -171,7 +172,7 @@ test "a done order stays done as its day closes, and as it's renamed, moved, rem
 
 test "dependents move to count from the day done, and back when it's reopened" {
   var clerk = Clerk.with_briefing()
-  unmoved = clerk.press_on(briefing.opposition, "f{clear}2026-12-30\r")
+  unmoved = clerk.press_on(opposition, "f{clear}2026-12-30\r")
   expect unmoved.contains("Reply Mon 2027-01-18") and not unmoved.contains("the day done")
   expect clerk.app.notices().is_empty()
 
@@ -183,7 +184,7 @@ test "dependents move to count from the day done, and back when it's reopened" {
     == ["NEWLY EARLIER", "Mon 2027-01-11 Reply (Served)", "was Mon 2027-01-18, so 7 days earlier"]
   expect run_together(clerk.press("\r")).contains(run_together("count from the day done."))
 
-  why_reply = clerk.press_on(briefing.reply, "w")
+  why_reply = clerk.press_on(reply, "w")
   expect why_reply.contains("Opposition: done Wed 2026-12-30\nThis is the day done")
   expect why_reply.contains("Wed 2026-12-30 trigger") and not why_reply.contains("Served")
   expect clerk.press(end).contains("Mon 2027-01-11 rolled later open")
@@ -200,8 +201,8 @@ test "dependents move to count from the day done, and back when it's reopened" {
 
 test "the day done is the trigger's date for an order too, and outlasts the due date" {
   var clerk = Clerk.with_briefing()
-  _ = clerk.press_on(briefing.opposition, "aSurreply\t\t2027-02-01\r")
-  _ = clerk.press_on(briefing.opposition, "f{clear}2027-01-02\t{right}\r")
+  _ = clerk.press_on(opposition, "aSurreply\t\t2027-02-01\r")
+  _ = clerk.press_on(opposition, "f{clear}2027-01-02\t{right}\r")
   expect clerk.notice() == [
     "NEWLY EARLIER",
     "Tue 2027-01-12 Reply (Served)",

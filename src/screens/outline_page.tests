@@ -1,24 +1,22 @@
 import io
 import system { FakeDisk }
-import /src/briefing
 import /src/cautions
 import /src/clerk { Clerk, clear, down, end, first_rule, home, run_together, saved_docket, up }
 import /src/counting { Rule }
-import /src/matters
 import /src/plan { Entry, NamedRule }
 import /src/samples {
-  counted, crowded_lawsuit, done_on, event, long_name, on, opposition, other_opposition,
-  response_rule,
+  brief, counted, crowded_lawsuit, done_on, errata, event, hearing, lawsuit, long_name, long_title,
+  on, other_long_title, reply, response_rule, served, trial,
 }
 
 with Fs, Disk, FileInfo, FileControl = FakeDisk.new()
 
 test "a done deadline keeps its date, and is late while that's before the day done" {
   var clerk = Clerk.with_briefing()
-  expect clerk.press_on(briefing.brief, "f\r").contains("Brief Tue 2027-01-05 DONE LATE 2027-01-07")
+  expect clerk.press_on(brief, "f\r").contains("Brief Tue 2027-01-05 DONE LATE 2027-01-07")
   expect clerk.press("d +2\r\r").contains("Brief Thu 2027-01-07 DONE 2027-01-07")
-  expect clerk.press_on(briefing.reply, "f\r").contains("Reply Mon 2027-01-18 DONE 2027-01-07")
-  expect clerk.press_on(briefing.served, "d{clear}\r\r").contains("Reply UNDATED DONE 2027-01-07")
+  expect clerk.press_on(reply, "f\r").contains("Reply Mon 2027-01-18 DONE 2027-01-07")
+  expect clerk.press_on(served, "d{clear}\r\r").contains("Reply UNDATED DONE 2027-01-07")
 }
 
 test "the outline's keys all fit on the screen" {
@@ -28,7 +26,7 @@ test "the outline's keys all fit on the screen" {
 }
 
 test "the help has c on an event and m on a deadline, in one line" {
-  (id, key) = each((briefing.served, "c copy"), (briefing.reply, "m move"))
+  (id, key) = each((served, "c copy"), (reply, "m move"))
   var clerk = Clerk.with_briefing()
   expect clerk.press_on(id, "").lines()[23]
     == "e event a add enter edit d date f done {key} w why x del u undo q quit"
@@ -36,15 +34,15 @@ test "the help has c on an event and m on a deadline, in one line" {
 
 test "selecting either of two names that are cut alike shows it whole" {
   var clerk = Clerk.with_motion()
-  second = clerk.press("a{opposition}{first_rule}\r{home}a{other_opposition}{first_rule}\r")
+  second = clerk.press("a{long_title}{first_rule}\r{home}a{other_long_title}{first_rule}\r")
   expect second.count("Plaintiff's opposition to defend…") == 2
-  expect second.contains(other_opposition) and not second.contains(opposition)
+  expect second.contains(other_long_title) and not second.contains(long_title)
   first = clerk.press(up)
-  expect first.contains(opposition) and not first.contains(other_opposition)
+  expect first.contains(long_title) and not first.contains(other_long_title)
 }
 
 test "a name is repeated beneath the outline just when its row cuts it" {
-  var clerk = Clerk(each(samples.lawsuit(), crowded_lawsuit()))
+  var clerk = Clerk(each(lawsuit(), crowded_lawsuit()))
   clerk.session.resize((each(80, 85), 24))
   (row, letter) = each(("", "W"), (down.repeat(2), "W"), (down, "答"))
   _ = clerk.press(row)
@@ -63,12 +61,9 @@ fn long_winded(piece: Str, is_ordered: Bool, is_done: Bool) -> Clerk {
   rule = Rule { count: 1, unit: :calendar_days, way: :earlier, roll: :later }
   name = long_name("N", piece)
   last = if is_ordered {
-    Entry {
-      title: name,
-      timing: :deadline(samples.trial, :ordered(on("2028-06-06"), response_rule)),
-    }
+    Entry { title: name, timing: :deadline(trial, :ordered(on("2028-06-06"), response_rule)) }
   } else {
-    counted(name, samples.trial, response_rule)
+    counted(name, trial, response_rule)
   }
 
   var plan = crowded_lawsuit().plan
@@ -77,12 +72,12 @@ fn long_winded(piece: Str, is_ordered: Bool, is_done: Bool) -> Clerk {
     plan.calendar.holidays[on("2028-06-06")] = long_name("H", piece)
   }
 
-  plan.entries[samples.trial] = event(long_name("T", piece), on("2028-06-05"))
+  plan.entries[trial] = event(long_name("T", piece), on("2028-06-05"))
   id = plan.unused_entry_ids(1, Set())[0]
   plan.entries[id] = last
   if is_done {
-    plan.entries[samples.trial].timing = :deadline(samples.hearing, :counted(response_rule))
-    plan.marks[samples.trial] = done_on("2028-06-05", :day_done)
+    plan.entries[trial].timing = :deadline(hearing, :counted(response_rule))
+    plan.marks[trial] = done_on("2028-06-05", :day_done)
     plan.marks[id] = done_on("2027-05-01", :day_done)
   }
 
@@ -115,7 +110,7 @@ test "a name that fills the screen leaves its row and its rule in view" {
 
 test "below the eighth level, a row has its level's number and is indented no further" {
   var clerk = Clerk.with_matters()
-  _ = clerk.press_on(matters.reply, "")
+  _ = clerk.press_on(reply, "")
   for level in 3..=10 { _ = clerk.press("aStep {level}{first_rule}\r") }
   indent = "│{"  ".repeat(7)}"
   for (name, date) in [
@@ -135,14 +130,14 @@ test "a row's cautions follow a single mark beneath a list, and have a line each
   var clerk = Clerk.with_matters()
   closed = "This is a closed day: Saturday."
   overtaken = `This isn't before "Hearing", as its rule intends.`
-  _ = clerk.press_on(matters.brief, "d{clear}2027-01-23\r")
+  _ = clerk.press_on(brief, "d{clear}2027-01-23\r")
   expect clerk.notice()[1..5] == [
     "Sat 2027-01-23 Brief (Hearing)",
     "was Tue 2027-01-19, so 4 days later",
     "! {closed}",
     "! {overtaken}",
   ]
-  expect saved_docket().date(matters.errata) == on("2027-02-02")
+  expect saved_docket().date(errata) == on("2027-02-02")
 
   for keys in ["\r", "5{end}{up}"] {
     expect clerk.press(keys).replace("\n", " ").contains("! {closed} {overtaken}")
