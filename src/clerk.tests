@@ -6,7 +6,7 @@ import ./docket { Docket }
 import ./folder { Folder }
 import ./plan { EntryId }
 import ./records { Records }
-import ./samples { briefing, matters, motion, on }
+import ./samples { january_7, on }
 import ./view
 
 pub const up = "\x1b[A"
@@ -20,6 +20,9 @@ pub const clear = "\x15"
 // Goes from a new deadline's name to the list of rules, and picks the first.
 pub const first_rule = "\t{down}"
 
+// What comes before a notice's column of names, in a line that has no date.
+pub const margin = " ".repeat(18)
+
 // What a terminal sends when this text is pasted.
 pub fn pasted(text: Str) -> Text { "\x1b[200~{text}\x1b[201~" }
 
@@ -32,24 +35,10 @@ pub fn Clerk.new(docket: Docket) -> Clerk {
   Clerk { app: App { folder, today: on("2027-05-01") }, session: ui.Session.new((80, 24)) }
 }
 
-// A clerk with the sample motion, on Thu 2027-01-07.
-pub fn Clerk.with_motion() -> Clerk {
-  var clerk = Clerk(motion())
-  clerk.app.today = on("2027-01-07")
-  clerk
-}
-
-// A clerk with the sample briefing, on Thu 2027-01-07.
-pub fn Clerk.with_briefing() -> Clerk {
-  var clerk = Clerk(briefing())
-  clerk.app.today = on("2027-01-07")
-  clerk
-}
-
-// A clerk with the sample matters, on Thu 2027-01-07.
-pub fn Clerk.with_matters() -> Clerk {
-  var clerk = Clerk(matters())
-  clerk.app.today = on("2027-01-07")
+// The same on Thu 2027-01-07, and not in May.
+pub fn Clerk.in_january(docket: Docket) -> Clerk {
+  var clerk = Clerk(docket)
+  clerk.app.today = january_7
   clerk
 }
 
@@ -60,10 +49,7 @@ pub fn Clerk.press_on(edit self, id: EntryId, keys: Str) -> Text {
 
 // Types the keys, and returns the screen with each run of spaces as one, and no side borders.
 pub fn Clerk.press(edit self, keys: Str) -> Text {
-  @press_exactly(keys)
-    .lines()
-    .map(line => line.replace("│", " ").words().list().join(" "))
-    .join("\n")
+  @press_exactly(keys).lines().map(line => squeezed(line.replace("│", " "))).join("\n")
 }
 
 // Types the keys, and returns the screen as it's drawn.
@@ -77,18 +63,21 @@ pub fn Clerk.selection(edit self) -> Text {
   frame = @session.render((edit provider) => with ui.View = edit provider { view.show(edit @app) })
 
   // After the page's tab
-  ui.highlighted_text(frame).lines()[1..].join(" ").words().list().join(" ")
+  squeezed(ui.highlighted_text(frame).lines()[1..].join(" "))
 }
 
-// The lines of the notice that's open, with each run of spaces as one.
+// The lines of the notice that's open, exactly as they're saved.
 pub fn Clerk.notice(self) -> List<Text> {
   some(:notice(index)) = @app.sheet else panic("no notice is open")
-  @app.notices()[index].lines.map(line => line.words().list().join(" "))
+  @app.notices()[index].lines
 }
 
 // The status line, which is above the line of help. A screen's text leaves out its last blank
 // lines.
 pub fn message(screen: Str) -> Text { screen.lines().get(22) else "" }
+
+// Makes each run of spaces or line breaks a single space.
+pub fn squeezed(text: Str) -> Text { text.words().list().join(" ") }
 
 // Leaves out spaces, line breaks, side borders and scroll bars, so that a text may wrap anywhere.
 pub fn run_together(text: Str) -> Text {

@@ -1,11 +1,11 @@
 import system { FakeDisk }
 import ./app { App }
-import ./clerk { Clerk, down, escape, message, saved_docket }
+import ./clerk { Clerk, down, escape, margin, message, saved_docket }
 import ./folder { Folder }
 import ./random_changes { Step }
 import ./samples {
-  Offset, applied, brief, counted, done_on, errata, event, hearing, lawsuit, lead_rule, matters,
-  nearby, on, opposition, reply, rows, served, transcript,
+  Offset, applied, brief, briefing, counted, done_on, errata, event, hearing, lawsuit, lead_rule,
+  matters, nearby, on, opposition, reply, rows, served, transcript,
 }
 
 with Fs, Disk, FileInfo, FileControl = FakeDisk.new()
@@ -112,7 +112,7 @@ test "after any changes, a copy of any event is what typing it again gives" (
 // The tests below copy by the keys.
 
 test "c opens a blank form that names the original" {
-  var clerk = Clerk.with_matters()
+  var clerk = Clerk.in_january(matters())
   screen = clerk.press_on(hearing, "c")
   expect screen.contains(`Copy of "Hearing"`) and screen.contains("Date YYYY-MM-DD")
   _ = clerk.press("L")
@@ -120,7 +120,7 @@ test "c opens a blank form that names the original" {
 }
 
 test "a copy is saved and selected, with no notice, and is on the Due page after a restart" {
-  var clerk = Clerk.with_matters()
+  var clerk = Clerk.in_january(matters())
   expect message(clerk.press("cLee served\t2027-02-03\r")) == `Copied "Served" as "Lee served".`
   expect clerk.selection() == "Lee served Wed 2027-02-03" and clerk.app.notices().is_empty()
   expect rows(saved_docket())
@@ -133,17 +133,17 @@ test "a copy is saved and selected, with no notice, and is on the Due page after
 }
 
 test "an undated copy is dated later, and edited, apart from its original" {
-  var clerk = Clerk.with_matters()
+  var clerk = Clerk.in_january(matters())
   expect clerk.press("cLee served\r").count("UNDATED") == 3
   _ = clerk.press("d2027-02-03\r")
   expect clerk.notice() == [
     "NEWLY DATED",
-    "Wed 2027-02-03 Lee served",
-    "was UNDATED",
-    "Mon 2027-02-15 Opposition (Lee served)",
-    "was UNDATED",
-    "Thu 2027-02-25 Reply (Lee served)",
-    "was UNDATED",
+    "  Wed 2027-02-03  Lee served",
+    "{margin}was UNDATED",
+    "  Mon 2027-02-15  Opposition (Lee served)",
+    "{margin}was UNDATED",
+    "  Thu 2027-02-25  Reply (Lee served)",
+    "{margin}was UNDATED",
   ]
 
   _ = clerk.press("\r{down}{down}\r brief\r")
@@ -152,7 +152,7 @@ test "an undated copy is dated later, and edited, apart from its original" {
 }
 
 test "a branch that was moved is copied where it is now, and one undo takes the whole copy back" {
-  var clerk = Clerk.with_matters()
+  var clerk = Clerk.in_january(matters())
   _ = clerk.press_on(opposition, "m{down.repeat(5)}\r\r")
   before = saved_docket()
   _ = clerk.press_on(hearing, "cLee hearing\t2027-03-04\r")
@@ -168,19 +168,19 @@ test "a branch that was moved is copied where it is now, and one undo takes the 
 
   expect clerk.press("u").contains(`Undid this change: Copied "Hearing" as "Lee hearing".`)
   expect saved_docket().plan == before.plan
-  expect clerk.notice().filter(line => not line.starts_with("was ")) == [
+  expect clerk.notice().filter(line => not line.starts_with("{margin}was ")) == [
     "REMOVED",
-    "Transcript (Lee hearing)",
-    "Brief (Lee hearing)",
-    "Lee hearing",
-    "Errata (Lee hearing)",
-    "Opposition (Lee hearing)",
-    "Reply (Lee hearing)",
+    "{margin}Transcript (Lee hearing)",
+    "{margin}Brief (Lee hearing)",
+    "{margin}Lee hearing",
+    "{margin}Errata (Lee hearing)",
+    "{margin}Opposition (Lee hearing)",
+    "{margin}Reply (Lee hearing)",
   ]
 }
 
 test "undoing a copy selects the last row, and copying again selects the new event" {
-  var clerk = Clerk.with_matters()
+  var clerk = Clerk.in_january(matters())
   _ = clerk.press("cLee\t2027-02-03\ru\r")
   expect clerk.app.selected_entry() == transcript
   _ = clerk.press_on(served, "cLee\t2027-02-03\r")
@@ -188,7 +188,7 @@ test "undoing a copy selects the last row, and copying again selects the new eve
 }
 
 test "a deadline can't be copied" {
-  var clerk = Clerk.with_matters()
+  var clerk = Clerk.in_january(matters())
   expect message(clerk.press_on(brief, "c")).starts_with("Only an event can be copied")
   expect clerk.app.form is none
 }
@@ -199,7 +199,7 @@ test "a copy that's refused adds nothing, and its form stays open until Esc" {
     ("cLee\t2027-02-30", "That isn't a date."),
     ("cLee\t9999-12-15", `"Reply" would fall outside the years`),
   )
-  var clerk = Clerk.with_matters()
+  var clerk = Clerk.in_january(matters())
   _ = clerk.press(keys)
   typed = clerk.app.form
   expect clerk.press("\r").contains(reason) and clerk.app.form == typed
@@ -209,7 +209,7 @@ test "a copy that's refused adds nothing, and its form stays open until Esc" {
 }
 
 test "a copy that can't be saved adds nothing, and can be tried again" {
-  var clerk = Clerk.with_matters()
+  var clerk = Clerk.in_january(matters())
   Fs.free_bytes = 0
   expect clerk.press("cLee\r").contains("Not saved") and clerk.app.docket().plan == matters().plan
   Fs.free_bytes = 1 << 30
@@ -218,7 +218,7 @@ test "a copy that can't be saved adds nothing, and can be tried again" {
 }
 
 test "an event with no deadlines is copied alone, and with no warning though it's past" {
-  var clerk = Clerk.with_matters()
+  var clerk = Clerk.in_january(matters())
   screen = clerk.press("eTrial\rcLee trial\t2027-01-04\r")
   expect message(screen) == `Copied "Trial" as "Lee trial".`
   expect rows(saved_docket()) == rows(matters()) + ["Trial UNDATED", "Lee trial Mon 2027-01-04"]
@@ -233,7 +233,7 @@ test "a copy is warned of by its own deadlines, and by no others" {
     (hearing, "2027-03-04", "! 1 still fixed by order. "),
     (hearing, "", "! 1 still fixed by order. "),
   )
-  var clerk = Clerk.with_matters()
+  var clerk = Clerk.in_january(matters())
   name = if id == served { "Served" } else { "Hearing" }
   screen = clerk.press_on(id, "cLee\t{date}\r")
   expect message(screen) == "{warning}Copied \"{name}\" as \"Lee\"."
@@ -241,7 +241,7 @@ test "a copy is warned of by its own deadlines, and by no others" {
 }
 
 test "both warnings follow a single mark, and leave out an earlier copy's deadlines" {
-  var clerk = Clerk.with_matters()
+  var clerk = Clerk.in_january(matters())
   first = clerk.press("cLee served\t2026-12-17\r")
   expect message(first) == `! 1 overdue, 1 due today. Copied "Served" as "Lee served".`
   second = clerk.press_on(hearing, "cLee hearing\t2027-01-08\r")
@@ -258,7 +258,7 @@ test "both warnings follow a single mark, and leave out an earlier copy's deadli
 }
 
 test "a kept order that's past is overdue too, even if its original is done" {
-  var clerk = Clerk.with_briefing()
+  var clerk = Clerk.in_january(briefing())
   _ = clerk.press_on(brief, "f\r")
   expect message(clerk.press_on(hearing, "cLee\r"))
     == `! 1 overdue, 0 due today. 2 still fixed by order. Copied "Hearing" as "Lee".`

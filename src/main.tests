@@ -5,21 +5,25 @@ import server/scenarios {
 }
 import ./clerk { clear, down, home, pasted, up }
 import ./records { Records }
-import ./samples { briefing_file, lawsuit, matters, motion }
+import ./samples { briefing_file, january_7, lawsuit, matters, motion, on }
 
-// The machine has the sample lawsuit in the folder `firm`.
-fn with_lawsuit(scene: fn()) {
-  saved = Records { docket: lawsuit() }.encode()
-  scenarios.run(main, autostart: false, files: [("firm/docket.json", saved)], scene)
-}
+// A simulated machine's clock always starts on this day.
+const first_day = on("2027-03-01")
 
-// The same with the sample matters, on Thu 2027-01-07.
-fn with_matters(scene: fn()) {
-  saved = Records { docket: matters() }.encode()
+// The machine has this file as the docket in the folder `firm`, and its clock is set to `today`.
+fn with_file(saved: Str, today: Day, scene: fn()) {
   scenarios.run(main, autostart: false, files: [("firm/docket.json", saved)], () => {
-    move_clock(-53 * 24h)
+    move_clock((today - first_day) * 24h)
     scene()
   })
+}
+
+fn with_lawsuit(scene: fn()) {
+  with_file(Records { docket: lawsuit() }.encode(), first_day, scene)
+}
+
+fn with_matters(scene: fn()) {
+  with_file(Records { docket: matters() }.encode(), january_7, scene)
 }
 
 fn screen(program: HostProcess) -> Text {
@@ -171,8 +175,7 @@ test "a change that's on the screen survives a kill" with scenarios {
 }
 
 test "starting says what's overdue and due today, and leaves out what's been done" with scenarios {
-  scenarios.run(main, autostart: false, files: [("firm/docket.json", briefing_file)], () => {
-    move_clock(-53 * 24h)
+  with_file(briefing_file, january_7, () => {
     first_run = start("firm")
     press(first_run, "", "Today is Thu 2027-01-07")
     press(first_run, "", "! 1 overdue, 1 due today. Press 5.")
@@ -198,7 +201,7 @@ test "starting says what's overdue and due today, and leaves out what's been don
 test "after docket.json is restored, printing keeps the notice that had that number"
     with scenarios {
   backup = Records { docket: motion() }.encode()
-  scenarios.run(main, autostart: false, files: [("firm/docket.json", backup)], () => {
+  with_file(backup, first_day, () => {
     first_run = start("firm")
     press(first_run, "d{clear}2027-05-27\rp", "Printed to firm/notice-1.txt")
     first_run.type_text("q")

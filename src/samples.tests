@@ -12,6 +12,9 @@ pub fn on(date: Str) -> Day {
   (time.Date.parse(date) else panic("not a date: {date}")).day_number()
 }
 
+// The day on which the motion, the matters and the briefing are looked at.
+pub const january_7 = on("2027-01-07")
+
 // Weekends are closed, and so is Monday 2027-05-31.
 pub fn with_memorial_day() -> Calendar {
   Calendar { holidays: Map.of_pairs([(on("2027-05-31"), "Memorial Day")]) }

@@ -1,7 +1,7 @@
 import io
 import system { FakeDisk }
 import ./app { Preview }
-import ./clerk { Clerk, down, end, escape, first_rule, home, message, saved_docket, up }
+import ./clerk { Clerk, down, end, escape, first_rule, home, message, saved_docket, squeezed, up }
 import ./days { Day }
 import ./docket { Docket }
 import ./folder { Folder }
@@ -81,7 +81,7 @@ test "when the date turns, a message about what's due gives way to a fresh start
       "! 2 overdue, 0 due today. Press 5.",
     ),
   )
-  var clerk = Clerk.with_matters()
+  var clerk = Clerk.in_january(matters())
   expect message(clerk.press(keys)) == thursday
   clerk.app.today += 1
   expect message(clerk.press("")) == friday
@@ -95,14 +95,14 @@ test "when the date turns, any other message stays, and so does the lack of one"
     ("u", "There's nothing to undo."),
     (down, ""),
   )
-  var clerk = Clerk.with_matters()
+  var clerk = Clerk.in_january(matters())
   expect message(clerk.press(keys)) == thursday
   clerk.app.today += 1
   expect message(clerk.press("")) == thursday
 }
 
 test "a new deadline is warned of by the day that its form is saved, not the day it was opened" {
-  var clerk = Clerk.with_matters()
+  var clerk = Clerk.in_january(matters())
   _ = clerk.press("aAnswer{first_rule}")
   clerk.app.today += 1
   expect message(clerk.press("\r")) == `! This is already past. Added "Answer".`
@@ -110,7 +110,7 @@ test "a new deadline is warned of by the day that its form is saved, not the day
 }
 
 test "a day done that's left in its form past midnight is saved as it's shown" {
-  var clerk = Clerk.with_matters()
+  var clerk = Clerk.in_january(matters())
   _ = clerk.press_on(opposition, "f")
   clerk.app.today += 1
   expect message(clerk.press("\r")) == `Marked "Opposition" done on Thu 2027-01-07.`
@@ -343,8 +343,6 @@ fn expect_shown(app: App, screen: Str) {
     }
   }
 }
-
-fn squeezed(text: Str) -> Text { text.words().list().join(" ") }
 
 test "whatever list was scrolled before, the next one that's shown starts at its first line" {
   set_time_limit(120s)

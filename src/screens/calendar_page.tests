@@ -1,8 +1,8 @@
 import system { FakeDisk }
-import /src/clerk { Clerk, down, message, saved_docket }
+import /src/clerk { Clerk, down, margin, message, saved_docket }
 import /src/days { Day }
 import /src/docket { Docket }
-import /src/samples { answer, brief, hearing, lawsuit, on }
+import /src/samples { answer, brief, hearing, lawsuit, matters, motion, on }
 
 with Fs, Disk, FileInfo, FileControl = FakeDisk.new()
 
@@ -52,8 +52,6 @@ test "the last open day of the week can't be closed" {
   expect clerk.press("3\t{down} ").contains("At least one day of the week has to be open.")
 }
 
-const margin = " ".repeat(18)
-
 fn hearing_and_brief_closed(reason: Str) -> List<Text> {
   [
     "NOW ON A CLOSED DAY",
@@ -66,48 +64,48 @@ fn hearing_and_brief_closed(reason: Str) -> List<Text> {
   ]
 }
 
-fn Clerk.notice_lines(self) -> List<List<Text>> { @app.notices().map(issued => issued.lines) }
-
 test "a holiday on the day of a hearing and an order issues a notice, and so does an undo that brings it back" {
-  var clerk = Clerk.with_motion()
+  var clerk = Clerk.in_january(motion())
   expected = hearing_and_brief_closed("Court closed")
   expect clerk.press("3aCourt closed\t2027-06-03\r").contains("NOW ON A CLOSED DAY")
-  expect clerk.notice_lines() == [expected]
+  expect clerk.notice() == expected
+  [first] = copy clerk.app.notices() else panic("there should be one notice")
   expect [hearing, brief].all(id => saved_docket().date(id) == on("2027-06-03"))
 
   expect clerk.press("\r{down}x").contains("Removed the holiday on Thu 2027-06-03.")
-  expect clerk.notice_lines() == [expected]
+  expect clerk.app.notices() == [first]
   _ = clerk.press("u")
-  expect clerk.notice_lines() == [expected, expected]
+  expect clerk.notice() == expected
+    and clerk.app.notices().size == 2
+    and clerk.app.notices()[0] == first
 }
 
 test "an order whose day closes while its trigger moves is listed once, ahead of the later dates" {
-  var clerk = Clerk.with_motion()
+  var clerk = Clerk.in_january(motion())
   _ = clerk.press("{down}aSurreply\t\t2027-06-14\r3aStorm\t2027-06-14\r")
-  expect clerk.notice_lines() == [
-    [
-      "NOW ON A CLOSED DAY",
-      "  Mon 2027-06-14  Surreply (Hearing)",
-      "{margin}stays put",
-      "{margin}! This is a closed day: Storm.",
-      "",
-      "NOW LATER",
-      "  Tue 2027-06-15  Reply (Hearing)",
-      "{margin}was Mon 2027-06-14, so 1 day later",
-    ],
+  expect clerk.app.notices().size == 1
+  expect clerk.notice() == [
+    "NOW ON A CLOSED DAY",
+    "  Mon 2027-06-14  Surreply (Hearing)",
+    "{margin}stays put",
+    "{margin}! This is a closed day: Storm.",
+    "",
+    "NOW LATER",
+    "  Tue 2027-06-15  Reply (Hearing)",
+    "{margin}was Mon 2027-06-14, so 1 day later",
   ]
 }
 
 test "closing a day of the week issues a notice, and a holiday on a closed day adds none" {
-  var clerk = Clerk.with_motion()
+  var clerk = Clerk.in_january(motion())
   _ = clerk.press("3\t{down.repeat(3)} ")
-  expect clerk.notice_lines() == [hearing_and_brief_closed("Thursday")]
+  expect clerk.notice() == hearing_and_brief_closed("Thursday")
   expect clerk.press("\raCourt closed\t2027-06-03\r").contains("Made Thu 2027-06-03 a holiday")
-  expect clerk.notice_lines().size == 1
+  expect clerk.app.notices().size == 1
 }
 
 test "entering a holiday's date again renames it, and an undo names it back, with no notice" {
-  var clerk = Clerk.with_matters()
+  var clerk = Clerk.in_january(matters())
   expect message(clerk.press("3aChristmas Day\t2026-12-25\r"))
     == "Made Fri 2026-12-25 a holiday: Christmas Day."
   expect saved_docket().plan.calendar.holidays.values() == ["Christmas Day", "New Year"]

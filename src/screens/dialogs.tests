@@ -1,12 +1,13 @@
 import system { FakeDisk }
 import /src/clerk {
-  Clerk, clear, down, end, escape, first_rule, home, message, pasted, right, saved_docket, up,
+  Clerk, clear, down, end, escape, first_rule, home, margin, message, pasted, right, saved_docket,
+  up,
 }
 import /src/docket { Docket }
 import /src/plan { Entry, NamedRule, Plan, RuleId }
 import /src/samples {
-  brief, briefing, done_on, event, exhibits, hearing, lawsuit, matters, on, opposition, reply,
-  response_rule, rows, served, service, ten_days_after, transcript,
+  brief, briefing, done_on, event, exhibits, hearing, lawsuit, matters, motion, on, opposition,
+  reply, response_rule, rows, served, service, ten_days_after, transcript,
 }
 
 with Fs, Disk, FileInfo, FileControl = FakeDisk.new()
@@ -63,14 +64,14 @@ test "an order with no rule can be renamed, and can't be lifted" {
 }
 
 test "a date that's typed or pasted at the list of rules is the deadline's order" {
-  var clerk = Clerk.with_matters()
+  var clerk = Clerk.in_january(matters())
   date = each("2027-02-19", pasted("2027-02-19"), "\t2027-02-19")
   expect clerk.press_on(hearing, "aExhibits\t{date}\r")
     .contains("└ Exhibits Fri 2027-02-19 FIXED BY ORDER")
 }
 
 test "a new order has no rule unless one is picked, so its copy keeps the date and is warned of" {
-  var clerk = Clerk.with_matters()
+  var clerk = Clerk.in_january(matters())
   date = each("\t2027-02-19", "2027-02-19", pasted("2027-02-19"))
   _ = clerk.press_on(hearing, "aExhibits\t{date}\r")
   expect selected(clerk).timing == :deadline(hearing, :ordered(on("2027-02-19"), none))
@@ -80,7 +81,7 @@ test "a new order has no rule unless one is picked, so its copy keeps the date a
 }
 
 test "a new deadline starts with no rule, which is listed first, and is refused until it has one" {
-  var clerk = Clerk.with_matters()
+  var clerk = Clerk.in_january(matters())
   screen = clerk.press_on(hearing, "aExhibits\r")
   expect screen.contains("A deadline needs a rule, or a date fixed by order.")
   expect saved_docket().plan == matters().plan
@@ -92,7 +93,7 @@ test "a new deadline starts with no rule, which is listed first, and is refused 
 }
 
 test "the arrows pick a rule for an order, which counts it once the order is lifted" {
-  var clerk = Clerk.with_matters()
+  var clerk = Clerk.in_january(matters())
   _ = clerk.press_on(hearing, "aExhibits\t{down}2027-02-19\r")
   expect selected(clerk).timing == :deadline(hearing, :ordered(on("2027-02-19"), response_rule))
   expect clerk.press("d{clear}\r\r").contains("└ Exhibits Mon 2027-02-01 10 calendar days after")
@@ -115,7 +116,7 @@ test "however many rules there are, a new form starts on none, and an old one on
 }
 
 test "an order that's saved untouched keeps its rule, or its lack of one" {
-  var clerk = Clerk.with_matters()
+  var clerk = Clerk.in_january(matters())
   (id, rule) = each((brief, "Lead"), (transcript, "No rule"))
   expect clerk.press_on(id, "\r").contains("(*) {rule}")
   _ = clerk.press("\r")
@@ -123,7 +124,7 @@ test "an order that's saved untouched keeps its rule, or its lack of one" {
 }
 
 test "what's typed at the list of rules of a saved deadline is refused, or else is its order" {
-  var clerk = Clerk.with_matters()
+  var clerk = Clerk.in_january(matters())
   expect clerk.press_on(opposition, "\r\tLead\r").contains("That isn't a date.")
   _ = clerk.press(escape)
   expect saved_docket().plan == matters().plan
@@ -133,17 +134,17 @@ test "what's typed at the list of rules of a saved deadline is refused, or else 
     == :deadline(served, :ordered(on("2027-01-12"), response_rule))
   expect clerk.notice() == [
     "NOW LATER",
-    "Tue 2027-01-12 Opposition (Served)",
-    "was Thu 2027-01-07, so 5 days later",
-    "Fri 2027-01-22 Reply (Served)",
-    "was Mon 2027-01-18, so 4 days later",
+    "  Tue 2027-01-12  Opposition (Served)",
+    "{margin}was Thu 2027-01-07, so 5 days later",
+    "  Fri 2027-01-22  Reply (Served)",
+    "{margin}was Mon 2027-01-18, so 4 days later",
   ]
 }
 
 test "text at a list or a choice does what it would after another Tab" {
   text = each(" +7", "-2", "é j", pasted("2027-01-05\r\n"), pasted("2027-01-05\r+1"), "2{clear}3")
   (id, form) = each((hearing, "aTask"), (brief, "\r"), (brief, "f"))
-  var clerk = Clerk.with_matters()
+  var clerk = Clerk.in_january(matters())
   screen = clerk.press_on(id, "{form}\t\t{text}")
   after_tab = clerk.app.form
   _ = clerk.press(escape)
@@ -172,7 +173,7 @@ test "wherever a date is typed in one of a deadline's forms, it's saved or refus
 ) {
   set_time_limit(120s)
   date = "2027-01-05"
-  var clerk = Clerk.with_matters()
+  var clerk = Clerk.in_january(matters())
   _ = clerk.press_on(
     if is_ordered { brief } else { opposition },
     each("aTask", "\r", "d", "f{clear}"),
@@ -213,7 +214,7 @@ test "a new deadline that's today or past is added with a warning, and its event
     ("2026-12-28", "2027-01-07", `! This is today. Added "Answer".`),
     ("2026-12-29", "2027-01-08", `Added "Answer".`),
   )
-  var clerk = Clerk.with_motion()
+  var clerk = Clerk.in_january(motion())
   expect message(clerk.press("eService\t{date}\r")) == `Added "Service".`
   expect message(clerk.press("aAnswer{first_rule}\r")) == expected
   expect saved_docket().date(clerk.app.selected_entry() else panic("it was just added")) == on(due)
@@ -227,20 +228,20 @@ test "a new order is warned of by its own date, and an undated deadline isn't" {
     ("2027-01-08", `Added "Answer".`),
     ("", `Added "Answer".`),
   )
-  var clerk = Clerk.with_motion()
+  var clerk = Clerk.in_january(motion())
   expect message(clerk.press("eTrial\raAnswer{first_rule}\t{ordered}\r")) == expected
   expect clerk.app.notices().is_empty()
 }
 
 test "the warning about a new deadline isn't repeated when it's renamed or undone" {
-  var clerk = Clerk.with_motion()
+  var clerk = Clerk.in_january(motion())
   _ = clerk.press("aAnswer{first_rule}\t2027-01-06\r")
   expect message(clerk.press("\r again\r")) == `Edited "Answer again".`
   expect clerk.press("uu").contains(`Undid this change: Added "Answer".`)
 }
 
 test "the day done starts as today, and then as the day that's recorded" {
-  var clerk = Clerk.with_briefing()
+  var clerk = Clerk.in_january(briefing())
   expect clerk.press_on(opposition, "f").contains("Done on 2027-01-07")
   expect message(clerk.press(" -5\r")) == `Marked "Opposition" done on Sat 2027-01-02.`
   expect clerk.press("f").contains("Done on 2027-01-02")
@@ -250,7 +251,7 @@ test "the day done starts as today, and then as the day that's recorded" {
 }
 
 test "a blank day done reopens a deadline, and an undo marks it again" {
-  var clerk = Clerk.with_briefing()
+  var clerk = Clerk.in_january(briefing())
   expect message(clerk.press_on(brief, "f -1\rf{clear}\r")) == `Reopened "Brief".`
   expect saved_docket().plan == briefing().plan
   _ = clerk.press("u")
@@ -258,7 +259,7 @@ test "a blank day done reopens a deadline, and an undo marks it again" {
 }
 
 test "a blank day leaves an open deadline open, which is a change that can be undone" {
-  var clerk = Clerk.with_matters()
+  var clerk = Clerk.in_january(matters())
   expect message(clerk.press_on(reply, "f{clear}\r")) == `Left "Reply" open.`
   expect message(clerk.press("u")) == `Undid this change: Left "Reply" open.`
   expect message(clerk.press("u")) == "There's nothing to undo."
@@ -271,7 +272,7 @@ test "an event can't be marked done, and nor can a deadline on a day to come or 
     (brief, "f{clear}2027-01-08\r", "The day done can't be after today."),
     (brief, "f{clear}2026-12-32\r", "That isn't a date."),
   )
-  var clerk = Clerk.with_briefing()
+  var clerk = Clerk.in_january(briefing())
   expect clerk.press_on(id, keys).contains(reason) and saved_docket().plan.marks.is_empty()
   expect (clerk.app.form is none) == (id == hearing)
 }

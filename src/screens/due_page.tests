@@ -4,8 +4,8 @@ import /src/clerk { Clerk, clear, down, end, escape, first_rule, home, right, ru
 import /src/model_due
 import /src/plan { Entry }
 import /src/samples {
-  brief, crowded_lawsuit, event, exhibits, hearing, lead_rule, long_name, on, opposition, served,
-  transcript, trial,
+  brief, briefing, crowded_lawsuit, event, exhibits, hearing, lead_rule, long_name, matters, motion,
+  on, opposition, served, transcript, trial,
 }
 
 with Fs, Disk, FileInfo, FileControl = FakeDisk.new()
@@ -18,7 +18,7 @@ fn listed(screen: Str) -> List<Text> {
 }
 
 test "the page lists what's due, and follows the date as it turns" {
-  var clerk = Clerk.with_briefing()
+  var clerk = Clerk.in_january(briefing())
   undated: List<Text> = ["UNDATED", "UNDATED Trial", "UNDATED Exhibits (Trial)"]
   expect listed(clerk.press("5"))
     == [
@@ -47,7 +47,7 @@ test "the page lists what's due, and follows the date as it turns" {
 }
 
 test "the selection visits each row both ways, and no heading" {
-  var clerk = Clerk.with_briefing()
+  var clerk = Clerk.in_january(briefing())
   rows =
     listed(clerk.press("5")).filter(line => line.contains("2027") or line.starts_with("UNDATED "))
   for (key, visited) in [(down, rows), (up, rows.reversed())] {
@@ -61,7 +61,7 @@ test "the selection visits each row both ways, and no heading" {
 }
 
 test "a row that's marked done leaves, the next is selected, and an undo puts it back" {
-  var clerk = Clerk.with_briefing()
+  var clerk = Clerk.in_january(briefing())
   expect listed(clerk.press("5f\r"))[0] == "TODAY" and clerk.app.notices().is_empty()
   expect clerk.selection() == "Thu 2027-01-07 Opposition (Served)"
   expect clerk.press("1").contains("Brief Tue 2027-01-05 DONE LATE 2027-01-07")
@@ -70,7 +70,7 @@ test "a row that's marked done leaves, the next is selected, and an undo puts it
 }
 
 test "the next row is selected even if the change puts another in its place" {
-  var clerk = Clerk.with_briefing()
+  var clerk = Clerk.in_january(briefing())
   _ = clerk.press_on(transcript, "d{clear}2027-01-11\r\r")
   expect clerk.press("5{down}f{clear}2026-12-20\t{right}\r").contains("NEWLY EARLIER")
   expect listed(clerk.press("\r"))[1] == "Wed 2026-12-30 Reply (Served)"
@@ -79,7 +79,7 @@ test "the next row is selected even if the change puts another in its place" {
 
 // Transcript is selected on the Due page, and then removed in the outline.
 fn without_transcript() -> Clerk {
-  var clerk = Clerk.with_matters()
+  var clerk = Clerk.in_january(matters())
   _ = clerk.press("5{end}{up}")
   expect clerk.selection() == "Fri 2027-01-22 Transcript (Hearing)"
   _ = clerk.press_on(transcript, "xy\r")
@@ -124,7 +124,7 @@ test "whatever comes and goes between two looks, no entry is taken for another" 
   visits: List<(u8, List<Edit>)>,
 ) {
   set_time_limit(120s)
-  var clerk = Clerk.with_matters(), count = 0
+  var clerk = Clerk.in_january(matters()), count = 0
   var name_of = Map.of(clerk.app.docket().outline, id => (id, clerk.app.docket().full_title(id)))
   for (rows_up, edits) in visits.first_items(3) {
     before = due_names(clerk.app)
@@ -153,14 +153,14 @@ test "whatever comes and goes between two looks, no entry is taken for another" 
 }
 
 test "as events pass, the selection stays on its row, or goes on to the next" {
-  var clerk = Clerk.with_briefing()
+  var clerk = Clerk.in_january(briefing())
   _ = clerk.press("5{down.repeat(each(3, 4))}")
   clerk.app.today = on("2027-01-22")
   expect clerk.selection() == "Fri 2027-01-22 Transcript (Hearing)"
 }
 
 test "an undated deadline that's done leaves, and its new dependent is listed and can be gone to" {
-  var clerk = Clerk.with_briefing()
+  var clerk = Clerk.in_january(briefing())
   expect not listed(clerk.press("5{end}f\t{right}\r")).has("UNDATED Exhibits (Trial)")
   expect clerk.selection() == "UNDATED Trial"
   expect clerk.press_on(exhibits, "").contains("Exhibits UNDATED DONE 2027-01-07")
@@ -172,7 +172,7 @@ test "an undated deadline that's done leaves, and its new dependent is listed an
 }
 
 test "an explanation, a cancelled form and a refusal all come back to the same row" {
-  var clerk = Clerk.with_briefing()
+  var clerk = Clerk.in_january(briefing())
   page = clerk.press("5{down.repeat(2)}")
   expect clerk.press("w").contains(`Why "Reply" is Mon 2027-01-18`) and clerk.press("\r") == page
   expect clerk.press("f").contains(`Mark "Reply" done`) and clerk.press(escape) == page
@@ -181,7 +181,7 @@ test "an explanation, a cancelled form and a refusal all come back to the same r
 }
 
 test "an empty list says so" {
-  var clerk = Clerk.with_motion()
+  var clerk = Clerk.in_january(motion())
   clerk.app.today = on("2027-06-04")
   expect clerk.press("5f\rf\r").contains("Nothing is due.")
   expect clerk.press("\rfw{down}").contains("Nothing is due.")
@@ -190,7 +190,7 @@ test "an empty list says so" {
 }
 
 test "a row has the outline's mark, and its cautions are beneath the list" {
-  var clerk = Clerk.with_briefing()
+  var clerk = Clerk.in_january(briefing())
   screen = clerk.press("3aStorm\t2027-01-05\r\r5")
   expect clerk.selection() == "Tue 2027-01-05 ! Brief (Hearing)"
   expect screen.contains("Brief (Hearing)\n! This is a closed day: Storm.")
@@ -218,7 +218,7 @@ test "a print is named for today, and leaves an earlier one with other text as i
       UNDATED           Exhibits (Trial)
 
     """
-  var clerk = Clerk.with_briefing()
+  var clerk = Clerk.in_january(briefing())
   for _ in 0..2 {
     expect clerk.press("5p").contains("Printed to firm/due-2027-01-07.txt")
   }

@@ -1,10 +1,12 @@
 import io
 import system { FakeDisk }
-import /src/clerk { Clerk, clear, down, end, first_rule, home, message, right, run_together, up }
+import /src/clerk {
+  Clerk, clear, down, end, first_rule, home, margin, message, right, run_together, up,
+}
 import /src/folder { Folder }
 import /src/samples {
-  brief, crowded_lawsuit, lawsuit, long_name, long_title, opposition, other_long_title, reply,
-  served,
+  brief, briefing, crowded_lawsuit, lawsuit, long_name, long_title, matters, motion, opposition,
+  other_long_title, reply, served,
 }
 
 with Fs, Disk, FileInfo, FileControl = FakeDisk.new()
@@ -23,15 +25,15 @@ test "entering something new, or renaming it, needs no notice" {
 }
 
 test "a deadline that's ordered into the past is warned of by its notice, and not by the message" {
-  var clerk = Clerk.with_matters()
+  var clerk = Clerk.in_january(matters())
   overtaken = `! This isn't after "Opposition", as its rule intends.`
   expect message(clerk.press_on(reply, "d2027-01-06\r")) == "Saved."
   expect clerk.notice() == [
     "NEWLY EARLIER",
-    "Wed 2027-01-06 Reply (Served)",
-    "was Mon 2027-01-18, so 12 days earlier",
-    "! This is already past.",
-    overtaken,
+    "  Wed 2027-01-06  Reply (Served)",
+    "{margin}was Mon 2027-01-18, so 12 days earlier",
+    "{margin}! This is already past.",
+    margin + overtaken,
   ]
   outline = clerk.press("\r")
   expect outline.contains(overtaken) and not outline.contains("already past")
@@ -74,7 +76,7 @@ test "it says so if a notice can't be printed" {
 }
 
 test "long names wrap in the column of names, and are printed on one line" {
-  var clerk = Clerk.with_motion()
+  var clerk = Clerk.in_january(motion())
   _ = clerk.press("a{long_title}{first_rule}\r{home}a{other_long_title}{first_rule}\r{home}")
   rows = clerk.press_exactly("d{clear}2027-05-27\rp")
     .lines()
@@ -98,12 +100,12 @@ fn expect_in_column(screen: Str, text: Str) {
   rows = screen.lines().map(row => row.char_list())
   var found = ""
   for row in rows.filter(cells => cells.size > column and cells[0] == '│') {
-    (margin, words) = (spelled(row[1..column]), spelled(row[column..]))
-    if found.is_empty() and not (margin.starts_with("  ") and words.starts_with(text[..1])) {
+    (left, words) = (spelled(row[1..column]), spelled(row[column..]))
+    if found.is_empty() and not (left.starts_with("  ") and words.starts_with(text[..1])) {
       continue
     }
 
-    expect (found.is_empty() or margin.is_blank()) and not words.starts_with(" ")
+    expect (found.is_empty() or left.is_blank()) and not words.starts_with(" ")
     found.add(run_together(words))
     if found.size >= run_together(text).size { break }
   }
@@ -116,7 +118,7 @@ fn spelled(characters: [Char]) -> Text { characters.map(character => "{character
 test "in a notice or a preview, each line of a long name or warning starts in the column of names" {
   piece = each("motion to strike ", "x", "two  spaces.  ", "répliqué ", "答辩")
   (name, holiday) = (long_name("N", piece), long_name("C", piece))
-  var clerk = Clerk.with_motion()
+  var clerk = Clerk.in_january(motion())
   _ = clerk.press("a{name}{first_rule}\r")
   (keys, text) = each(
     ("x", "{name} (Hearing)"),
@@ -128,7 +130,7 @@ test "in a notice or a preview, each line of a long name or warning starts in th
 }
 
 test "a name that's taller than its preview can be scrolled through" {
-  var clerk = Clerk.with_motion()
+  var clerk = Clerk.in_january(motion())
   var seen =
     clerk.press("a{"word ".repeat(120)}middle {"word ".repeat(120)}last{first_rule}\rm{down}\t")
   for _ in 0..20 { seen.add(clerk.press(down)) }
@@ -136,42 +138,43 @@ test "a name that's taller than its preview can be scrolled through" {
 }
 
 test "a done deadline that moves is set aside, and is late instead of past" {
-  var clerk = Clerk.with_briefing()
+  var clerk = Clerk.in_january(briefing())
   _ = clerk.press_on(opposition, "f{clear}2027-01-06\r")
   _ = clerk.press_on(served, "d{clear}2026-12-21\r")
   expect clerk.notice() == [
     "NEWLY EARLIER",
-    "Mon 2026-12-21 Served",
-    "was Mon 2026-12-28, so 7 days earlier",
-    "Mon 2027-01-11 Reply (Served)",
-    "was Mon 2027-01-18, so 7 days earlier",
+    "  Mon 2026-12-21  Served",
+    "{margin}was Mon 2026-12-28, so 7 days earlier",
+    "  Mon 2027-01-11  Reply (Served)",
+    "{margin}was Mon 2027-01-18, so 7 days earlier",
     "",
     "ALREADY DONE",
-    "Thu 2026-12-31 Opposition (Served)",
-    "was Thu 2027-01-07, so 7 days earlier",
-    "! This was done late.",
+    "  Thu 2026-12-31  Opposition (Served)",
+    "{margin}was Thu 2027-01-07, so 7 days earlier",
+    "{margin}! This was done late.",
   ]
 }
 
 test "a done order stays done as its day closes, and as it's renamed, moved, removed and put back" {
-  var clerk = Clerk.with_briefing()
+  var clerk = Clerk.in_january(briefing())
   expect clerk.press_on(brief, "f{clear}2027-01-05\r").contains("DONE 2027-01-05")
   _ = clerk.press("3aStorm\t2027-01-05\r")
-  closed = "! This is a closed day: Storm."
-  expect clerk.notice() == ["ALREADY DONE", "Tue 2027-01-05 Brief (Hearing)", "stays put", closed]
+  closed = "{margin}! This is a closed day: Storm."
+  expect clerk.notice()
+    == ["ALREADY DONE", "  Tue 2027-01-05  Brief (Hearing)", "{margin}stays put", closed]
 
   expect clerk.press("\r1\r two\rm{home}").contains("ALREADY DONE")
   expect clerk.press("\r\r").contains("└ Brief two Tue 2027-01-05 ! DONE 2027-01-05")
   _ = clerk.press("xy")
-  expect clerk.notice() == ["REMOVED", "Brief two (Served)", "was Tue 2027-01-05"]
+  expect clerk.notice() == ["REMOVED", "{margin}Brief two (Served)", "{margin}was Tue 2027-01-05"]
   _ = clerk.press("\ru")
   expect clerk.notice()
-    == ["ADDED", "Tue 2027-01-05 Brief two (Served)", "is back on the docket", closed]
+    == ["ADDED", "  Tue 2027-01-05  Brief two (Served)", "{margin}is back on the docket", closed]
   expect clerk.press("\r").contains("DONE 2027-01-05")
 }
 
 test "dependents move to count from the day done, and back when it's reopened" {
-  var clerk = Clerk.with_briefing()
+  var clerk = Clerk.in_january(briefing())
   unmoved = clerk.press_on(opposition, "f{clear}2026-12-30\r")
   expect unmoved.contains("Reply Mon 2027-01-18") and not unmoved.contains("the day done")
   expect clerk.app.notices().is_empty()
@@ -180,8 +183,11 @@ test "dependents move to count from the day done, and back when it's reopened" {
   expect run_together(clerk.press("\t{right}\r")).contains(
     run_together(`Marked "Opposition" done on Wed 2026-12-30. Its dependents count from that day.`)
   )
-  expect clerk.notice()
-    == ["NEWLY EARLIER", "Mon 2027-01-11 Reply (Served)", "was Mon 2027-01-18, so 7 days earlier"]
+  expect clerk.notice() == [
+    "NEWLY EARLIER",
+    "  Mon 2027-01-11  Reply (Served)",
+    "{margin}was Mon 2027-01-18, so 7 days earlier",
+  ]
   expect run_together(clerk.press("\r")).contains(run_together("count from the day done."))
 
   why_reply = clerk.press_on(reply, "w")
@@ -194,34 +200,37 @@ test "dependents move to count from the day done, and back when it's reopened" {
 
   expect clerk.press("\rf").contains("( ) its due date (*) the day done")
   _ = clerk.press("{clear}\r")
-  expect clerk.notice()
-    == ["NOW LATER", "Mon 2027-01-18 Reply (Served)", "was Mon 2027-01-11, so 7 days later"]
+  expect clerk.notice() == [
+    "NOW LATER",
+    "  Mon 2027-01-18  Reply (Served)",
+    "{margin}was Mon 2027-01-11, so 7 days later",
+  ]
   expect clerk.press("\rf").contains("(*) its due date ( ) the day done")
 }
 
 test "the day done is the trigger's date for an order too, and outlasts the due date" {
-  var clerk = Clerk.with_briefing()
+  var clerk = Clerk.in_january(briefing())
   _ = clerk.press_on(opposition, "aSurreply\t\t2027-02-01\r")
   _ = clerk.press_on(opposition, "f{clear}2027-01-02\t{right}\r")
   expect clerk.notice() == [
     "NEWLY EARLIER",
-    "Tue 2027-01-12 Reply (Served)",
-    "was Mon 2027-01-18, so 6 days earlier",
+    "  Tue 2027-01-12  Reply (Served)",
+    "{margin}was Mon 2027-01-18, so 6 days earlier",
     "",
     "HELD BY ORDER",
-    "Mon 2027-02-01 Surreply (Served)",
-    "stays put",
+    "  Mon 2027-02-01  Surreply (Served)",
+    "{margin}stays put",
   ]
 
   _ = clerk.press("\r{home}d{clear}\r")
   expect clerk.notice() == [
     "NOW UNDATED",
-    "UNDATED Served",
-    "was Mon 2026-12-28",
+    "  UNDATED         Served",
+    "{margin}was Mon 2026-12-28",
     "",
     "ALREADY DONE",
-    "UNDATED Opposition (Served)",
-    "was Thu 2027-01-07",
+    "  UNDATED         Opposition (Served)",
+    "{margin}was Thu 2027-01-07",
   ]
   expect clerk.press("\r").contains("Reply Tue 2027-01-12")
 }

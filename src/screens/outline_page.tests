@@ -1,18 +1,20 @@
 import io
 import system { FakeDisk }
 import /src/cautions
-import /src/clerk { Clerk, clear, down, end, first_rule, home, run_together, saved_docket, up }
+import /src/clerk {
+  Clerk, clear, down, end, first_rule, home, margin, run_together, saved_docket, up,
+}
 import /src/counting { Rule }
 import /src/plan { Entry, NamedRule }
 import /src/samples {
-  brief, counted, crowded_lawsuit, done_on, errata, event, hearing, lawsuit, long_name, long_title,
-  on, other_long_title, reply, response_rule, served, trial,
+  brief, briefing, counted, crowded_lawsuit, done_on, errata, event, hearing, lawsuit, long_name,
+  long_title, matters, motion, on, other_long_title, reply, response_rule, served, trial,
 }
 
 with Fs, Disk, FileInfo, FileControl = FakeDisk.new()
 
 test "a done deadline keeps its date, and is late while that's before the day done" {
-  var clerk = Clerk.with_briefing()
+  var clerk = Clerk.in_january(briefing())
   expect clerk.press_on(brief, "f\r").contains("Brief Tue 2027-01-05 DONE LATE 2027-01-07")
   expect clerk.press("d +2\r\r").contains("Brief Thu 2027-01-07 DONE 2027-01-07")
   expect clerk.press_on(reply, "f\r").contains("Reply Mon 2027-01-18 DONE 2027-01-07")
@@ -20,20 +22,20 @@ test "a done deadline keeps its date, and is late while that's before the day do
 }
 
 test "the outline's keys all fit on the screen" {
-  var clerk = Clerk.with_briefing()
+  var clerk = Clerk.in_january(briefing())
   keys = clerk.press("").lines()[23]
   expect keys.contains("f done") and keys.ends_with("q quit")
 }
 
 test "the help has c on an event and m on a deadline, in one line" {
   (id, key) = each((served, "c copy"), (reply, "m move"))
-  var clerk = Clerk.with_briefing()
+  var clerk = Clerk.in_january(briefing())
   expect clerk.press_on(id, "").lines()[23]
     == "e event a add enter edit d date f done {key} w why x del u undo q quit"
 }
 
 test "selecting either of two names that are cut alike shows it whole" {
-  var clerk = Clerk.with_motion()
+  var clerk = Clerk.in_january(motion())
   second = clerk.press("a{long_title}{first_rule}\r{home}a{other_long_title}{first_rule}\r")
   expect second.count("Plaintiff's opposition to defend…") == 2
   expect second.contains(other_long_title) and not second.contains(long_title)
@@ -102,14 +104,14 @@ test "a name of 150 characters is shown whole at 80 by 24, with its row, its cau
 }
 
 test "a name that fills the screen leaves its row and its rule in view" {
-  var clerk = Clerk.with_motion()
+  var clerk = Clerk.in_january(motion())
   screen = clerk.press("a{"word ".repeat(500)}{first_rule}\r")
   expect screen.contains("└ word word") and screen.contains("A closed day rolls later.")
   expect clerk.press("aAnswer{first_rule}\r").contains("└ Answer Thu 2027-06-24")
 }
 
 test "below the eighth level, a row has its level's number and is indented no further" {
-  var clerk = Clerk.with_matters()
+  var clerk = Clerk.in_january(matters())
   _ = clerk.press_on(reply, "")
   for level in 3..=10 { _ = clerk.press("aStep {level}{first_rule}\r") }
   indent = "│{"  ".repeat(7)}"
@@ -127,15 +129,15 @@ test "below the eighth level, a row has its level's number and is indented no fu
 }
 
 test "a row's cautions follow a single mark beneath a list, and have a line each on a page" {
-  var clerk = Clerk.with_matters()
+  var clerk = Clerk.in_january(matters())
   closed = "This is a closed day: Saturday."
   overtaken = `This isn't before "Hearing", as its rule intends.`
   _ = clerk.press_on(brief, "d{clear}2027-01-23\r")
   expect clerk.notice()[1..5] == [
-    "Sat 2027-01-23 Brief (Hearing)",
-    "was Tue 2027-01-19, so 4 days later",
-    "! {closed}",
-    "! {overtaken}",
+    "  Sat 2027-01-23  Brief (Hearing)",
+    "{margin}was Tue 2027-01-19, so 4 days later",
+    "{margin}! {closed}",
+    "{margin}! {overtaken}",
   ]
   expect saved_docket().date(errata) == on("2027-02-02")
 
@@ -145,7 +147,7 @@ test "a row's cautions follow a single mark beneath a list, and have a line each
   }
 
   _ = clerk.press("p")
-  margin = " ".repeat(20)
+  due_margin = " ".repeat(20)
   expect io.read_text("firm/due-2027-01-07.txt")
-    .contains("Brief (Hearing)\n{margin}! {closed}\n{margin}! {overtaken}\n")
+    .contains("Brief (Hearing)\n{due_margin}! {closed}\n{due_margin}! {overtaken}\n")
 }
