@@ -2,19 +2,15 @@
 """Types into the built program with large dockets, and checks the notices and Due lists that it
 prints against dates worked out by Python's own calendar."""
 import datetime
-import fcntl
 import glob
 import itertools
 import json
 import os
-import pty
 import random
 import re
-import select
-import struct
-import subprocess
-import termios
 import time
+
+from window import opened
 
 DAY = datetime.timedelta(days=1)
 START = datetime.date(2027, 3, 1)
@@ -106,7 +102,7 @@ def expected_notice(entries, before, after, entered):
 def check_notices(folder, printed, entries, versions, entered=None):
     """Checks that there's a notice for each step from one version of the dates to the next. Ties
     are in the order `entered`, or else by id."""
-    notices = re.split(r"Change notice \d+, .*\n.*\n", printed.rpartition("\x1b[?1049l")[2])[1:]
+    notices = re.split(r"Change notice \d+, .*\n.*\n", printed)[1:]
     assert len(notices) == len(versions) - 1, f"{folder}: {len(notices)} notices"
     for number, (text, was, now) in enumerate(zip(notices, versions, versions[1:]), 1):
         found = [line for line in text.splitlines() if line and not line.startswith(f"{MARGIN}! ")]
@@ -116,40 +112,24 @@ def check_notices(folder, printed, entries, versions, entered=None):
 
 
 def run(folder, rules, entries, script):
-    """Types each of the script's keys and waits for its text. Returns all that was printed."""
+    """Types each of the script's keys and waits for its text. Returns what quitting prints."""
     os.mkdir(folder)
     with open(f"{folder}/docket.json", "w") as file:
         holidays = {str(date): "Holiday" for date in HOLIDAYS}
         json.dump({"closed_weekdays": ["saturday", "sunday"], "holidays": holidays,
                    "rules": rules, "entries": entries, "notices": []}, file)
 
-    terminal, child_end = pty.openpty()
-    fcntl.ioctl(terminal, termios.TIOCSWINSZ, struct.pack("HHHH", 24, 80, 0, 0))
-    modes = termios.tcgetattr(child_end)
-    child = subprocess.Popen([os.environ["PROGRAM"], folder], stdin=child_end, stdout=child_end)
-    try:
+    with opened(folder) as window:
         for keys, text in [(b"", b"Today")] + script:
-            began, output = time.monotonic(), bytearray()
-            os.write(terminal, keys)
-            while text not in output:
-                assert select.select([terminal], [], [], 60)[0], f"{folder} didn't show {text}"
-                output += os.read(terminal, 1 << 16)
+            began = time.monotonic()
+            window.press(keys, text)
             if text:
                 print(f"{folder}: {keys} took {time.monotonic() - began:.2f} s")
 
-        os.write(terminal, b"q")
-        output = bytearray()
-        while True:
-            has_ended = child.poll() is not None
-            if select.select([terminal], [], [], 0.1)[0]:
-                output += os.read(terminal, 1 << 16)
-            elif has_ended:
-                break
-        assert child.returncode == 0
-        assert termios.tcgetattr(child_end) == modes, "the terminal wasn't put back"
-        return output.decode()
-    finally:
-        child.kill()
+        window.press(b"q")
+        assert window.wait_for_exit() == 0
+        assert not window.is_raw(), "the terminal wasn't put back"
+        return window.printed()
 
 
 def check_bringing_forward(folder, rules, entries):
