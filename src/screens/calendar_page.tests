@@ -2,7 +2,7 @@ import system { FakeDisk }
 import /src/clerk { Clerk, down, margin, message, saved_docket }
 import /src/days { Day }
 import /src/docket { Docket }
-import /src/samples { answer, brief, hearing, lawsuit, matters, motion, on }
+import /src/samples { answer, brief, hearing, lawsuit, matters, motion, on, reply }
 
 with Fs, Disk, FileInfo, FileControl = FakeDisk.new()
 
@@ -38,6 +38,12 @@ test "Space opens or closes the selected day of the week" {
   (was, now) = (lawsuit().plan.calendar, saved_docket().plan.calendar)
   expect Weekday.all.filter(day => was.closed_weekdays.has(day) != now.closed_weekdays.has(day))
     == [weekday]
+}
+
+test "closing a day of the week recounts the docket, and saves it" {
+  var clerk = Clerk(lawsuit())
+  _ = clerk.press("3\t ")
+  expect saved_docket().date(reply) == on("2027-05-25")
 }
 
 test "a holiday needs a date" {

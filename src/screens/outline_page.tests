@@ -5,13 +5,34 @@ import /src/clerk {
   Clerk, clear, down, end, first_rule, home, margin, run_together, saved_docket, up,
 }
 import /src/counting { Rule }
+import /src/docket { Docket }
 import /src/plan { Entry, NamedRule }
 import /src/samples {
-  brief, briefing, counted, crowded_lawsuit, done_on, errata, event, hearing, lawsuit, long_name,
-  long_title, matters, motion, on, other_long_title, reply, response_rule, served, trial,
+  applied, brief, briefing, counted, crowded_lawsuit, done_on, errata, event, hearing, lawsuit,
+  long_name, long_title, matters, motion, on, other_long_title, reply, response_rule, served, trial,
 }
 
 with Fs, Disk, FileInfo, FileControl = FakeDisk.new()
+
+test "an empty docket says how to begin" {
+  var clerk = Clerk(Docket.empty())
+  expect clerk.press("").contains("This docket has no events yet.")
+}
+
+test "the outline shows what's counted, ordered and undated" {
+  var clerk = Clerk(lawsuit())
+  screen = clerk.press(down)
+  expect screen.contains("└ Answer Thu 2027-05-13 10 calendar days after")
+  expect screen.contains("└ Exhibits Thu 2027-05-20 FIXED BY ORDER")
+  expect screen.contains("Trial UNDATED")
+  expect screen.contains(`Response: 10 calendar days after "Service". A closed day rolls later.`)
+}
+
+test "an odd date is marked, and its row says why" {
+  var clerk = Clerk(applied(lawsuit(), :put_holiday(on("2027-05-20"), "Storm")))
+  screen = clerk.press(down.repeat(5))
+  expect screen.contains("Thu 2027-05-20 !") and screen.contains("! This is a closed day: Storm.")
+}
 
 test "a done deadline keeps its date, and is late while that's before the day done" {
   var clerk = Clerk.in_january(briefing())

@@ -1,8 +1,34 @@
+// What the clerk is told, and what a restart finds, when a save fails.
+import io
 import system { FakeDisk }
-import ./clerk { Clerk }
+import ./app { App }
+import ./clerk { Clerk, saved_docket }
+import ./folder { Folder }
 import ./samples { event, lawsuit, on, service }
 
 with Fs, Disk, FileInfo, FileControl = FakeDisk.new()
+
+test "a change that can't be saved isn't made" {
+  var clerk = Clerk(lawsuit())
+  Fs.free_bytes = 0
+  screen = clerk.press("3\t ")
+  expect screen.contains("Not saved") and screen.contains("Monday open")
+}
+
+test "a save that fails at its last sync isn't left in the file, and can be tried again" {
+  var clerk = Clerk(lawsuit())
+  Fs.failing_changes = [5]  // The sixth syncs the folder, once the file has been replaced.
+  expect clerk.press("d -7\r").contains("Not saved") and saved_docket().plan == lawsuit().plan
+  expect clerk.press("\r").contains("NEWLY EARLIER")
+}
+
+test "once something else has rewritten the file, a change is refused and gets no notice" {
+  var clerk = Clerk(lawsuit())
+  _ = clerk.press("d +1\r\r")
+  io.save("firm/docket.json", "edited")
+  expect clerk.press(each("d +1\r", "u")).contains("docket.json has changed on the disk.")
+  expect clerk.app.notices().size == 1 and io.read_text("firm/docket.json") == "edited"
+}
 
 // A save makes fewer calls to the disk than this.
 const max_calls = 30
