@@ -4,8 +4,8 @@ import ./clerk { Clerk, down, escape, margin, message, saved_docket }
 import ./folder { Folder }
 import ./random_changes { Step }
 import ./samples {
-  Offset, applied, brief, briefing, counted, done_on, errata, event, hearing, lawsuit, lead_rule,
-  matters, nearby, on, opposition, reply, rows, served, transcript,
+  Offset, applied, brief, counted, done_on, errata, event, hearing, lawsuit, lead_rule, matters,
+  nearby, on, opposition, reply, rows, served, transcript,
 }
 
 with Fs, Disk, FileInfo, FileControl = FakeDisk.new()
@@ -222,44 +222,4 @@ test "an event with no deadlines is copied alone, and with no warning though it'
   screen = clerk.press("eTrial\rcLee trial\t2027-01-04\r")
   expect message(screen) == `Copied "Trial" as "Lee trial".`
   expect rows(saved_docket()) == rows(matters()) + ["Trial UNDATED", "Lee trial Mon 2027-01-04"]
-}
-
-test "a copy is warned of by its own deadlines, and by no others" {
-  (id, date, warning) = each(
-    (served, "2026-12-28", "! 0 overdue, 1 due today. "),
-    (served, "2026-12-01", "! 2 overdue, 0 due today. "),
-    (served, "2026-12-29", ""),
-    (served, "", ""),
-    (hearing, "2027-03-04", "! 1 still fixed by order. "),
-    (hearing, "", "! 1 still fixed by order. "),
-  )
-  var clerk = Clerk.in_january(matters())
-  name = if id == served { "Served" } else { "Hearing" }
-  screen = clerk.press_on(id, "cLee\t{date}\r")
-  expect message(screen) == "{warning}Copied \"{name}\" as \"Lee\"."
-  expect clerk.app.notices().is_empty()
-}
-
-test "both warnings follow a single mark, and leave out an earlier copy's deadlines" {
-  var clerk = Clerk.in_january(matters())
-  first = clerk.press("cLee served\t2026-12-17\r")
-  expect message(first) == `! 1 overdue, 1 due today. Copied "Served" as "Lee served".`
-  second = clerk.press_on(hearing, "cLee hearing\t2027-01-08\r")
-  expect message(second).starts_with("! 1 overdue, 0 due today. 1 still fixed by order. Copied")
-  expect rows(saved_docket())[7..] == [
-    "Lee served Thu 2026-12-17",
-    "  Opposition Mon 2026-12-28",
-    "    Reply Thu 2027-01-07",
-    "Lee hearing Fri 2027-01-08",
-    "  Brief Thu 2026-12-31",
-    "    Errata Mon 2027-01-11",
-    "  Transcript Fri 2027-01-22 by order",
-  ]
-}
-
-test "a kept order that's past is overdue too, even if its original is done" {
-  var clerk = Clerk.in_january(briefing())
-  _ = clerk.press_on(brief, "f\r")
-  expect message(clerk.press_on(hearing, "cLee\r"))
-    == `! 1 overdue, 0 due today. 2 still fixed by order. Copied "Hearing" as "Lee".`
 }

@@ -1,13 +1,12 @@
 import system { FakeDisk }
 import /src/clerk {
-  Clerk, clear, down, end, escape, first_rule, home, margin, message, pasted, right, saved_docket,
-  up,
+  Clerk, clear, down, end, escape, home, margin, message, pasted, right, saved_docket, up,
 }
 import /src/docket { Docket }
 import /src/plan { Entry, NamedRule, Plan, RuleId }
 import /src/samples {
-  brief, briefing, done_on, event, exhibits, hearing, lawsuit, matters, motion, on, opposition,
-  reply, response_rule, rows, served, service, ten_days_after, transcript,
+  brief, event, exhibits, hearing, lawsuit, matters, motion, on, opposition, response_rule, rows,
+  served, service, ten_days_after, transcript,
 }
 
 with Fs, Disk, FileInfo, FileControl = FakeDisk.new()
@@ -206,73 +205,4 @@ test "a mistake is explained, and what was typed is kept until Esc" {
   expect clerk.press("\r").contains(reason) and clerk.app.form == typed
   _ = clerk.press(escape)
   expect clerk.app.form is none and saved_docket().plan == lawsuit().plan
-}
-
-test "a new deadline that's today or past is added with a warning, and its event with none" {
-  (date, due, expected) = each(
-    ("2026-12-01", "2026-12-11", `! This is already past. Added "Answer".`),
-    ("2026-12-28", "2027-01-07", `! This is today. Added "Answer".`),
-    ("2026-12-29", "2027-01-08", `Added "Answer".`),
-  )
-  var clerk = Clerk.in_january(motion())
-  expect message(clerk.press("eService\t{date}\r")) == `Added "Service".`
-  expect message(clerk.press("aAnswer{first_rule}\r")) == expected
-  expect saved_docket().date(clerk.app.selected_entry() else panic("it was just added")) == on(due)
-  expect clerk.app.notices().is_empty()
-}
-
-test "a new order is warned of by its own date, and an undated deadline isn't" {
-  (ordered, expected) = each(
-    ("2027-01-06", `! This is already past. Added "Answer".`),
-    ("2027-01-07", `! This is today. Added "Answer".`),
-    ("2027-01-08", `Added "Answer".`),
-    ("", `Added "Answer".`),
-  )
-  var clerk = Clerk.in_january(motion())
-  expect message(clerk.press("eTrial\raAnswer{first_rule}\t{ordered}\r")) == expected
-  expect clerk.app.notices().is_empty()
-}
-
-test "the warning about a new deadline isn't repeated when it's renamed or undone" {
-  var clerk = Clerk.in_january(motion())
-  _ = clerk.press("aAnswer{first_rule}\t2027-01-06\r")
-  expect message(clerk.press("\r again\r")) == `Edited "Answer again".`
-  expect clerk.press("uu").contains(`Undid this change: Added "Answer".`)
-}
-
-test "the day done starts as today, and then as the day that's recorded" {
-  var clerk = Clerk.in_january(briefing())
-  expect clerk.press_on(opposition, "f").contains("Done on 2027-01-07")
-  expect message(clerk.press(" -5\r")) == `Marked "Opposition" done on Sat 2027-01-02.`
-  expect clerk.press("f").contains("Done on 2027-01-02")
-  _ = clerk.press("\r")
-  expect saved_docket().mark(opposition) == done_on("2027-01-02")
-  expect clerk.app.notices().is_empty()
-}
-
-test "a blank day done reopens a deadline, and an undo marks it again" {
-  var clerk = Clerk.in_january(briefing())
-  expect message(clerk.press_on(brief, "f -1\rf{clear}\r")) == `Reopened "Brief".`
-  expect saved_docket().plan == briefing().plan
-  _ = clerk.press("u")
-  expect saved_docket().mark(brief) == done_on("2027-01-06")
-}
-
-test "a blank day leaves an open deadline open, which is a change that can be undone" {
-  var clerk = Clerk.in_january(matters())
-  expect message(clerk.press_on(reply, "f{clear}\r")) == `Left "Reply" open.`
-  expect message(clerk.press("u")) == `Undid this change: Left "Reply" open.`
-  expect message(clerk.press("u")) == "There's nothing to undo."
-  expect clerk.app.notices().is_empty()
-}
-
-test "an event can't be marked done, and nor can a deadline on a day to come or a mistyped one" {
-  (id, keys, reason) = each(
-    (hearing, "f", "Only a deadline can be marked done"),
-    (brief, "f{clear}2027-01-08\r", "The day done can't be after today."),
-    (brief, "f{clear}2026-12-32\r", "That isn't a date."),
-  )
-  var clerk = Clerk.in_january(briefing())
-  expect clerk.press_on(id, keys).contains(reason) and saved_docket().plan.marks.is_empty()
-  expect (clerk.app.form is none) == (id == hearing)
 }

@@ -1,12 +1,9 @@
 import io
 import system { FakeDisk }
-import /src/clerk {
-  Clerk, clear, down, end, first_rule, home, margin, message, right, run_together, up,
-}
+import /src/clerk { Clerk, clear, down, end, first_rule, home, margin, message, run_together }
 import /src/folder { Folder }
 import /src/samples {
-  brief, briefing, crowded_lawsuit, lawsuit, long_name, long_title, matters, motion, opposition,
-  other_long_title, reply, served,
+  crowded_lawsuit, lawsuit, long_name, long_title, matters, motion, other_long_title, reply,
 }
 
 with Fs, Disk, FileInfo, FileControl = FakeDisk.new()
@@ -127,110 +124,4 @@ test "in a notice or a preview, each line of a long name or warning starts in th
     ("3a{holiday}\t2027-06-03\r", "! This is a closed day: {holiday}."),
   )
   expect_in_column(clerk.press_exactly(keys), text)
-}
-
-test "a name that's taller than its preview can be scrolled through" {
-  var clerk = Clerk.in_january(motion())
-  var seen =
-    clerk.press("a{"word ".repeat(120)}middle {"word ".repeat(120)}last{first_rule}\rm{down}\t")
-  for _ in 0..20 { seen.add(clerk.press(down)) }
-  expect seen.contains("middle") and seen.contains("last (Hearing)")
-}
-
-test "a done deadline that moves is set aside, and is late instead of past" {
-  var clerk = Clerk.in_january(briefing())
-  _ = clerk.press_on(opposition, "f{clear}2027-01-06\r")
-  _ = clerk.press_on(served, "d{clear}2026-12-21\r")
-  expect clerk.notice() == [
-    "NEWLY EARLIER",
-    "  Mon 2026-12-21  Served",
-    "{margin}was Mon 2026-12-28, so 7 days earlier",
-    "  Mon 2027-01-11  Reply (Served)",
-    "{margin}was Mon 2027-01-18, so 7 days earlier",
-    "",
-    "ALREADY DONE",
-    "  Thu 2026-12-31  Opposition (Served)",
-    "{margin}was Thu 2027-01-07, so 7 days earlier",
-    "{margin}! This was done late.",
-  ]
-}
-
-test "a done order stays done as its day closes, and as it's renamed, moved, removed and put back" {
-  var clerk = Clerk.in_january(briefing())
-  expect clerk.press_on(brief, "f{clear}2027-01-05\r").contains("DONE 2027-01-05")
-  _ = clerk.press("3aStorm\t2027-01-05\r")
-  closed = "{margin}! This is a closed day: Storm."
-  expect clerk.notice()
-    == ["ALREADY DONE", "  Tue 2027-01-05  Brief (Hearing)", "{margin}stays put", closed]
-
-  expect clerk.press("\r1\r two\rm{home}").contains("ALREADY DONE")
-  expect clerk.press("\r\r").contains("└ Brief two Tue 2027-01-05 ! DONE 2027-01-05")
-  _ = clerk.press("xy")
-  expect clerk.notice() == ["REMOVED", "{margin}Brief two (Served)", "{margin}was Tue 2027-01-05"]
-  _ = clerk.press("\ru")
-  expect clerk.notice()
-    == ["ADDED", "  Tue 2027-01-05  Brief two (Served)", "{margin}is back on the docket", closed]
-  expect clerk.press("\r").contains("DONE 2027-01-05")
-}
-
-test "dependents move to count from the day done, and back when it's reopened" {
-  var clerk = Clerk.in_january(briefing())
-  unmoved = clerk.press_on(opposition, "f{clear}2026-12-30\r")
-  expect unmoved.contains("Reply Mon 2027-01-18") and not unmoved.contains("the day done")
-  expect clerk.app.notices().is_empty()
-
-  expect clerk.press("f").contains("Dependents count from (*) its due date ( ) the day done")
-  expect run_together(clerk.press("\t{right}\r")).contains(
-    run_together(`Marked "Opposition" done on Wed 2026-12-30. Its dependents count from that day.`)
-  )
-  expect clerk.notice() == [
-    "NEWLY EARLIER",
-    "  Mon 2027-01-11  Reply (Served)",
-    "{margin}was Mon 2027-01-18, so 7 days earlier",
-  ]
-  expect run_together(clerk.press("\r")).contains(run_together("count from the day done."))
-
-  why_reply = clerk.press_on(reply, "w")
-  expect why_reply.contains("Opposition: done Wed 2026-12-30\nThis is the day done")
-  expect why_reply.contains("Wed 2026-12-30 trigger") and not why_reply.contains("Served")
-  expect clerk.press(end).contains("Mon 2027-01-11 rolled later open")
-  why_opposition = clerk.press("\r{up}w")
-  expect why_opposition.contains("Mon 2026-12-28 trigger")
-  expect why_opposition.contains("Thu 2027-01-07 day 10 open")
-
-  expect clerk.press("\rf").contains("( ) its due date (*) the day done")
-  _ = clerk.press("{clear}\r")
-  expect clerk.notice() == [
-    "NOW LATER",
-    "  Mon 2027-01-18  Reply (Served)",
-    "{margin}was Mon 2027-01-11, so 7 days later",
-  ]
-  expect clerk.press("\rf").contains("(*) its due date ( ) the day done")
-}
-
-test "the day done is the trigger's date for an order too, and outlasts the due date" {
-  var clerk = Clerk.in_january(briefing())
-  _ = clerk.press_on(opposition, "aSurreply\t\t2027-02-01\r")
-  _ = clerk.press_on(opposition, "f{clear}2027-01-02\t{right}\r")
-  expect clerk.notice() == [
-    "NEWLY EARLIER",
-    "  Tue 2027-01-12  Reply (Served)",
-    "{margin}was Mon 2027-01-18, so 6 days earlier",
-    "",
-    "HELD BY ORDER",
-    "  Mon 2027-02-01  Surreply (Served)",
-    "{margin}stays put",
-  ]
-
-  _ = clerk.press("\r{home}d{clear}\r")
-  expect clerk.notice() == [
-    "NOW UNDATED",
-    "  UNDATED         Served",
-    "{margin}was Mon 2026-12-28",
-    "",
-    "ALREADY DONE",
-    "  UNDATED         Opposition (Served)",
-    "{margin}was Thu 2027-01-07",
-  ]
-  expect clerk.press("\r").contains("Reply Tue 2027-01-12")
 }

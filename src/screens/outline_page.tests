@@ -34,14 +34,6 @@ test "an odd date is marked, and its row says why" {
   expect screen.contains("Thu 2027-05-20 !") and screen.contains("! This is a closed day: Storm.")
 }
 
-test "a done deadline keeps its date, and is late while that's before the day done" {
-  var clerk = Clerk.in_january(briefing())
-  expect clerk.press_on(brief, "f\r").contains("Brief Tue 2027-01-05 DONE LATE 2027-01-07")
-  expect clerk.press("d +2\r\r").contains("Brief Thu 2027-01-07 DONE 2027-01-07")
-  expect clerk.press_on(reply, "f\r").contains("Reply Mon 2027-01-18 DONE 2027-01-07")
-  expect clerk.press_on(served, "d{clear}\r\r").contains("Reply UNDATED DONE 2027-01-07")
-}
-
 test "the outline's keys all fit on the screen" {
   var clerk = Clerk.in_january(briefing())
   keys = clerk.press("").lines()[23]

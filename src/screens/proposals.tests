@@ -1,6 +1,6 @@
 import system { FakeDisk }
-import /src/clerk { Clerk, down, end, escape, home, saved_docket, up }
-import /src/samples { answer, applied, crowded_lawsuit, hearing, lawsuit, on, reply }
+import /src/clerk { Clerk, down, end, escape, first_rule, home, saved_docket, up }
+import /src/samples { answer, applied, crowded_lawsuit, hearing, lawsuit, motion, on, reply }
 
 with Fs, Disk, FileInfo, FileControl = FakeDisk.new()
 
@@ -70,4 +70,12 @@ test "removing the last row selects the one above" {
   var clerk = Clerk(lawsuit())
   _ = clerk.press("{down.repeat(7)}xy\r")
   expect clerk.app.entry_row == 6
+}
+
+test "a name that's taller than its preview can be scrolled through" {
+  var clerk = Clerk.in_january(motion())
+  var seen =
+    clerk.press("a{"word ".repeat(120)}middle {"word ".repeat(120)}last{first_rule}\rm{down}\t")
+  for _ in 0..20 { seen.add(clerk.press(down)) }
+  expect seen.contains("middle") and seen.contains("last (Hearing)")
 }
