@@ -302,6 +302,7 @@ fn App.commit(edit self, take docket: Docket, cause: Str, issued: Notice?, warni
       }
   }
 
+  // A warning is shown, and keeps the day that it holds for.
   claim if succeeds and warning is some(given) {
     @status is :warned(_, as_of) and as_of == given.as_of
   }

@@ -4,8 +4,8 @@ import /src/clerk { Clerk, clear, down, end, escape, first_rule, home, right, ru
 import /src/model_due
 import /src/plan { Entry }
 import /src/samples {
-  brief, briefing, crowded_lawsuit, event, exhibits, hearing, lead_rule, long_name, matters, motion,
-  on, opposition, served, transcript, trial,
+  briefing, crowded_lawsuit, event, exhibits, lead_rule, long_name, matters, motion, on, served,
+  transcript, trial,
 }
 
 with Fs, Disk, FileInfo, FileControl = FakeDisk.new()
