@@ -40,5 +40,5 @@
 - **Long names.** A selected name that the outline cuts is shown whole beneath it, with the row's cautions and rule. That holds for names of up to 150 characters at 80 by 24, unless a row's name, its trigger's and its rule's or holiday's are all near that length in double-width characters. A move's selected target is shown whole too. The Due page always has the selected row's whole name and cautions beneath it, which scroll after Tab if they don't fit. In a notice or a preview, a long name or warning wraps in the column of names, but in print it's on one line.
 - **Printing.** A notice or a Due list goes to the first of NAME.txt, NAME-2.txt and so on that's free or already holds exactly its text, and the screen names that file. A folder, or a file that may not be read, is passed over. The Due list is printed even if it's empty, and has today's date and each row's cautions. A tab in a name is printed as one space, direction marks such as U+200E are left out, and any other control character is printed as U+FFFD.
 - **Undo** goes back through the last 100 changes, including any that changed nothing. It issues its own notice, and withdraws none.
-- **Saving.** A save that fails leaves docket.json as it was. If the disk fails again while that's being checked or put right, the clerk is told that the change may or may not be saved, and to restart. One window at a time may have a docket open. If something else rewrites the file meanwhile, nothing more is saved until a restart. A damaged file is reported and left alone.
+- **Saving.** A save that fails leaves docket.json as it was. If the disk fails again while that's being checked or put right, the clerk is told that the change may or may not be saved, and to restart. One window at a time may have a docket open. If something else rewrites the file meanwhile, nothing more is saved until a restart. A damaged file is reported and left alone. That includes one with a repeated id, a loop, a missing parent or rule, a done event, or no open day of the week.
 - **Stopping.** Ctrl-C, SIGTERM, SIGINT and SIGHUP put the terminal back and print this run's notices, as quitting does. A form that's half typed is dropped.

@@ -83,7 +83,7 @@ The compiler proves these rules for every docket. They're about what the program
 These are tried on examples, and many of them on generated changes and keys too.
 
 - Tests check that each key asks for the right change, that a fair change is accepted, and that the screen shows what's saved.
-- They check the words and layout of notices, warnings, explanations and printouts, and that no warning is false.
+- They check the words and layout of notices, warnings, explanations and printouts, that no warning is false, and that an explanation shows every day of its chain.
 - They check the order of deadlines under one parent and of ties on the Due list, which row is selected, and undoing more than one change.
 - They check that today is your local date, and that a window that's left open follows it past midnight.
 - They check that the docket comes back after a restart, a crash, a power cut or a full disk, and that a damaged file or a second window is refused.
